@@ -1,0 +1,14 @@
+# Notes
+
+## Open questions
+- Should a character carry over from one expansion to the next? The spec says "throughout one expansion", so each expansion starts with nobody.
+- May two characters turn out to be the same word? The spec is silent. "The baker robbed the baker" reads as one person, so two characters from one list always get different words.
+- May a pronoun come before its character? The spec speaks of "a later pronoun" and "an earlier noun", so a slot that refers to a character who hasn't appeared doesn't fit, and the expansion backs up.
+
+## Rules that must always hold
+1. Slots that I linked carry identical values for the features that link them.
+2. A character is the same word, with the same features, wherever it appears in one expansion.
+3. An attempt that was abandoned leaves nothing behind: no character, no feature value and no text.
+4. Replaying the recorded choices gives exactly the same text.
+5. I never get a form whose tags don't suit its slot. If a word has no suitable form, the expansion backs up.
+6. I'm told that nothing fits only if nothing does. If a limit got in the way, I'm told that instead.
