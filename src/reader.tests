@@ -1,0 +1,71 @@
+const features = """
+  feature number: singular plural
+  feature gender: feminine masculine neuter
+
+  """
+
+// Returns what's wrong with some declarations, which may use the features above.
+fn complaint(declarations: Str) -> Text {
+  _ = read_grammar("{declarations}\n{features}") catch e { return "{e}" }
+  "nothing"
+}
+
+fn forms_of(line: Str) -> List<Form> {
+  read_grammar("{features}words noun: number gender\n  {line}").sources["noun"].entries[0].forms
+}
+
+test "a word's tags apply to each of its forms" {
+  [one, many] = forms_of("[feminine] queen [singular] | queens [plural]") else panic("two forms")
+  expect one.text == "queen" and many.text == "queens"
+  expect one.tags["gender"] == ["feminine"] and one.tags["number"] == ["singular"]
+  expect many.tags["gender"] == ["feminine"] and many.tags["number"] == ["plural"]
+}
+
+test "a form can narrow its word's tags" {
+  forms = forms_of("[feminine masculine] heir [masculine neuter]")
+  expect forms[0].tags["gender"] == ["masculine"] and not forms[0].tags.has("number")
+}
+
+test "escapes and empty braces" {
+  expect forms_of(`a {} [singular] | {} [plural]`).map(form => form.text) == ["a ", ""]
+  expect forms_of(`\[é\] \{\|\} \\ \n`)[0].text == "[é] \{|} \\ \n"
+}
+
+test "comments, blank lines, tabs, CR LF and a byte order mark are accepted" {
+  model = read_grammar("\u{feff}// Pets\r\nwords pet\r\n\tcat \r\n\r\n  // dog\r\n  #1 eel\r\n")
+  expect model.sources["pet"].entries.map(entry => entry.line) == ["cat", "#1 eel"]
+}
+
+test complaint {
+  ""                          => "nothing"
+  "  cat"                     => "line 1: a heading can't be indented"
+  "cat"                       => "line 1: expected 'feature' or 'words', or an indented line"
+  "words a b\n x"             => "line 1: expected one name after 'words'"
+  "words pet"                 => "line 1: 'pet' has no indented lines below it"
+  "words a\n x\nwords a\n y"  => "line 3: 'a' is declared twice"
+  "words a: size\n x"         => "line 1: there's no feature named 'size'"
+  "feature size"              => "line 1: expected a colon and the feature's values"
+  "feature size: big, small"  => "line 1: a name can't contain ',', as 'big,' does"
+  "feature size: big big"     => "line 1: 'big' is listed twice"
+  "feature size: big\n small" => "line 2: a feature can't have indented lines"
+  "feature number: dual"      => "line 2: 'number' is declared twice"
+  "feature size: plural"      => "line 2: 'plural' is already a value of 'size'"
+}
+
+fn word_complaint(line: Str) -> Text {
+  complaint("words noun: number\n  {line}").trim_prefix("line 2: ")
+}
+
+test word_complaint {
+  "cat [plurl]"             => "no feature has the value 'plurl'"
+  "cat [neuter]"            => "'neuter' is a value of 'gender', which 'noun' doesn't have"
+  "[plural] cat [singular]" => "the tags of 'cat' contradict those of its word"
+  "Ann | Bea"               => "'Ann' and 'Bea' need tags that tell them apart, or lines of their own"
+  "sheep | sheep [plural]"  => "nothing"
+  "cat [singular] |"        => `a form has no text. For an empty one, write {}`
+  "cat [singular"           => `a '[' isn't closed. For a bracket, write \[`
+  "cat [singular] cats"     => "unexpected 'cats' after a form's tags"
+  "cat]"                    => `unexpected ']'. To print it, write \]`
+  `{size} cat`              => `a word can't have slots. For a brace, write \{`
+  `cat\`                    => `a backslash must be followed by one of n r t \ { } [ ] |`
+}

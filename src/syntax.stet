@@ -1,0 +1,93 @@
+// Takes the lines of a grammar apart, without looking up any of the names in them.
+import scan
+
+// Something wrong with one line. The reader adds the line's number.
+pub data Mistake { message: Text }
+
+pub data WrittenWord { tags: List<Str>, forms: List<WrittenForm> }
+pub data WrittenForm { text: Text, tags: List<Str> }
+
+const blanks = ascii_set(" \t")
+const special = ascii_set(`\{}[]|`)
+const not_in_names = ascii_set(`\{}[]|~.:,`)
+
+pub fn mistake(take message: Text) -> Mistake { Mistake { message } }
+
+// Returns the names in a list that's separated by spaces.
+pub fn names(text: Str) -> List<Str> {
+  var found = List<Str>(), seen = Set<Text>()
+  for name in text.words() {
+    if name.find_in(not_in_names) is some(at) {
+      fail mistake("a name can't contain '{Char(name[at])}', as '{name}' does")
+    }
+
+    if seen.has(name) { fail mistake("'{name}' is listed twice") }
+    seen.add(name)
+    found.push(name)
+  }
+
+  found
+}
+
+// Reads a line such as "[feminine] queen [singular] | queens [plural]".
+pub fn word(line: Str) -> WrittenWord {
+  var input = scan.new(line)
+  var written = WrittenWord { tags: tags(edit input), forms: [] }
+  loop {
+    input.skip_while(blanks)
+    start = input.offset()
+    text = plain_text(edit input)
+    if input.peek_byte() == '{' {
+      fail mistake(`a word can't have slots. For a brace, write \{`)
+    }
+
+    if input.offset() == start {
+      fail mistake(`a form has no text. For an empty one, write {}`)
+    }
+
+    written.forms.push(WrittenForm { text, tags: tags(edit input) })
+    if not input.eat_token("|") { break }
+  }
+
+  expect_end(input)
+  written
+}
+
+// Reads "[a b]", if it comes next.
+fn tags(edit input: scan.Scanner) -> List<Str> {
+  if not input.eat_token("[") { return [] }
+  inside = input.eat_until(']')
+  if not input.eat("]") { fail mistake(`a '[' isn't closed. For a bracket, write \[`) }
+  names(inside)
+}
+
+// Reads text up to a slot, a bracket, a bar or the end. It drops the spaces before a bracket or a
+// bar, unless {} comes after them.
+fn plain_text(edit input: scan.Scanner) -> Text {
+  var text = ""
+  loop {
+    run = input.eat_until_one_of(special)
+    text.add(if input.peek_byte() is some('[' | '|') { run.trim_end() } else { run })
+    if input.eat(`\`) {
+      text.push_char(escaped(input.next()))
+    } else if not input.eat(`{}`) {
+      return text
+    }
+  }
+}
+
+fn escaped(after_backslash: Char?) -> Char {
+  match after_backslash {
+    some('n') => '\n'
+    some('r') => '\r'
+    some('t') => '\t'
+    some(c) if c is '\\' | '{' | '}' | '[' | ']' | '|' => c
+    else => fail mistake(`a backslash must be followed by one of n r t \ { } [ ] |`)
+  }
+}
+
+fn expect_end(input: scan.Scanner) {
+  c = input.peek() else return
+  if c is '}' | '[' | ']' | '|' { fail mistake("unexpected '{c}'. To print it, write \\{c}") }
+  fail mistake("unexpected '{input.rest}' after a form's tags")
+}
