@@ -12,10 +12,23 @@ pub data Model {
   sources: Map<Text, Source> = Map(),
 }
 
-// A word list.
+// A word list or a rule.
 pub data Source { features: List<Text>, entries: List<Entry> = [] }
 
-// A word. `line` is how it was written, without the indentation.
+// A word, or a template, which has just one form. `line` is how it was written, without the
+// indentation.
 pub data Entry { line: Text, forms: List<Form> }
 
-pub data Form { tags: Tags, text: Text }
+// A form's slots go between its texts. A word's forms have no slots.
+pub data Form { tags: Tags, texts: List<Text>, slots: List<Slot> = [] }
+  where texts.size == slots.size + 1
+
+// A place in a template, which an entry of `source` fills.
+pub data Slot { source: Text, tags: Tags = Map(), links: List<Link> = [] }
+
+// Says that a slot has the same value of `feature` as its partner.
+pub data Link { feature: Text, partner: Partner }
+
+// `rule` is the slot that this slot's template fills. `group` is the template's other slots that
+// use the same name.
+pub type Partner = rule | group(Text)

@@ -1,5 +1,6 @@
 // Reads a grammar's text, and checks that its declarations fit together.
-import ./model { Entry, Form, Model, Source, Tags }
+import ./entries
+import ./model { Entry, Form, Model, Source }
 import ./syntax { Mistake, mistake }
 
 // `line` counts from 1.
@@ -9,7 +10,7 @@ pub GrammarError is Shown {
   fn text(self) -> Text { "line {@line}: {@message}" }
 }
 
-type Keyword = feature | words
+type Keyword = feature | words | rule
 
 // A heading such as "words noun: number gender", and the indented lines below it.
 data Section { line: Int, keyword: Keyword, name: Str, items: List<Str>, body: List<Line> = [] }
@@ -57,7 +58,7 @@ fn split_sections(text: Str) -> List<Section> fails GrammarError {
 fn heading(line: Line) -> Section {
   (start, items) = line.text.cut(':')
   keyword = Keyword.from_name(start.words().first() else "")
-    else fail mistake("expected 'feature' or 'words', or an indented line")
+    else fail mistake("expected 'feature', 'words' or 'rule', or an indented line")
   [name] = syntax.names(start.trim_prefix(keyword.name))
     else fail mistake("expected one name after '{keyword.name}'")
   Section { line: line.number, keyword, name, items: syntax.names(items else "") }
@@ -66,7 +67,7 @@ fn heading(line: Line) -> Section {
 fn declare(edit model: Model, section: Section) {
   match section.keyword {
     :feature => declare_feature(edit model, section)
-    :words => declare_source(edit model, section)
+    :words | :rule => declare_source(edit model, section)
   }
 }
 
@@ -99,61 +100,11 @@ fn declare_source(edit model: Model, section: Section) {
 }
 
 fn add_entry(edit model: Model, section: Section, line: Line) {
-  forms = match section.keyword {
-    :words => word_forms(model, section.name, line.text)
+  forms: List<Form> = match section.keyword {
+    :words => entries.word_forms(model, section.name, line.text)
+    :rule => [entries.template_form(model, section.name, line.text)]
     :feature => fail mistake("a {section.keyword.name} can't have indented lines")
   }
 
   model.sources[section.name].entries.push(Entry { line: line.text, forms })
-}
-
-fn word_forms(model: Model, source: Str, line: Str) -> List<Form> {
-  word = syntax.word(line)
-  shared_tags = read_tags(model, source, word.tags)
-  var forms = List<Form>()
-  for written in word.forms {
-    tags = both(shared_tags, read_tags(model, source, written.tags))
-      else fail mistake("the tags of '{written.text}' contradict those of its word")
-
-    // Otherwise a character who is "Ann | Bea" could change her name between two sentences.
-    for other in forms {
-      if other.text != written.text and both(other.tags, tags) is not none {
-        fail mistake(
-          "'{other.text}' and '{written.text}' need tags that tell them apart, "
-            + "or lines of their own"
-        )
-      }
-    }
-
-    forms.push(Form { tags, text: written.text })
-  }
-
-  forms
-}
-
-// Groups the values that are written for a source by their features.
-pub fn read_tags(model: Model, source: Str, values: [Str]) -> Tags {
-  var tags = Tags()
-  for value in values {
-    feature = model.feature_of.get(value) else fail mistake("no feature has the value '{value}'")
-    if not model.sources[source].features.has(feature) {
-      fail mistake("'{value}' is a value of '{feature}', which '{source}' doesn't have")
-    }
-
-    tags.get_or_insert(feature, []).push(value)
-  }
-
-  tags
-}
-
-// Returns the tags that allow just what both allow, or none if that's nothing.
-fn both(first: Tags, second: Tags) -> Tags? {
-  var tags = copy first
-  for feature, values in second {
-    edit allowed = tags.get_or_insert(feature, values)
-    allowed.retain(value => values.has(value))
-    if allowed.is_empty() { return none }
-  }
-
-  tags
 }

@@ -1,3 +1,5 @@
+import ./model { Link }
+
 const features = """
   feature number: singular plural
   feature gender: feminine masculine neuter
@@ -16,7 +18,7 @@ fn forms_of(line: Str) -> List<Form> {
 
 test "a word's tags apply to each of its forms" {
   [one, many] = forms_of("[feminine] queen [singular] | queens [plural]") else panic("two forms")
-  expect one.text == "queen" and many.text == "queens"
+  expect one.texts == ["queen"] and many.texts == ["queens"]
   expect one.tags["gender"] == ["feminine"] and one.tags["number"] == ["singular"]
   expect many.tags["gender"] == ["feminine"] and many.tags["number"] == ["plural"]
 }
@@ -27,8 +29,8 @@ test "a form can narrow its word's tags" {
 }
 
 test "escapes and empty braces" {
-  expect forms_of(`a {} [singular] | {} [plural]`).map(form => form.text) == ["a ", ""]
-  expect forms_of(`\[é\] \{\|\} \\ \n`)[0].text == "[é] \{|} \\ \n"
+  expect forms_of(`a {} [singular] | {} [plural]`).map(form => form.texts[0]) == ["a ", ""]
+  expect forms_of(`\[é\] \{\|\} \\ \n`)[0].texts[0] == "[é] \{|} \\ \n"
 }
 
 test "comments, blank lines, tabs, CR LF and a byte order mark are accepted" {
@@ -39,7 +41,7 @@ test "comments, blank lines, tabs, CR LF and a byte order mark are accepted" {
 test complaint {
   ""                          => "nothing"
   "  cat"                     => "line 1: a heading can't be indented"
-  "cat"                       => "line 1: expected 'feature' or 'words', or an indented line"
+  "cat"                       => "line 1: expected 'feature', 'words' or 'rule', or an indented line"
   "words a b\n x"             => "line 1: expected one name after 'words'"
   "words pet"                 => "line 1: 'pet' has no indented lines below it"
   "words a\n x\nwords a\n y"  => "line 3: 'a' is declared twice"
@@ -68,4 +70,68 @@ test word_complaint {
   "cat]"                    => `unexpected ']'. To print it, write \]`
   `{size} cat`              => `a word can't have slots. For a brace, write \{`
   `cat\`                    => `a backslash must be followed by one of n r t \ { } [ ] |`
+}
+
+const lists = """
+  words noun: number gender
+    cat
+  words verb: number
+    ran
+  words adverb
+    off
+
+  """
+
+fn template_of(line: Str) -> Form {
+  read_grammar("{features}{lists}rule line: gender\n  {line}").sources["line"].entries[0].forms[0]
+}
+
+test "a template is its tags, its texts and the slots between them" {
+  form = template_of(`[neuter] "The {noun plural}{} {verb}!"`)
+  expect form.tags["gender"] == ["neuter"]
+  expect form.texts == [`"The `, " ", `!"`]
+  expect form.slots.map(slot => slot.source) == ["noun", "verb"]
+  expect form.slots[0].tags["number"] == ["plural"]
+}
+
+test "a link covers the features that both of its ends have" {
+  form = template_of(`{noun ~a ~self} {verb ~a}`)
+  number = Link { feature: "number", partner: :group("a") }
+  expect form.slots[0].links == [number, Link { feature: "gender", partner: :rule }]
+  expect form.slots[1].links == [number]
+}
+
+test "a link can be narrowed to one feature, at either end" {
+  form = template_of(`{noun ~a.gender} {noun ~a}`)
+  expect form.slots.all(slot => slot.links == [Link { feature: "gender", partner: :group("a") }])
+}
+
+fn template_complaint(line: Str) -> Text {
+  complaint("rule line: gender\n  {line}\n{lists}").trim_prefix("line 2: ")
+}
+
+test template_complaint {
+  `{}`            => "nothing"
+  `{line}`        => "nothing"
+  `[neuter]`      => `a template has no text. For an empty one, write {}`
+  `[plural] x`    => "'plural' is a value of 'number', which 'line' doesn't have"
+  `{nuon}`        => "nothing is named 'nuon'"
+  `{ }`           => "a slot has no name"
+  `{noun`         => `a '{' isn't closed. For a brace, write \{`
+  `yes | no`      => `unexpected '|'. To print it, write \|`
+  `{verb neuter}` => "'neuter' is a value of 'gender', which 'verb' doesn't have"
+  `{noun ~}`      => "expected a name after '~'"
+}
+
+test "a link that would link nothing is refused" {
+  line = each(
+    `{verb ~a} {noun ~b}`,
+    `{verb ~a ~a}`,
+    `{verb ~a} {adverb ~a}`,
+    `{verb ~self}`,
+    `{verb ~a.gender} {noun ~a}`,
+    `{verb ~a} {noun ~a.gender}`,
+  )
+
+  expect template_complaint(line).starts_with("'verb' shares no feature with anything that '~")
 }

@@ -6,6 +6,9 @@ pub data Mistake { message: Text }
 
 pub data WrittenWord { tags: List<Str>, forms: List<WrittenForm> }
 pub data WrittenForm { text: Text, tags: List<Str> }
+pub data WrittenTemplate { tags: List<Str>, texts: List<Text>, slots: List<WrittenSlot> }
+pub data WrittenSlot { name: Str, tags: List<Str> = [], links: List<WrittenLink> = [] }
+pub data WrittenLink { name: Str, feature: Str? }
 
 const blanks = ascii_set(" \t")
 const special = ascii_set(`\{}[]|`)
@@ -50,6 +53,47 @@ pub fn word(line: Str) -> WrittenWord {
   }
 
   expect_end(input)
+  written
+}
+
+// Reads a line such as "[plural] some {adjective ~self} {noun ~self}".
+pub fn template(line: Str) -> WrittenTemplate {
+  var input = scan.new(line)
+  var written = WrittenTemplate { tags: tags(edit input), texts: [], slots: [] }
+  input.skip_while(blanks)
+  if input.is_at_end() {
+    fail mistake(`a template has no text. For an empty one, write {}`)
+  }
+
+  written.texts.push(plain_text(edit input))
+  while input.eat(`{`) {
+    decreases input.remaining()
+
+    inside = input.eat_until('}')
+    if not input.eat("}") { fail mistake(`a '{' isn't closed. For a brace, write \{`) }
+    written.slots.push(slot(inside))
+    written.texts.push(plain_text(edit input))
+  }
+
+  expect_end(input)
+  written
+}
+
+// Reads what's between a slot's braces, such as "verb past ~subject.number".
+fn slot(inside: Str) -> WrittenSlot {
+  parts = inside.words().list()
+  name = parts.first() else fail mistake("a slot has no name")
+  var written = WrittenSlot { name }
+  for part in parts[1..] {
+    if part.strip_prefix("~") is some(link) {
+      (partner, feature) = link.cut('.')
+      if names(partner).is_empty() { fail mistake("expected a name after '~'") }
+      written.links.push(WrittenLink { name: partner, feature })
+    } else {
+      written.tags.push(part)
+    }
+  }
+
   written
 }
 

@@ -1,0 +1,115 @@
+// Turns a word or a template into forms, by looking up the names in it.
+import ./model { Form, Link, Model, Partner, Slot, Tags }
+import ./syntax { WrittenLink, WrittenSlot, WrittenTemplate, mistake }
+
+pub fn word_forms(model: Model, source: Str, line: Str) -> List<Form> {
+  word = syntax.word(line)
+  shared_tags = read_tags(model, source, word.tags)
+  var forms = List<Form>()
+  for written in word.forms {
+    tags = both(shared_tags, read_tags(model, source, written.tags))
+      else fail mistake("the tags of '{written.text}' contradict those of its word")
+
+    // Otherwise a character who is "Ann | Bea" could change her name between two sentences.
+    for other in forms {
+      if other.texts[0] != written.text and both(other.tags, tags) is not none {
+        fail mistake(
+          "'{other.texts[0]}' and '{written.text}' need tags that tell them apart, "
+            + "or lines of their own"
+        )
+      }
+    }
+
+    forms.push(Form { tags, texts: [written.text] })
+  }
+
+  forms
+}
+
+pub fn template_form(model: Model, rule: Str, line: Str) -> Form {
+  template = syntax.template(line)
+  var slots = List<Slot>()
+  for written in template.slots {
+    source = source_of(model, written)
+    var slot = Slot { source, tags: read_tags(model, source, written.tags) }
+    for link in written.links {
+      offered = partner_features(model, rule, template, link, slots.size)
+      slot.links.append(read_link(model, source, link, offered))
+    }
+
+    slots.push(slot)
+  }
+
+  Form { tags: read_tags(model, rule, template.tags), texts: template.texts, slots }
+}
+
+fn source_of(model: Model, slot: WrittenSlot) -> Text {
+  if not model.sources.has(slot.name) { fail mistake("nothing is named '{slot.name}'") }
+  slot.name
+}
+
+// Returns the features that the far end of a link has. The link is in the slot at `position`.
+fn partner_features(
+  model: Model,
+  rule: Str,
+  template: WrittenTemplate,
+  link: WrittenLink,
+  position: Int,
+) -> List<Text> {
+  if link.name == "self" { return model.sources[rule].features }
+
+  var offered = List<Text>()
+  for at, other in template.slots {
+    for far_end in other.links {
+      if at == position or far_end.name != link.name { continue }
+      offered.append(covered(far_end, model.sources[source_of(model, other)].features))
+    }
+  }
+
+  offered
+}
+
+// Returns those of a slot's features that a link covers.
+fn covered(link: WrittenLink, features: [Text]) -> List<Text> {
+  features.filter(feature => link.feature is none or link.feature == some(feature[..]))
+}
+
+// Returns a Link for each feature that both ends have.
+fn read_link(model: Model, source: Str, link: WrittenLink, offered: [Text]) -> List<Link> {
+  features = covered(link, model.sources[source].features).filter(each => offered.has(each))
+
+  // This is nearly always a misspelled name, which would silently let the words disagree.
+  if features.is_empty() {
+    fail mistake("'{source}' shares no feature with anything that '~{link.name}' links it to")
+  }
+
+  partner: Partner = if link.name == "self" { :rule } else { :group(link.name) }
+  features.map(feature => Link { feature, partner })
+}
+
+// Groups the values that are written for a source by their features.
+fn read_tags(model: Model, source: Str, values: [Str]) -> Tags {
+  var tags = Tags()
+  for value in values {
+    feature = model.feature_of.get(value) else fail mistake("no feature has the value '{value}'")
+    if not model.sources[source].features.has(feature) {
+      fail mistake("'{value}' is a value of '{feature}', which '{source}' doesn't have")
+    }
+
+    tags.get_or_insert(feature, []).push(value)
+  }
+
+  tags
+}
+
+// Returns the tags that allow just what both allow, or none if that's nothing.
+fn both(first: Tags, second: Tags) -> Tags? {
+  var tags = copy first
+  for feature, values in second {
+    edit allowed = tags.get_or_insert(feature, values)
+    allowed.retain(value => values.has(value))
+    if allowed.is_empty() { return none }
+  }
+
+  tags
+}
