@@ -13,7 +13,12 @@ pub data Model {
 }
 
 // A word list or a rule.
-pub data Source { features: List<Text>, entries: List<Entry> = [] }
+pub data Source {
+  features: List<Text>,
+  entries: List<Entry> = [],
+  // Finds an entry by its line. Entries with the same line are interchangeable.
+  position_of: Map<Text, Int> = Map(),
+}
 
 // A word, or a template, which has just one form. `line` is how it was written, without the
 // indentation.

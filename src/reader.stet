@@ -106,5 +106,7 @@ fn add_entry(edit model: Model, section: Section, line: Line) {
     :feature => fail mistake("a {section.keyword.name} can't have indented lines")
   }
 
-  model.sources[section.name].entries.push(Entry { line: line.text, forms })
+  edit source = model.sources[section.name]
+  source.position_of[line.text] = source.entries.size
+  source.entries.push(Entry { line: line.text, forms })
 }

@@ -1,0 +1,128 @@
+// Builds the text from a list of choices, and refuses any list that the grammar doesn't allow.
+import ./model { Form, Link, Model, Slot, Source, Tags }
+
+// What filled one slot. It holds names and not positions, so it still means the same after words
+// are added to the grammar or reordered.
+pub data Choice {
+  // The word list or rule that was asked for.
+  source: Text,
+  // The word or template that was chosen, as it's written in the grammar.
+  line: Text,
+  // The value of each of the source's features.
+  features: Map<Text, Text> = Map(),
+}
+
+// `choices` are in reading order, with each template before the slots in it.
+pub data Expansion { text: Text, choices: List<Choice> }
+
+pub table Reason | message: Str {
+  missing        | "is missing"
+  left_over      | "has no slot to fill"
+  wrong_source   | "isn't from the list or rule that its slot asks for"
+  unknown_line   | "isn't in the grammar"
+  bad_features   | "doesn't have one valid value for each of its features"
+  no_form        | "has no form with those features"
+  against_tags   | "doesn't have the features that its slot asks for"
+  disagrees      | "disagrees with a slot that it's linked to"
+}
+
+// `at` is the position of a choice that's wrong, counted from 0.
+pub data ReplayError { at: Int, reason: Reason }
+
+pub ReplayError is Shown {
+  fn text(self) -> Text { "choice {@at} {@reason.message}" }
+}
+
+// A choice, with the slot that it fills and the form that it stands for. `parent` is the position
+// of the choice whose template has the slot.
+pub data Fill { choice: read Choice, slot: read Slot, form: read Form, parent: Int }
+
+// The first choice fills this slot, which takes any source.
+const first_slot = Slot { source: "" }
+const no_parent = -1
+
+pub fn replay(model: Model, choices: [Choice]) -> Expansion fails ReplayError {
+  fills = match_slots(model, choices)
+  check_links(fills)
+  Expansion { text: join_text(fills), choices: copy choices }
+}
+
+// Works out which slot each choice fills.
+pub fn match_slots(model: Model, choices: [Choice]) -> List<Fill> fails ReplayError {
+  // The slots that are still empty, each with its parent. The last is the next in reading order.
+  var empty_slots: List<(read Slot, Int)> = [(first_slot, no_parent)]
+  var fills = List<Fill>()
+  for at, choice in choices {
+    (slot, parent) = empty_slots.pop() else fail ReplayError { at, reason: :left_over }
+    if at > 0 and choice.source != slot.source { fail ReplayError { at, reason: :wrong_source } }
+    form = chosen_form(model, choice) catch reason { fail ReplayError { at, reason } }
+    if not allows(slot.tags, choice.features) { fail ReplayError { at, reason: :against_tags } }
+
+    fills.push(Fill { choice, slot, form, parent })
+    for inner in reverse form.slots { empty_slots.push((inner, at)) }
+  }
+
+  if not empty_slots.is_empty() { fail ReplayError { at: choices.size, reason: :missing } }
+  fills
+}
+
+fn chosen_form(model: Model, choice: Choice) -> read Form fails Reason {
+  from model
+
+  source = model.sources.get(choice.source) else fail :unknown_line
+  position = source.position_of.get(choice.line) else fail :unknown_line
+  if not has_valid_features(model, source, choice) { fail :bad_features }
+
+  // If several forms suit, the reader has made sure that they have the same text.
+  source.entries[position].forms.first_where(form => allows(form.tags, choice.features))
+    else fail :no_form
+}
+
+fn has_valid_features(model: Model, source: Source, choice: Choice) -> Bool {
+  choice.features.size == source.features.size and source.features.all(feature => {
+    choice.features.get(feature) is some(value) and model.feature_of.get(value) == feature
+  })
+}
+
+fn allows(tags: Tags, features: Map<Text, Text>) -> Bool {
+  tags.all((feature, allowed) => features.get(feature) is some(value) and allowed.has(value))
+}
+
+// One feature of one group, in one use of a template.
+data Group { parent: Int, name: Str, feature: Str }
+
+fn check_links(fills: [Fill]) fails ReplayError {
+  var agreed = Map<Group, Str>()
+  for at, fill in fills {
+    for link in fill.slot.links {
+      value = fill.choice.features[link.feature]
+      expected: Str = match link.partner {
+        :rule => fills[fill.parent].choice.features[link.feature]
+        :group(name) => {
+          agreed.get_or_insert(Group { parent: fill.parent, name, feature: link.feature }, value)
+        }
+      }
+
+      if value != expected { fail ReplayError { at, reason: :disagrees } }
+    }
+  }
+}
+
+// A form whose text has been written as far as its slot at `next_slot`.
+data Unfinished { form: read Form, next_slot: Int = 0 }
+
+fn join_text(fills: [Fill]) -> Text {
+  var text = "", unfinished = List<Unfinished>()
+  for fill in fills {
+    text.add(fill.form.texts[0])
+    unfinished.push(Unfinished { form: fill.form })
+    while unfinished.last() is some(inner) and inner.next_slot == inner.form.slots.size {
+      _ = unfinished.pop()
+      edit outer = unfinished.last() else break
+      outer.next_slot += 1
+      text.add(outer.form.texts[outer.next_slot])
+    }
+  }
+
+  text
+}

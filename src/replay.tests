@@ -1,0 +1,75 @@
+import ./reader
+
+const shop = `
+  feature number: singular plural
+
+  words noun: number
+    cat [singular] | cats [plural]
+    scissors [plural]
+  words verb: number
+    costs [singular] | cost [plural]
+
+  rule subject: number
+    the {noun ~self}
+  rule price
+    {subject ~a} {verb ~a} ten {noun plural}.
+  `
+
+fn numbered(source: Str, line: Str, number: Str) -> Choice {
+  Choice { source, line, features: Map.of_pairs([("number", copy number)]) }
+}
+
+fn cat(number: Str) -> Choice { numbered("noun", "cat [singular] | cats [plural]", number) }
+fn cost(number: Str) -> Choice { numbered("verb", "costs [singular] | cost [plural]", number) }
+
+fn recorded() -> List<Choice> {
+  [
+    Choice { source: "price", line: `{subject ~a} {verb ~a} ten {noun plural}.` },
+    numbered("subject", `the {noun ~self}`, "singular"),
+    cat("singular"),
+    cost("singular"),
+    cat("plural"),
+  ]
+}
+
+test "choices are turned into text" {
+  expansion = replay(reader.read_grammar(shop), recorded())
+  expect expansion.text == "the cat costs ten cats." and expansion.choices == recorded()
+}
+
+test "choices mean the same after words are added" {
+  grown = reader.read_grammar(shop.replace("words noun: number", "words noun: number\n  dog"))
+  expect replay(grown, recorded()).text == "the cat costs ten cats."
+}
+
+test "too few or too many choices are refused" {
+  model = reader.read_grammar(shop)
+  at = each(0..5)
+  expect replay(model, recorded()[..at]) fails ReplayError { at, reason: :missing }
+  expect replay(model, recorded() + [cat("plural")]) fails ReplayError { at: 5, reason: :left_over }
+}
+
+// Returns why the recorded choices are refused once one of them has been replaced.
+fn refusal(at: Int, choice: Choice) -> Reason? {
+  var choices = recorded()
+  choices[at] = choice
+  _ = replay(reader.read_grammar(shop) catch e { panic("{e}") }, choices) catch e {
+    return if e.at == at { e.reason } else { panic("{e}") }
+  }
+
+  none
+}
+
+test refusal {
+  4, numbered("noun", "scissors [plural]", "plural")   => none
+  0, Choice { source: "cost", line: "" }               => :unknown_line
+  2, cost("singular")                                  => :wrong_source
+  2, numbered("noun", "dog", "singular")               => :unknown_line
+  2, cat("dual")                                       => :bad_features
+  2, Choice { source: "noun", line: "scissors [plural]" } => :bad_features
+  0, numbered("price", recorded()[0].line, "plural")   => :bad_features
+  2, numbered("noun", "scissors [plural]", "singular") => :no_form
+  4, cat("singular")                                   => :against_tags
+  2, cat("plural")                                     => :disagrees
+  3, cost("plural")                                    => :disagrees
+}
