@@ -1,0 +1,79 @@
+// Tracks which values are still possible while the search goes on. A cell is one feature of one
+// slot. Cells that are joined always have the same values, and every change can be undone.
+
+pub type Cells { cells: List<Cell> = [], changes: List<Change> = [] }
+
+// `values` is never empty.
+type Cell { values: List<Str>, neighbors: List<Int> = [] }
+
+// `narrowed` has the values that the cell had before.
+type Change = added | joined(Int, Int) | narrowed(Int, List<Str>)
+
+// A moment that the cells can go back to.
+pub type Mark { change_count: Size }
+
+pub fn Cells.new() -> Cells { Cells {} }
+
+// The number that the next cell will have.
+pub fn Cells.count(self) -> Size { @cells.size }
+
+pub fn Cells.add(edit self, take values: List<Str>) {
+  require not values.is_empty()
+
+  @cells.push(Cell { values })
+  @changes.push(:added)
+}
+
+pub fn Cells.values(self, cell: Int) -> [Str] { @cells[cell].values }
+
+pub fn Cells.can_be(self, cell: Int, allowed: [Text]) -> Bool {
+  @cells[cell].values.any(value => allowed.has(value))
+}
+
+// Keeps just the allowed values, in a cell and in all that are joined to it. If that would leave
+// none, it changes nothing and returns false.
+pub fn Cells.narrow(edit self, cell: Int, allowed: [Text]) -> Bool {
+  values = @cells[cell].values.filter(value => allowed.has(value))
+  if values.is_empty() { return false }
+  @spread(cell, values)
+  true
+}
+
+// Makes two cells agree from now on. If they can't, it changes nothing and returns false.
+pub fn Cells.join(edit self, first: Int, second: Int) -> Bool {
+  values = @cells[first].values.filter(value => @cells[second].values.has(value))
+  if values.is_empty() { return false }
+  @spread(first, values)
+  @spread(second, values)
+  @cells[first].neighbors.push(second)
+  @cells[second].neighbors.push(first)
+  @changes.push(:joined(first, second))
+  true
+}
+
+// `values` are some of the cell's, so a cell that has as many is already up to date.
+fn Cells.spread(edit self, start: Int, take values: List<Str>) {
+  if @cells[start].values.size == values.size { return }
+  var pending: List<Int> = [start]
+  while pending.pop() is some(at) {
+    edit cell = @cells[at]
+    if cell.values.size == values.size { continue }
+    @changes.push(:narrowed(at, replace(edit cell.values, values)))
+    pending.extend(cell.neighbors)
+  }
+}
+
+pub fn Cells.mark(self) -> Mark { Mark { change_count: @changes.size } }
+
+pub fn Cells.undo_to(edit self, mark: Mark) {
+  while @changes.size > mark.change_count and @changes.pop() is some(change) {
+    match take change {
+      :added => _ = @cells.pop()
+      :joined(first, second) => {
+        _ = @cells[first].neighbors.pop()
+        _ = @cells[second].neighbors.pop()
+      }
+      :narrowed(cell, values) => @cells[cell].values = values
+    }
+  }
+}
