@@ -2,15 +2,20 @@
 
 pub module
 
-import ./src/model { Model }
+import random { Rng }
+import ./src/model { Model, Slot, Tags }
 import ./src/reader
 import ./src/replay
+import ./src/search
 
 // Says which line of a grammar is wrong, and why.
 pub type GrammarError = reader.GrammarError
 
 pub type Expansion = replay.Expansion
 pub type Choice = replay.Choice
+pub type Limits = search.Limits
+pub type ExpandError = search.ExpandError
+pub type DeadEnd = search.DeadEnd
 pub type ReplayError = replay.ReplayError
 pub type Reason = replay.Reason
 
@@ -19,6 +24,32 @@ pub type Grammar { model: Model }
 
 pub fn parse(text: Str) -> Grammar fails GrammarError {
   Grammar { model: reader.read_grammar(text) }
+}
+
+// Expands the rule or word list with this name. `tags` asks for features, as in `["plural"]`.
+pub fn Grammar.expand(
+  self,
+  name: Str,
+  edit rng: Rng,
+  tags: [Str] = [],
+  limits: Limits = Limits {},
+) -> Expansion fails ExpandError {
+  choices = search.find_choices(@model, @first_slot(name, tags), limits, edit rng)
+
+  // The result comes from the final choices alone, so an abandoned attempt can't show in it.
+  @replay(choices) catch e { panic("the search broke a rule of the grammar: {e}") }
+}
+
+fn Grammar.first_slot(self, name: Str, values: [Str]) -> Slot fails ExpandError {
+  source = @model.sources.get(name) else fail :unknown_name(name)
+  var tags = Tags()
+  for value in values {
+    feature = @model.feature_of.get(value) else fail :unknown_tag(value)
+    if not source.features.has(feature) { fail :unknown_tag(value) }
+    tags.get_or_insert(feature, []).push(value)
+  }
+
+  Slot { source: name, tags }
 }
 
 // Rebuilds an expansion from its choices. It fails if the grammar doesn't allow them.

@@ -1,5 +1,6 @@
 // Tracks which values are still possible while the search goes on. A cell is one feature of one
 // slot. Cells that are joined always have the same values, and every change can be undone.
+import random { Rng }
 
 pub type Cells { cells: List<Cell> = [], changes: List<Change> = [] }
 
@@ -49,6 +50,13 @@ pub fn Cells.join(edit self, first: Int, second: Int) -> Bool {
   @cells[second].neighbors.push(first)
   @changes.push(:joined(first, second))
   true
+}
+
+// Narrows a cell to one of its values, at random, and returns that.
+pub fn Cells.settle(edit self, cell: Int, edit rng: Rng) -> Text {
+  value = rng.choice(@cells[cell].values) else panic("a cell is never empty")
+  @spread(cell, [value])
+  value
 }
 
 // `values` are some of the cell's, so a cell that has as many is already up to date.
