@@ -13,6 +13,7 @@ pub type GrammarError = reader.GrammarError
 
 pub type Expansion = replay.Expansion
 pub type Choice = replay.Choice
+pub type Character = replay.Character
 pub type Limits = search.Limits
 pub type ExpandError = search.ExpandError
 pub type DeadEnd = search.DeadEnd

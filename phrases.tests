@@ -119,3 +119,79 @@ test "it gives up after max_steps" {
   expect texts(grammar, "pair", limits: Limits { max_steps: 3 }) == ["11"]
   expect texts(grammar, "pair", limits: Limits { max_steps: 2 }) fails ExpandError.too_many_steps
 }
+
+const court = `
+  feature gender: feminine masculine neuter
+  feature case: subject object
+
+  words person: gender
+    queen [feminine]
+    king [masculine]
+    ghost [neuter]
+  words pronoun: gender case
+    [feminine] she [subject] | her [object]
+    [masculine] he [subject] | him [object]
+  words anyone: gender
+    Sam [feminine masculine]
+  words impossible: gender
+    never [neuter]
+
+  character hero: person
+  character rival: person
+  character guest: anyone
+  character someone: pronoun except case
+
+  rule the_hero
+    a {new hero}
+    the {known hero}
+  `
+
+test "a later pronoun fits an earlier noun" {
+  expect texts_of(court, `{hero}: {pronoun subject ~hero}`) == ["king: he", "queen: she"]
+}
+
+test "a character is the same word in every rule, and is only new once" {
+  expect texts_of(court, `{the_hero}, {the_hero}`)
+    == ["a ghost, the ghost", "a king, the king", "a queen, the queen"]
+}
+
+test "a feature that a character's word leaves open is settled once" {
+  expect texts_of(court, `{guest} {pronoun subject ~guest} {pronoun object ~guest}`)
+    == ["Sam he him", "Sam she her"]
+}
+
+test "only a character's excepted features can vary" {
+  expect texts_of(court, `{someone subject} {someone object}`) == ["he him", "she her"]
+  expect texts_of(court, `{guest feminine} {guest masculine}`) fails ExpandError.nothing_fits(_)
+}
+
+test "two characters from one list are different words" {
+  expect texts_of(court, `{hero feminine} {rival}`) == ["queen ghost", "queen king"]
+  expect texts_of(court, `{hero} {rival feminine masculine} {hero feminine}`)
+    == ["queen king queen"]
+}
+
+test "a slot can't agree with a character who hasn't appeared" {
+  expect texts_of(court, `{pronoun ~hero} {hero}`) fails ExpandError.nothing_fits(_)
+  expect texts_of(court, `{pronoun subject ~a} {hero ~a}`) == ["he king", "she queen"]
+}
+
+test "an abandoned attempt leaves no character behind" (seed: Int) {
+  grammar = parse(
+    court + `
+
+      rule opening
+        {rival} {hero feminine} {impossible ~hero}
+        Once,
+      rule start
+        {opening} {the_hero} {hero masculine}
+      `
+  )
+
+  var rng = random.new(seed)
+  expansion = grammar.expand("start", edit rng)
+  expect expansion.text == "Once, a king king"
+  expect expansion.characters.keys() == ["hero"]
+  hero = expansion.characters["hero"]
+  expect hero.word == "king" and hero.features["gender"] == "masculine" and hero.introduced_at == 3
+}

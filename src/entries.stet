@@ -31,7 +31,13 @@ pub fn template_form(model: Model, rule: Str, line: Str) -> Form {
   var slots = List<Slot>()
   for written in template.slots {
     source = source_of(model, written)
-    var slot = Slot { source, tags: read_tags(model, source, written.tags) }
+    var slot = Slot { source, timing: written.timing, tags: read_tags(model, source, written.tags) }
+    if model.characters.has(written.name) {
+      slot.character = written.name
+    } else if written.timing != :whenever {
+      fail mistake("only a character can be {written.timing.name}, and '{source}' isn't one")
+    }
+
     for link in written.links {
       offered = partner_features(model, rule, template, link, slots.size)
       slot.links.append(read_link(model, source, link, offered))
@@ -44,6 +50,7 @@ pub fn template_form(model: Model, rule: Str, line: Str) -> Form {
 }
 
 fn source_of(model: Model, slot: WrittenSlot) -> Text {
+  if model.characters.get(slot.name) is some(role) { return role.source }
   if not model.sources.has(slot.name) { fail mistake("nothing is named '{slot.name}'") }
   slot.name
 }
@@ -57,6 +64,7 @@ fn partner_features(
   position: Int,
 ) -> List<Text> {
   if link.name == "self" { return model.sources[rule].features }
+  if model.characters.get(link.name) is some(role) { return role.kept }
 
   var offered = List<Text>()
   for at, other in template.slots {
@@ -83,7 +91,12 @@ fn read_link(model: Model, source: Str, link: WrittenLink, offered: [Text]) -> L
     fail mistake("'{source}' shares no feature with anything that '~{link.name}' links it to")
   }
 
-  partner: Partner = if link.name == "self" { :rule } else { :group(link.name) }
+  partner: Partner = match link.name {
+    "self" => :rule
+    name if model.characters.has(name) => :character(name)
+    name => :group(name)
+  }
+
   features.map(feature => Link { feature, partner })
 }
 

@@ -10,10 +10,15 @@ pub data Model {
   // The feature that each value belongs to.
   feature_of: Map<Text, Text> = Map(),
   sources: Map<Text, Source> = Map(),
+  characters: Map<Text, Role> = Map(),
 }
+
+// A character's declaration: the word list that it comes from, and the features that it keeps.
+pub data Role { source: Text, kept: List<Text> }
 
 // A word list or a rule.
 pub data Source {
+  is_word_list: Bool,
   features: List<Text>,
   entries: List<Entry> = [],
   // Finds an entry by its line. Entries with the same line are interchangeable.
@@ -25,15 +30,36 @@ pub data Source {
 pub data Entry { line: Text, forms: List<Form> }
 
 // A form's slots go between its texts. A word's forms have no slots.
+// The text of a word's first form, which stands for the word.
+pub fn Entry.headword(self) -> Str { @forms[0].texts[0] }
+
 pub data Form { tags: Tags, texts: List<Text>, slots: List<Slot> = [] }
   where texts.size == slots.size + 1
 
 // A place in a template, which an entry of `source` fills.
-pub data Slot { source: Text, tags: Tags = Map(), links: List<Link> = [] }
+pub data Slot {
+  source: Text,
+  // The character that this slot mentions, if it does.
+  character: Text? = none,
+  timing: Timing = :whenever,
+  tags: Tags = Map(),
+  links: List<Link> = [],
+}
+
+// A `new` mention has to be its character's first, and a `known` one has to be a later one.
+pub type Timing = whenever | new | known
+
+pub fn Timing.allows(self, is_introduced: Bool) -> Bool {
+  match self {
+    :whenever => true
+    :new => not is_introduced
+    :known => is_introduced
+  }
+}
 
 // Says that a slot has the same value of `feature` as its partner.
 pub data Link { feature: Text, partner: Partner }
 
 // `rule` is the slot that this slot's template fills. `group` is the template's other slots that
-// use the same name.
-pub type Partner = rule | group(Text)
+// use the same name. `character` is someone who was introduced earlier.
+pub type Partner = rule | group(Text) | character(Text)

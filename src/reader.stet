@@ -1,6 +1,6 @@
 // Reads a grammar's text, and checks that its declarations fit together.
 import ./entries
-import ./model { Entry, Form, Model, Source }
+import ./model { Entry, Form, Model, Role, Source }
 import ./syntax { Mistake, mistake }
 
 // `line` counts from 1.
@@ -10,7 +10,10 @@ pub GrammarError is Shown {
   fn text(self) -> Text { "line {@line}: {@message}" }
 }
 
-type Keyword = feature | words | rule
+type Keyword = feature | words | rule | character
+
+// These mean something else inside a slot.
+const reserved_names: List<Text> = ["new", "known", "self"]
 
 // A heading such as "words noun: number gender", and the indented lines below it.
 data Section { line: Int, keyword: Keyword, name: Str, items: List<Str>, body: List<Line> = [] }
@@ -58,7 +61,7 @@ fn split_sections(text: Str) -> List<Section> fails GrammarError {
 fn heading(line: Line) -> Section {
   (start, items) = line.text.cut(':')
   keyword = Keyword.from_name(start.words().first() else "")
-    else fail mistake("expected 'feature', 'words' or 'rule', or an indented line")
+    else fail mistake("expected 'feature', 'words', 'rule', 'character' or an indented line")
   [name] = syntax.names(start.trim_prefix(keyword.name))
     else fail mistake("expected one name after '{keyword.name}'")
   Section { line: line.number, keyword, name, items: syntax.names(items else "") }
@@ -68,6 +71,7 @@ fn declare(edit model: Model, section: Section) {
   match section.keyword {
     :feature => declare_feature(edit model, section)
     :words | :rule => declare_source(edit model, section)
+    :character => declare_character(edit model, section)
   }
 }
 
@@ -87,7 +91,7 @@ fn declare_feature(edit model: Model, section: Section) {
 }
 
 fn declare_source(edit model: Model, section: Section) {
-  if model.sources.has(section.name) { fail mistake("'{section.name}' is declared twice") }
+  check_new_name(model, section.name)
   if section.body.is_empty() {
     fail mistake("'{section.name}' has no indented lines below it")
   }
@@ -96,14 +100,44 @@ fn declare_source(edit model: Model, section: Section) {
     if not model.features.has(feature) { fail mistake("there's no feature named '{feature}'") }
   }
 
-  model.sources[section.name] = Source { features: section.items.map(feature => copy feature) }
+  model.sources[section.name] = Source {
+    is_word_list: section.keyword == :words,
+    features: section.items.map(feature => copy feature),
+  }
+}
+
+// Reads "character hero: person", or "character hero: person except case".
+fn declare_character(edit model: Model, section: Section) {
+  check_new_name(model, section.name)
+  (list, varying) = match section.items {
+    [list] => (list, section.items[1..])
+    [list, "except", _, ..] => (list, section.items[2..])
+    else => fail mistake("expected a colon and a word list, and perhaps 'except' and features")
+  }
+
+  source = model.sources.get(list) else fail mistake("there's no word list named '{list}'")
+  if not source.is_word_list { fail mistake("'{list}' is a rule, and not a word list") }
+  for feature in varying {
+    if not source.features.has(feature) { fail mistake("'{list}' has no feature '{feature}'") }
+  }
+
+  kept = source.features.filter(feature => not varying.has(feature))
+  model.characters[section.name] = Role { source: list, kept }
+}
+
+// Word lists, rules and characters all go by name in a slot, so they can't share one.
+fn check_new_name(model: Model, name: Str) {
+  if reserved_names.has(name) { fail mistake("the name '{name}' is reserved") }
+  if model.sources.has(name) or model.characters.has(name) {
+    fail mistake("'{name}' is declared twice")
+  }
 }
 
 fn add_entry(edit model: Model, section: Section, line: Line) {
   forms: List<Form> = match section.keyword {
     :words => entries.word_forms(model, section.name, line.text)
     :rule => [entries.template_form(model, section.name, line.text)]
-    :feature => fail mistake("a {section.keyword.name} can't have indented lines")
+    :feature | :character => fail mistake("a {section.keyword.name} can't have indented lines")
   }
 
   edit source = model.sources[section.name]

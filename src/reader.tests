@@ -41,7 +41,7 @@ test "comments, blank lines, tabs, CR LF and a byte order mark are accepted" {
 test complaint {
   ""                          => "nothing"
   "  cat"                     => "line 1: a heading can't be indented"
-  "cat"                       => "line 1: expected 'feature', 'words' or 'rule', or an indented line"
+  "cat"                       => "line 1: expected 'feature', 'words', 'rule', 'character' or an indented line"
   "words a b\n x"             => "line 1: expected one name after 'words'"
   "words pet"                 => "line 1: 'pet' has no indented lines below it"
   "words a\n x\nwords a\n y"  => "line 3: 'a' is declared twice"
@@ -120,6 +120,7 @@ test template_complaint {
   `{noun`         => `a '{' isn't closed. For a brace, write \{`
   `yes | no`      => `unexpected '|'. To print it, write \|`
   `{verb neuter}` => "'neuter' is a value of 'gender', which 'verb' doesn't have"
+  `{new noun}`    => "only a character can be new, and 'noun' isn't one"
   `{noun ~}`      => "expected a name after '~'"
 }
 
@@ -134,4 +135,30 @@ test "a link that would link nothing is refused" {
   )
 
   expect template_complaint(line).starts_with("'verb' shares no feature with anything that '~")
+}
+
+test "a slot can mention a character, or link to the features that it keeps" {
+  model = read_grammar(
+    "rule line\n  \{new pet} \{noun ~pet}\n"
+      + "character pet: noun except number\n{features}{lists}"
+  )
+  [mention, linked] = model.sources["line"].entries[0].forms[0].slots else panic("two slots")
+  expect mention.source == "noun" and mention.character == "pet" and mention.timing == :new
+  expect linked.character is none
+  expect linked.links == [Link { feature: "gender", partner: :character("pet") }]
+}
+
+fn character_complaint(heading: Str) -> Text {
+  complaint("character {heading}\nrule line\n  x\n{lists}").trim_prefix("line 1: ")
+}
+
+test character_complaint {
+  "pet: noun"               => "nothing"
+  "pet"                     => "expected a colon and a word list, and perhaps 'except' and features"
+  "pet: noun gender"        => "expected a colon and a word list, and perhaps 'except' and features"
+  "pet: nuon"               => "there's no word list named 'nuon'"
+  "pet: line"               => "'line' is a rule, and not a word list"
+  "pet: verb except gender" => "'verb' has no feature 'gender'"
+  "noun: noun"              => "'noun' is declared twice"
+  "self: noun"              => "the name 'self' is reserved"
 }

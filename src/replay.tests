@@ -73,3 +73,32 @@ test refusal {
   2, cat("plural")                                     => :disagrees
   3, cost("plural")                                    => :disagrees
 }
+
+// Replays one template, with a noun for each of its slots.
+fn with_characters(template: Str, choices: [Choice]) -> Text {
+  model = reader.read_grammar(
+    "{shop}\ncharacter pet: noun\ncharacter prey: noun\nrule tale\n  {template}"
+  )
+  replay(model, [Choice { source: "tale", line: template }] + choices).text
+}
+
+fn mention(name: Str, choice: Choice) -> Choice { Choice { ..choice, character: name } }
+
+test "choices that break a character's rules are refused" {
+  pet = mention("pet", cat("plural"))
+  scissors = numbered("noun", "scissors [plural]", "plural")
+  expect with_characters(`{pet} {pet} {noun ~pet}`, [pet, pet, scissors]) == "cats cats scissors"
+
+  (template, second, reason) = each<(Str, Choice, Reason)>(
+    (`{pet} {pet}`, mention("pet", scissors), :changed_character),
+    (`{pet} {pet}`, mention("pet", cat("singular")), :changed_character),
+    (`{pet} {pet}`, cat("plural"), :wrong_source),
+    (`{pet} {prey}`, mention("prey", cat("singular")), :word_taken),
+    (`{pet} {new pet}`, pet, :bad_timing),
+    (`{pet} {known prey}`, mention("prey", scissors), :bad_timing),
+    (`{pet} {noun ~prey}`, scissors, :bad_timing),
+    (`{pet} {noun ~pet}`, cat("singular"), :disagrees),
+  )
+
+  expect with_characters(template, [pet, second]) fails ReplayError { at: 2, reason }
+}

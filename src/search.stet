@@ -58,6 +58,8 @@ type Frame {
   // The cells as they were before the slot was reached, and before it was filled.
   before_slot: Mark,
   before_choice: Mark,
+  // If the slot mentions a character again, this is the frame that introduced it.
+  first_mention: Int?,
   untried_entries: Shuffle = Shuffle.new(0),
   untried_forms: Shuffle = Shuffle.new(0),
   entry: Int = 0,
@@ -70,6 +72,8 @@ type Search {
   limits: Limits,
   cells: Cells = Cells.new(),
   frames: List<Frame> = [],
+  // The frame that introduced each character. A character is forgotten along with that frame.
+  introductions: Map<Text, Int> = Map(),
   steps: Int = 0,
   was_too_deep: Bool = false,
   // The furthest slot that nothing fitted, and its frame's position, to help the writer find it.
@@ -92,6 +96,18 @@ fn Frame.cell(self, feature: Str) -> Int {
 
 fn Frame.line(self) -> Str { @source.entries[@entry].line }
 
+fn Frame.headword(self) -> Str { @source.entries[@entry].headword() }
+
+// Returns the character that this frame is the first to mention.
+fn Frame.introduces(self) -> Str? {
+  if @first_mention is none { try @place.slot.character } else { none }
+}
+
+fn Frame.open_entry(edit self, entry: Int) {
+  @entry = entry
+  @untried_forms = Shuffle.new(@source.entries[entry].forms.size)
+}
+
 // Adds a frame for a slot. If the slot's own demands can't be met, the frame has nothing to try.
 fn Search.enter(edit self, take place: Place) {
   model = @model
@@ -103,53 +119,71 @@ fn Search.enter(edit self, take place: Place) {
     first_cell: @cells.count(),
     before_slot: mark,
     before_choice: mark,
+    first_mention: if place.slot.character is some(name) { @introductions.get(name) } else { none },
   }
 
   for feature in source.features { @cells.add(model.features[feature].map(value => value[..])) }
   if frame.place.depth > @limits.max_depth {
     @was_too_deep = true
   } else if @constrain(frame) {
-    frame.untried_entries = Shuffle.new(source.entries.size)
+    if frame.first_mention is some(first) {
+      frame.open_entry(@frames[first].entry)
+    } else {
+      frame.untried_entries = Shuffle.new(source.entries.size)
+    }
   }
 
+  if frame.introduces() is some(name) { @introductions[name] = @frames.size }
   frame.before_choice = @cells.mark()
   @frames.push(frame)
 }
 
 // Applies a slot's tags and links, and returns false if they contradict what's been chosen.
 fn Search.constrain(edit self, frame: Frame) -> Bool {
-  for feature, allowed in frame.place.slot.tags {
+  slot = frame.place.slot
+  if not slot.timing.allows(frame.first_mention is not none) { return false }
+  for feature, allowed in slot.tags {
     if not @cells.narrow(frame.cell(feature), allowed) { return false }
   }
 
-  for link in frame.place.slot.links {
-    partner = @partner_of(frame.place, link) else continue
-    other_cell = @frames[partner].cell(link.feature)
-    if not @cells.join(frame.cell(link.feature), other_cell) { return false }
+  if slot.character is some(name) and frame.first_mention is some(first) {
+    model = @model
+    if not model.characters[name].kept.all(feature => @join(frame, first, feature)) { return false }
+  }
+
+  for link in slot.links {
+    partner = match link.partner {
+      :rule => frame.place.parent else panic("the first slot has no links")
+      :group(_) => @last_in_group(frame.place, link) else continue
+      :character(name) => @introductions.get(name) else return false
+    }
+
+    if not @join(frame, partner, link.feature) { return false }
   }
 
   true
 }
 
-// Returns the earlier frame that a link leads to. The first slot of a group has none.
-fn Search.partner_of(self, place: Place, link: Link) -> Int? {
-  match link.partner {
-    :rule => place.parent
-    :group(_) => {
-      var at = try place.previous
-      while not @frames[at].place.slot.links.has(link) { at = try @frames[at].place.previous }
-      at
-    }
-  }
+fn Search.join(edit self, frame: Frame, partner: Int, feature: Str) -> Bool {
+  @cells.join(frame.cell(feature), @frames[partner].cell(feature))
+}
+
+// Returns the frame of the template's nearest earlier slot that has the same link.
+fn Search.last_in_group(self, place: Place, link: Link) -> Int? {
+  var at = try place.previous
+  while not @frames[at].place.slot.links.has(link) { at = try @frames[at].place.previous }
+  at
 }
 
 // Fills the last frame with the next form that fits, in place of any that it has. Returns false
 // if there are no more.
 fn Search.choose(edit self, edit rng: Rng) -> Bool {
-  edit frame = @frames[@frames.size - 1]
-  while frame.next_form(edit rng) is some(form) {
+  last = @frames.size - 1
+  while @frames[last].next_form(edit rng) is some(form) {
     if @steps >= @limits.max_steps { fail ExpandError.too_many_steps }
     @steps += 1
+    if @rival_of(@frames[last]) is not none { continue }
+    edit frame = @frames[last]
     @cells.undo_to(frame.before_choice)
     if form.tags.all((feature, allowed) => @cells.narrow(frame.cell(feature), allowed)) {
       frame.form = form
@@ -160,13 +194,24 @@ fn Search.choose(edit self, edit rng: Rng) -> Bool {
   false
 }
 
+// If a frame would give its character the word of another from the same list, returns that one.
+fn Search.rival_of(self, frame: Frame) -> Text? {
+  name = try frame.introduces()
+  for other_name, at in @introductions {
+    other = @frames[at]
+    is_rival = other_name != name and other.place.slot.source == frame.place.slot.source
+    if is_rival and other.headword() == frame.headword() { return other_name }
+  }
+
+  none
+}
+
 // Picks an entry first and then one of its forms, so a word with many forms is no likelier.
 fn Frame.next_form(edit self, edit rng: Rng) -> read Form? {
   source = @source
   loop {
     if @untried_forms.deal(edit rng) is some(at) { return source.entries[@entry].forms[at] }
-    @entry = try @untried_entries.deal(edit rng)
-    @untried_forms = Shuffle.new(source.entries[@entry].forms.size)
+    @open_entry(try @untried_entries.deal(edit rng))
   }
 }
 
@@ -174,6 +219,7 @@ fn Frame.next_form(edit self, edit rng: Rng) -> read Form? {
 fn Search.back_up(edit self) {
   frame = @frames.pop() else panic("there's a frame to abandon")
   @cells.undo_to(frame.before_slot)
+  if frame.introduces() is some(name) { _ = @introductions.swap_remove(name) }
   if frame.form is none and @frames.size > @dead_end_at {
     template = frame.place.parent.map(parent => copy @frames[parent].line())
     @dead_end = DeadEnd { source: frame.place.slot.source, template }
@@ -212,7 +258,13 @@ fn Search.finish(edit self, edit rng: Rng) -> List<Choice> {
       features[feature] = @cells.settle(frame.first_cell + position, edit rng)
     }
 
-    choices.push(Choice { source: frame.place.slot.source, line: frame.line(), features })
+    slot = frame.place.slot
+    choices.push(Choice {
+      source: slot.source,
+      character: slot.character,
+      line: frame.line(),
+      features,
+    })
   }
 
   choices

@@ -1,5 +1,6 @@
 // Takes the lines of a grammar apart, without looking up any of the names in them.
 import scan
+import ./model { Timing }
 
 // Something wrong with one line. The reader adds the line's number.
 pub data Mistake { message: Text }
@@ -7,7 +8,14 @@ pub data Mistake { message: Text }
 pub data WrittenWord { tags: List<Str>, forms: List<WrittenForm> }
 pub data WrittenForm { text: Text, tags: List<Str> }
 pub data WrittenTemplate { tags: List<Str>, texts: List<Text>, slots: List<WrittenSlot> }
-pub data WrittenSlot { name: Str, tags: List<Str> = [], links: List<WrittenLink> = [] }
+
+pub data WrittenSlot {
+  name: Str,
+  timing: Timing,
+  tags: List<Str> = [],
+  links: List<WrittenLink> = [],
+}
+
 pub data WrittenLink { name: Str, feature: Str? }
 
 const blanks = ascii_set(" \t")
@@ -79,11 +87,18 @@ pub fn template(line: Str) -> WrittenTemplate {
   written
 }
 
-// Reads what's between a slot's braces, such as "verb past ~subject.number".
+// Reads what's between a slot's braces, such as "verb past ~subject.number" or "new hero".
 fn slot(inside: Str) -> WrittenSlot {
-  parts = inside.words().list()
+  var parts = inside.words().list()
+  timing: Timing = match parts {
+    ["new", ..] => :new
+    ["known", ..] => :known
+    else => :whenever
+  }
+
+  if timing != :whenever { _ = parts.remove(0) }
   name = parts.first() else fail mistake("a slot has no name")
-  var written = WrittenSlot { name }
+  var written = WrittenSlot { name, timing }
   for part in parts[1..] {
     if part.strip_prefix("~") is some(link) {
       (partner, feature) = link.cut('.')
