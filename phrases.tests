@@ -195,3 +195,74 @@ test "an abandoned attempt leaves no character behind" (seed: Int) {
   hero = expansion.characters["hero"]
   expect hero.word == "king" and hero.features["gender"] == "masculine" and hero.introduced_at == 3
 }
+
+// Thirty sentences with a choice of templates and words, none of which can cause a failure.
+const filler = `
+  words colour
+    red
+    blue
+  rule aside
+    {colour} {mention ~a} {anyone ~a}
+    {anyone ~a} {colour} {mention ~a}
+  rule mention: gender
+    {hero ~self}
+  rule filler
+    {ten}{ten}{ten}
+  rule ten
+    {aside}{aside}{aside}{aside}{aside}{aside}{aside}{aside}{aside}{aside}
+  rule maybe_rival
+    {}
+    {rival}
+  `
+
+test "it backs up straight to the choice at fault, past all those in between" (seed: Int) {
+  template = each(
+    `{hero feminine masculine} {filler} {pronoun feminine ~hero}`,
+    `{maybe_rival} {hero feminine masculine} {filler} {known rival}`,
+    `{maybe_rival} {hero feminine masculine} {filler} {new rival}`,
+    `{hero feminine masculine} {filler} {rival masculine}`,
+  )
+
+  grammar = parse("{court}\n{filler}\nrule start\n  {template}")
+  var rng = random.new(seed)
+  expect grammar.expand("start", edit rng, limits: Limits { max_steps: 20_000 }) succeeds
+}
+
+test "words with the same tags aren't all blamed in turn" {
+  words = List.filled_by(500, n => "  w{n} [{["feminine", "masculine"][n % 2]}]").join("\n")
+  declarations = "{court}\nwords crowd: gender\n{words}\ncharacter a: crowd\ncharacter b: crowd"
+  grammar = parse(
+    declarations + `
+
+      rule same
+        {anyone feminine ~a} {anyone feminine ~b}
+        {anyone masculine ~a} {anyone masculine ~b}
+      rule start
+        {a} {b} {same} {impossible ~a}
+      `
+  )
+
+  var rng = random.new(1)
+  expect grammar.expand("start", edit rng, limits: Limits {
+    max_steps: 5000,
+  }) fails ExpandError.nothing_fits(_)
+}
+
+test "a character gives up its word to one that needs it, for another with the same tags" {
+  twins = `
+    feature gender: feminine masculine
+    words twin: gender
+      Ann [feminine]
+      Sam [feminine]
+      Sam [masculine]
+    character first: twin
+    character second: twin
+    `
+
+  expect texts_of(twins, `{first feminine} {second masculine}`) == ["Ann Sam"]
+}
+
+test "it backs up to a rule that could only introduce a character through other rules" {
+  rules = "{court}\nrule outer\n  \{}\n  \{inner}\nrule inner\n  \{the_hero}, \{}"
+  expect texts_of(rules, `{outer}{known hero neuter}`) == ["a ghost, ghost"]
+}

@@ -23,6 +23,8 @@ pub data Source {
   entries: List<Entry> = [],
   // Finds an entry by its line. Entries with the same line are interchangeable.
   position_of: Map<Text, Int> = Map(),
+  // The characters that expanding it could mention, directly or through other rules.
+  may_mention: Set<Text> = Set(),
 }
 
 // A word, or a template, which has just one form. `line` is how it was written, without the
@@ -35,6 +37,8 @@ pub fn Entry.headword(self) -> Str { @forms[0].texts[0] }
 
 pub data Form { tags: Tags, texts: List<Text>, slots: List<Slot> = [] }
   where texts.size == slots.size + 1
+
+pub fn Form.tag_list(self) -> List<Text> { @tags.values().flat_map(values => values) }
 
 // A place in a template, which an entry of `source` fills.
 pub data Slot {

@@ -31,6 +31,7 @@ pub fn read_grammar(text: Str) -> Model fails GrammarError {
     }
   }
 
+  find_mentions(edit model)
   model
 }
 
@@ -143,4 +144,24 @@ fn add_entry(edit model: Model, section: Section, line: Line) {
   edit source = model.sources[section.name]
   source.position_of[line.text] = source.entries.size
   source.entries.push(Entry { line: line.text, forms })
+}
+
+// Fills in each rule's `may_mention`, by passing each mention up to the rules that use its rule.
+fn find_mentions(edit model: Model) {
+  var users = Map<Text, Set<Text>>(), pending = List<(Text, Text)>()
+  for rule, source in model.sources {
+    for entry in source.entries {
+      for slot in entry.forms[0].slots {
+        users.get_or_insert(slot.source, Set()).add(rule)
+        if slot.character is some(character) { pending.push((rule, character)) }
+      }
+    }
+  }
+
+  while pending.pop() is some((rule, character)) {
+    edit mentioned = model.sources[rule].may_mention
+    if mentioned.has(character) { continue }
+    mentioned.add(character)
+    for user in users.get(rule) else continue { pending.push((user, character)) }
+  }
 }

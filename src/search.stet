@@ -1,8 +1,12 @@
 // Finds choices that the grammar allows. It fills the slots in reading order, tries each slot's
 // entries in a random order, and backs up when a slot has none that fits.
+//
+// Backing up one slot at a time would try every combination of the innocent slots that lie between
+// a bad choice and the slot that it spoils. So each slot collects the causes of its failures, and
+// the search jumps to the latest choice among them ("conflict-directed backjumping").
 import random { Rng }
 import ./cells { Cells, Mark }
-import ./model { Form, Link, Model, Slot, Source }
+import ./model { Form, Link, Model, Slot, Source, Timing }
 import ./replay { Choice }
 import ./shuffle { Shuffle }
 
@@ -49,6 +53,13 @@ data Place {
   depth: Int = 0,
 }
 
+// Something that would have to change for a failed attempt to succeed.
+type Cause =
+  | choice(Int)    // This frame's template, or the tags of its word's form.
+  | word(Int)      // The word of the character that this frame introduced.
+  | absence(Text)  // That this character hasn't been introduced.
+  | depth_limit
+
 // A slot that has been reached, with what's in it and what's left to try.
 type Frame {
   place: Place,
@@ -65,6 +76,9 @@ type Frame {
   entry: Int = 0,
   // This is none until a form has fitted.
   form: read Form? = none,
+  causes: Set<Cause> = Set(),
+  // The tags of forms that led to a failure which any word with those tags would lead to.
+  failed_tags: Set<List<Text>> = Set(),
 }
 
 type Search {
@@ -75,7 +89,6 @@ type Search {
   // The frame that introduced each character. A character is forgotten along with that frame.
   introductions: Map<Text, Int> = Map(),
   steps: Int = 0,
-  was_too_deep: Bool = false,
   // The furthest slot that nothing fitted, and its frame's position, to help the writer find it.
   dead_end: DeadEnd,
   dead_end_at: Int = -1,
@@ -89,6 +102,10 @@ pub fn find_choices(model: Model, start: Slot, limits: Limits, edit rng: Rng) ->
     if not search.enter_next_slot() { return search.finish(edit rng) }
   }
 }
+
+// The frame whose choice put this slot here, with its tags and links. The first slot answers for
+// itself.
+fn Place.author(self) -> Int { @parent else 0 }
 
 fn Frame.cell(self, feature: Str) -> Int {
   @first_cell + (@source.features.find(feature) else panic("the reader checks each feature"))
@@ -124,10 +141,11 @@ fn Search.enter(edit self, take place: Place) {
 
   for feature in source.features { @cells.add(model.features[feature].map(value => value[..])) }
   if frame.place.depth > @limits.max_depth {
-    @was_too_deep = true
-  } else if @constrain(frame) {
+    frame.causes.add(:depth_limit)
+  } else if @constrain(edit frame) {
     if frame.first_mention is some(first) {
       frame.open_entry(@frames[first].entry)
+      frame.causes.add(:word(first))
     } else {
       frame.untried_entries = Shuffle.new(source.entries.size)
     }
@@ -139,33 +157,55 @@ fn Search.enter(edit self, take place: Place) {
 }
 
 // Applies a slot's tags and links, and returns false if they contradict what's been chosen.
-fn Search.constrain(edit self, frame: Frame) -> Bool {
+fn Search.constrain(edit self, edit frame: Frame) -> Bool {
+  model = @model
   slot = frame.place.slot
-  if not slot.timing.allows(frame.first_mention is not none) { return false }
   for feature, allowed in slot.tags {
-    if not @cells.narrow(frame.cell(feature), allowed) { return false }
+    if not @cells.narrow(frame.cell(feature), allowed, frame.place.author()) { return false }
   }
 
-  if slot.character is some(name) and frame.first_mention is some(first) {
-    model = @model
-    if not model.characters[name].kept.all(feature => @join(frame, first, feature)) { return false }
+  if slot.character is some(name) {
+    if not @has_timing(edit frame, name, slot.timing) { return false }
+    if frame.first_mention is some(first) {
+      kept = model.characters[name].kept
+      if not kept.all(feature => @join(edit frame, first, feature)) { return false }
+    }
   }
 
   for link in slot.links {
     partner = match link.partner {
-      :rule => frame.place.parent else panic("the first slot has no links")
+      :rule => frame.place.author()
       :group(_) => @last_in_group(frame.place, link) else continue
-      :character(name) => @introductions.get(name) else return false
+      :character(name) => {
+        if not @has_timing(edit frame, name, :known) { return false }
+        @introductions[name]
+      }
     }
 
-    if not @join(frame, partner, link.feature) { return false }
+    if not @join(edit frame, partner, link.feature) { return false }
   }
 
   true
 }
 
-fn Search.join(edit self, frame: Frame, partner: Int, feature: Str) -> Bool {
-  @cells.join(frame.cell(feature), @frames[partner].cell(feature))
+// Returns whether a character is new or known, as a frame needs. If not, it records the cause.
+fn Search.has_timing(self, edit frame: Frame, name: Str, timing: Timing) -> Bool {
+  introduction = @introductions.get(name)
+  if timing.allows(introduction is not none) { return true }
+  frame.causes.add(match introduction {
+    some(at) => :choice(@frames[at].place.author())
+    none => :absence(name)
+  })
+
+  false
+}
+
+// Makes a frame agree with an earlier one. If it can't, this records the causes and returns false.
+fn Search.join(edit self, edit frame: Frame, partner: Int, feature: Str) -> Bool {
+  other_cell = @frames[partner].cell(feature)
+  if @cells.join(frame.cell(feature), other_cell, frame.place.author()) { return true }
+  for culprit in @cells.culprits(other_cell) { frame.causes.add(:choice(culprit)) }
+  false
 }
 
 // Returns the frame of the template's nearest earlier slot that has the same link.
@@ -182,10 +222,16 @@ fn Search.choose(edit self, edit rng: Rng) -> Bool {
   while @frames[last].next_form(edit rng) is some(form) {
     if @steps >= @limits.max_steps { fail ExpandError.too_many_steps }
     @steps += 1
-    if @rival_of(@frames[last]) is not none { continue }
+    rival = @rival_of(@frames[last])
     edit frame = @frames[last]
+    if not frame.failed_tags.is_empty() and frame.failed_tags.has(form.tag_list()) { continue }
+    if rival is some(at) {
+      frame.causes.add(:word(at))
+      continue
+    }
+
     @cells.undo_to(frame.before_choice)
-    if form.tags.all((feature, allowed) => @cells.narrow(frame.cell(feature), allowed)) {
+    if form.tags.all((feature, allowed) => @cells.narrow(frame.cell(feature), allowed, last)) {
       frame.form = form
       return true
     }
@@ -194,13 +240,14 @@ fn Search.choose(edit self, edit rng: Rng) -> Bool {
   false
 }
 
-// If a frame would give its character the word of another from the same list, returns that one.
-fn Search.rival_of(self, frame: Frame) -> Text? {
+// If a frame would give its character the word of another from the same list, returns the frame
+// that introduced that one.
+fn Search.rival_of(self, frame: Frame) -> Int? {
   name = try frame.introduces()
   for other_name, at in @introductions {
     other = @frames[at]
     is_rival = other_name != name and other.place.slot.source == frame.place.slot.source
-    if is_rival and other.headword() == frame.headword() { return other_name }
+    if is_rival and other.headword() == frame.headword() { return at }
   }
 
   none
@@ -215,20 +262,71 @@ fn Frame.next_form(edit self, edit rng: Rng) -> read Form? {
   }
 }
 
-// Abandons the last frame, which has nothing left to try.
+// Abandons the last frame, which has nothing left to try, and those before it as far as the latest
+// one that had a part in its failure.
 fn Search.back_up(edit self) {
+  @note_dead_end()
+  causes = @causes_of_failure()
+  @abandon_last()
+  while not @frames.is_empty() {
+    last = @frames.size - 1
+    edit frame = @frames[last]
+    if frame.take_blame(last, causes) { return }
+    @abandon_last()
+  }
+
+  if causes.has(:depth_limit) { fail ExpandError.too_deep }
+  fail ExpandError.nothing_fits(@dead_end)
+}
+
+fn Search.note_dead_end(edit self) {
+  last = @frames.size - 1
+  frame = @frames[last]
+  if frame.form is not none or last <= @dead_end_at { return }
+  template = frame.place.parent.map(parent => copy @frames[parent].line())
+  @dead_end = DeadEnd { source: frame.place.slot.source, template }
+  @dead_end_at = last
+}
+
+// Returns why nothing fitted the last frame: the causes that it has collected, the template that
+// put it there, and whatever narrowed its cells before it was filled.
+fn Search.causes_of_failure(edit self) -> Set<Cause> {
+  edit frame = @frames[@frames.size - 1]
+  var causes = replace(edit frame.causes, Set())
+  causes.add(:choice(frame.place.author()))
+  @cells.undo_to(frame.before_choice)
+  for cell in frame.first_cell..@cells.count() {
+    for culprit in @cells.culprits(cell) { causes.add(:choice(culprit)) }
+  }
+
+  causes
+}
+
+// Returns whether another choice in this frame, which is at `at`, could avoid a later failure. If
+// so, the frame takes on that failure's causes, for when it runs out of choices itself.
+fn Frame.take_blame(edit self, at: Int, causes: Set<Cause>) -> Bool {
+  is_about_word = causes.has(:word(at))
+  is_involved = is_about_word
+    or causes.has(:choice(at))
+    or @source.may_mention.any(name => causes.has(:absence(name)))
+  if not is_involved { return false }
+
+  if @source.is_word_list and not is_about_word and @form is some(form) {
+    @failed_tags.add(form.tag_list())
+  }
+
+  for cause in causes {
+    if cause != :choice(at) and cause != :word(at) { @causes.add(cause) }
+  }
+
+  true
+}
+
+// Forgets all that came of the last frame.
+fn Search.abandon_last(edit self) {
   frame = @frames.pop() else panic("there's a frame to abandon")
   @cells.undo_to(frame.before_slot)
   if frame.introduces() is some(name) { _ = @introductions.swap_remove(name) }
-  if frame.form is none and @frames.size > @dead_end_at {
-    template = frame.place.parent.map(parent => copy @frames[parent].line())
-    @dead_end = DeadEnd { source: frame.place.slot.source, template }
-    @dead_end_at = @frames.size
-  }
-
-  if @frames.is_empty() {
-    fail if @was_too_deep { ExpandError.too_deep } else { ExpandError.nothing_fits(@dead_end) }
-  }
 }
 
 // Enters the first empty slot in reading order, or returns false if the expansion is complete.
@@ -252,10 +350,10 @@ fn Search.enter_next_slot(edit self) -> Bool {
 // value that's still possible.
 fn Search.finish(edit self, edit rng: Rng) -> List<Choice> {
   var choices = List<Choice>()
-  for frame in @frames {
+  for at, frame in @frames {
     var features = Map<Text, Text>()
     for position, feature in frame.source.features {
-      features[feature] = @cells.settle(frame.first_cell + position, edit rng)
+      features[feature] = @cells.settle(frame.first_cell + position, at, edit rng)
     }
 
     slot = frame.place.slot
