@@ -266,3 +266,22 @@ test "it backs up to a rule that could only introduce a character through other 
   rules = "{court}\nrule outer\n  \{}\n  \{inner}\nrule inner\n  \{the_hero}, \{}"
   expect texts_of(rules, `{outer}{known hero neuter}`) == ["a ghost, ghost"]
 }
+
+test "a capital in a slot capitalizes the first word that fills it" {
+  (word, capitalized) = each(
+    ("old king", "Old king"),
+    ("été", "Été"),
+    ("«¿qué?»", "«¿Qué?»"),
+    ("3rd", "3rd"),
+    ("...", "..."),
+    ("", ""),
+  )
+
+  declarations = "words écho\n  \{}{word}\nrule outer\n  \{écho}"
+  expect texts_of(declarations, `a {Écho} b {Outer} c {écho}`)
+    == ["a {capitalized} b {capitalized} c {word}"]
+}
+
+test "a capital doesn't change a character" {
+  expect texts_of(court, `{new Hero feminine}! {The_hero}? {hero}.`) == ["Queen! The queen? queen."]
+}

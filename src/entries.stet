@@ -31,7 +31,13 @@ pub fn template_form(model: Model, rule: Str, line: Str) -> Form {
   var slots = List<Slot>()
   for written in template.slots {
     source = source_of(model, written)
-    var slot = Slot { source, timing: written.timing, tags: read_tags(model, source, written.tags) }
+    var slot = Slot {
+      source,
+      timing: written.timing,
+      is_capitalized: written.is_capitalized,
+      tags: read_tags(model, source, written.tags),
+    }
+
     if model.characters.has(written.name) {
       slot.character = written.name
     } else if written.timing != :whenever {

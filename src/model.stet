@@ -46,6 +46,7 @@ pub data Slot {
   // The character that this slot mentions, if it does.
   character: Text? = none,
   timing: Timing = :whenever,
+  is_capitalized: Bool = false,
   tags: Tags = Map(),
   links: List<Link> = [],
 }

@@ -129,6 +129,10 @@ fn declare_character(edit model: Model, section: Section) {
 // Word lists, rules and characters all go by name in a slot, so they can't share one.
 fn check_new_name(model: Model, name: Str) {
   if reserved_names.has(name) { fail mistake("the name '{name}' is reserved") }
+  if syntax.without_capital(name) != name {
+    fail mistake("'{name}' can't start with a capital, since in a slot that asks for one")
+  }
+
   if model.sources.has(name) or model.characters.has(name) {
     fail mistake("'{name}' is declared twice")
   }

@@ -160,5 +160,6 @@ test character_complaint {
   "pet: line"               => "'line' is a rule, and not a word list"
   "pet: verb except gender" => "'verb' has no feature 'gender'"
   "noun: noun"              => "'noun' is declared twice"
+  "Pet: noun"               => "'Pet' can't start with a capital, since in a slot that asks for one"
   "self: noun"              => "the name 'self' is reserved"
 }

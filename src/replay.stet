@@ -1,4 +1,5 @@
 // Builds the text from a list of choices, and refuses any list that the grammar doesn't allow.
+import unicode
 import ./model { Entry, Form, Link, Model, Slot, Source, Tags }
 
 // What filled one slot. It holds names and not positions, so it still means the same after words
@@ -163,21 +164,34 @@ fn check_links(fills: [Fill], characters: Map<Text, Character>) fails ReplayErro
   }
 }
 
-// A form whose text has been written as far as its slot at `next_slot`.
-data Unfinished { form: read Form, next_slot: Int = 0 }
+// A choice whose text begins at `start`, and has been written as far as its slot at `next_slot`.
+data Unfinished { fill: read Fill, start: Size, next_slot: Int = 0 }
 
 fn join_text(fills: [Fill]) -> Text {
   var text = "", unfinished = List<Unfinished>()
   for fill in fills {
+    unfinished.push(Unfinished { fill, start: text.size })
     text.add(fill.form.texts[0])
-    unfinished.push(Unfinished { form: fill.form })
-    while unfinished.last() is some(inner) and inner.next_slot == inner.form.slots.size {
+    while unfinished.last() is some(inner) and inner.next_slot == inner.fill.form.slots.size {
+      if inner.fill.slot.is_capitalized { capitalize(edit text, inner.start) }
       _ = unfinished.pop()
       edit outer = unfinished.last() else break
       outer.next_slot += 1
-      text.add(outer.form.texts[outer.next_slot])
+      text.add(outer.fill.form.texts[outer.next_slot])
     }
   }
 
   text
+}
+
+// Capitalizes the first word from `start` on, which may come after a quotation mark or a "¿".
+fn capitalize(edit text: Text, start: Size) {
+  (_, word) = unicode.split_prefix_where(text[start..], c => {
+    not unicode.is_letter(c) and not unicode.is_digit(c)
+  })
+
+  (first, size) = word.decode_char(0) else return
+  capitalized = "{unicode.title_char(first)}{word[size..]}"
+  text.truncate(text.size - word.size)
+  text.add(capitalized)
 }

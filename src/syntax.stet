@@ -1,5 +1,6 @@
 // Takes the lines of a grammar apart, without looking up any of the names in them.
 import scan
+import unicode
 import ./model { Timing }
 
 // Something wrong with one line. The reader adds the line's number.
@@ -10,7 +11,9 @@ pub data WrittenForm { text: Text, tags: List<Str> }
 pub data WrittenTemplate { tags: List<Str>, texts: List<Text>, slots: List<WrittenSlot> }
 
 pub data WrittenSlot {
-  name: Str,
+  // Its first letter is in lower case, however it was written.
+  name: Text,
+  is_capitalized: Bool,
   timing: Timing,
   tags: List<Str> = [],
   links: List<WrittenLink> = [],
@@ -97,8 +100,9 @@ fn slot(inside: Str) -> WrittenSlot {
   }
 
   if timing != :whenever { _ = parts.remove(0) }
-  name = parts.first() else fail mistake("a slot has no name")
-  var written = WrittenSlot { name, timing }
+  spelled = parts.first() else fail mistake("a slot has no name")
+  name = without_capital(spelled)
+  var written = WrittenSlot { name, is_capitalized: name != spelled, timing }
   for part in parts[1..] {
     if part.strip_prefix("~") is some(link) {
       (partner, feature) = link.cut('.')
@@ -110,6 +114,11 @@ fn slot(inside: Str) -> WrittenSlot {
   }
 
   written
+}
+
+pub fn without_capital(name: Str) -> Text {
+  (first, size) = name.decode_char(0) else return name
+  "{unicode.lower_char(first)}{name[size..]}"
 }
 
 // Reads "[a b]", if it comes next.
