@@ -7,6 +7,7 @@ import ./src/model { Model, Slot, Tags }
 import ./src/reader
 import ./src/replay
 import ./src/search
+import ./src/syntax
 
 // Says which line of a grammar is wrong, and why.
 pub type GrammarError = reader.GrammarError
@@ -26,6 +27,9 @@ pub type Grammar { model: Model }
 pub fn parse(text: Str) -> Grammar fails GrammarError {
   Grammar { model: reader.read_grammar(text) }
 }
+
+// Writes any text, such as a player's name, so that a grammar reads it as it is.
+pub fn escape(text: Str) -> Text { syntax.escape(text) }
 
 // Expands the rule or word list with this name. `tags` asks for features, as in `["plural"]`.
 pub fn Grammar.expand(

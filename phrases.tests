@@ -1,3 +1,4 @@
+import json
 import random
 
 const french = `
@@ -284,4 +285,31 @@ test "a capital in a slot capitalizes the first word that fills it" {
 
 test "a capital doesn't change a character" {
   expect texts_of(court, `{new Hero feminine}! {The_hero}? {hero}.`) == ["Queen! The queen? queen."]
+}
+
+fn expect_to_survive_escaping(text: Str) {
+  escaped = escape(text)
+  grammar =
+    parse("words word\n  {escaped}\n  {escaped} []\nrule start\n  {escaped}\{word}{escaped}")
+  var rng = random.new(1)
+  for _ in 0..4 {
+    expect grammar.expand("start", edit rng).text == text.repeat(3)
+  }
+}
+
+test "escaped text comes out as it went in" (text: Text) { expect_to_survive_escaping(text) }
+
+test "so does any short run of awkward characters" {
+  awkward = " \t\r\n\u{b}\u{c}\u{feff}/\\\{}[]|n".char_list()
+  for first in awkward {
+    for second in awkward { expect_to_survive_escaping("{first}{second}") }
+  }
+}
+
+test "choices can be saved as JSON, and replayed after the grammar is read again" (seed: Int) {
+  var rng = random.new(seed)
+  written = "{court}\nrule start\n  \{The_hero} hid. \{Pronoun subject ~hero} saw \{rival}."
+  expansion = parse(written).expand("start", edit rng)
+  saved = json.encode(expansion.choices)
+  expect parse(written).replay(json.decode<List<Choice>>(saved)) == expansion
 }

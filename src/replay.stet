@@ -1,4 +1,5 @@
 // Builds the text from a list of choices, and refuses any list that the grammar doesn't allow.
+import json { Json }
 import unicode
 import ./model { Entry, Form, Link, Model, Slot, Source, Tags }
 
@@ -14,6 +15,8 @@ pub data Choice {
   // The value of each of the source's features.
   features: Map<Text, Text> = Map(),
 }
+
+pub Choice is Json
 
 pub data Character {
   // The first form of its word.

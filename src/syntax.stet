@@ -154,6 +154,23 @@ fn escaped(after_backslash: Char?) -> Char {
   }
 }
 
+// Returns what `plain_text` reads as this text, wherever on a line it's put.
+pub fn escape(text: Str) -> Text {
+  var written = ""
+  if text.is_empty() or text[0].is_space() or text[0] == '/' { written.add(`{}`) }
+  for c in text.chars {
+    match c {
+      '\n' => written.add(`\n`)
+      '\r' => written.add(`\r`)
+      '\\' | '{' | '}' | '[' | ']' | '|' => written.add("\\{c}")
+      else => written.push_char(c)
+    }
+  }
+
+  if text.bytes.last() is some(last) and last.is_space() { written.add(`{}`) }
+  written
+}
+
 fn expect_end(input: scan.Scanner) {
   c = input.peek() else return
   if c is '}' | '[' | ']' | '|' { fail mistake("unexpected '{c}'. To print it, write \\{c}") }
