@@ -39,6 +39,9 @@ pub fn Grammar.expand(
   tags: [Str] = [],
   limits: Limits = Limits {},
 ) -> Expansion fails ExpandError {
+  // So whatever is claimed of a replay holds of every expansion too.
+  claim if succeeds { identical(@replay(result.choices), result) }
+
   choices = search.find_choices(@model, @first_slot(name, tags), limits, edit rng)
 
   // The result comes from the final choices alone, so an abandoned attempt can't show in it.

@@ -1,6 +1,7 @@
 // Builds the text from a list of choices, and refuses any list that the grammar doesn't allow.
 import json { Json }
 import unicode
+import ./promises
 import ./model { Entry, Form, Link, Model, Slot, Source, Tags }
 
 // What filled one slot. It holds names and not positions, so it still means the same after words
@@ -67,18 +68,39 @@ const first_slot = Slot { source: "" }
 const no_parent = -1
 
 pub fn replay(model: Model, choices: [Choice]) -> Expansion fails ReplayError {
+  claim if succeeds { identical(result.choices, choices) }
+  claim if succeeds {
+    spec fills = match_slots(model, choices)
+    promises.describe(fills, model, choices)
+      and promises.tags_are_met(fills)
+      and promises.groups_agree(fills)
+      and promises.partners_agree(fills, result.characters)
+  }
+
+  claim if succeeds { promises.characters_stay(model, choices, result.characters) }
+  claim if succeeds { promises.all_are_mentioned(choices, result.characters) }
+
   fills = match_slots(model, choices)
-  characters = gather_characters(model, fills)
-  check_links(fills, characters)
+  characters = gather_characters(model, choices, fills)
+  check_partners(fills, characters)
+  check_groups(fills)
   Expansion { text: join_text(fills), choices: copy choices, characters }
 }
 
 // Works out which slot each choice fills.
 pub fn match_slots(model: Model, choices: [Choice]) -> List<Fill> fails ReplayError {
+  claim if succeeds { promises.describe(result, model, choices) }
+  claim if succeeds { promises.tags_are_met(result) }
+
   // The slots that are still empty, each with its parent. The last is the next in reading order.
   var empty_slots: List<(read Slot, Int)> = [(first_slot, no_parent)]
   var fills = List<Fill>()
   for at, choice in choices {
+    invariant promises.describe(fills, model, choices[..at])
+    invariant promises.tags_are_met(fills)
+    invariant if at == 0 { empty_slots.size == 1 }
+    invariant every empty in empty_slots { at == 0 or promises.has_slot(fills, empty.1, empty.0) }
+
     (slot, parent) = empty_slots.pop() else fail ReplayError { at, reason: :left_over }
     if (at > 0 and choice.source != slot.source) or choice.character != slot.character {
       fail ReplayError { at, reason: :wrong_source }
@@ -118,51 +140,108 @@ fn allows(tags: Tags, features: Map<Text, Text>) -> Bool {
 }
 
 // Remembers each character at its first mention, and checks its later ones against that.
-fn gather_characters(model: Model, fills: [Fill]) -> Map<Text, Character> fails ReplayError {
+fn gather_characters(model: Model, choices: [Choice], fills: [Fill]) -> Map<Text, Character>
+    fails ReplayError {
+  claim if succeeds { promises.characters_stay(model, choices, result) }
+  claim if succeeds { promises.all_are_mentioned(choices, result) }
+
   var characters = Map<Text, Character>(), taken_words = Set<(Str, Str)>()
-  for at, fill in fills {
-    choice = fill.choice
+  for at, choice in choices {
+    invariant promises.characters_stay(model, choices[..at], characters)
+    invariant promises.all_are_mentioned(choices[..at], characters)
+
+    fill = fills[at]
     name = choice.character else continue
     if not fill.slot.timing.allows(characters.has(name)) {
       fail ReplayError { at, reason: :bad_timing }
     }
 
+    kept = model.characters[name].kept
     if characters.get(name) is some(known) {
-      is_same = choice.line == fills[known.introduced_at].choice.line
-        and known.features.all((feature, value) => choice.features.get(feature) == value)
+      first = choices[known.introduced_at]
+      is_same = choice.source == first.source
+        and choice.line == first.line
+        and kept.all(feature => choice.features[feature] == known.features[feature])
       if not is_same { fail ReplayError { at, reason: :changed_character } }
     } else {
       word = fill.entry.headword()
       if taken_words.has((choice.source, word)) { fail ReplayError { at, reason: :word_taken } }
       taken_words.add((choice.source, word))
-      features = choice.features.filter((feature, _) => model.characters[name].kept.has(feature))
-      characters[name] = Character { word, features, introduced_at: at }
+      characters[name] = Character {
+        word,
+        features: kept_features(choice, kept),
+        introduced_at: at,
+      }
     }
   }
 
   characters
 }
 
-// One feature of one group, in one use of a template.
-data Group { parent: Int, name: Str, feature: Str }
+fn kept_features(choice: Choice, kept: [Text]) -> Map<Text, Text> {
+  claim every feature in kept { promises.agree(choice.features, result, feature) }
 
-fn check_links(fills: [Fill], characters: Map<Text, Character>) fails ReplayError {
-  var agreed = Map<Group, Str>()
+  var features = Map<Text, Text>()
+  for at, feature in kept {
+    invariant every done in kept[..at] { promises.agree(choice.features, features, done) }
+
+    features[feature] = choice.features[feature]
+  }
+
+  features
+}
+
+// Checks the links to a rule or to a character.
+fn check_partners(fills: [Fill], characters: Map<Text, Character>) fails ReplayError {
+  claim succeeds == promises.partners_agree(fills, characters)
+
   for at, fill in fills {
-    for link in fill.slot.links {
-      value = fill.choice.features[link.feature]
-      expected: Str = match link.partner {
-        :rule => fills[fill.parent].choice.features[link.feature]
-        :group(name) => {
-          agreed.get_or_insert(Group { parent: fill.parent, name, feature: link.feature }, value)
-        }
-        :character(name) => match characters.get(name) {
-          some(character) if character.introduced_at < at => character.features[link.feature]
-          else => fail ReplayError { at, reason: :bad_timing }
-        }
+    invariant every done in 0..at {
+      every link in fills[done].slot.links {
+        promises.partner_agrees(fills, characters, done, link)
       }
+    }
 
-      if value != expected { fail ReplayError { at, reason: :disagrees } }
+    for link in fill.slot.links {
+      if objection(fills, characters, at, link) is some(reason) { fail ReplayError { at, reason } }
+    }
+  }
+}
+
+fn objection(fills: [Fill], characters: Map<Text, Character>, at: Int, link: Link) -> Reason? {
+  claim (result is none) == promises.partner_agrees(fills, characters, at, link)
+
+  fill = fills[at]
+  expected = match link.partner {
+    :group(_) => return none
+    :rule => fills[fill.parent].choice.features[link.feature]
+    :character(name) => match characters.get(name) {
+      some(character) if character.introduced_at < at => character.features[link.feature]
+      else => return :bad_timing
+    }
+  }
+
+  if fill.choice.features[link.feature] == expected { none } else { :disagrees }
+}
+
+// Checks the links between the slots of a template.
+fn check_groups(fills: [Fill]) fails ReplayError {
+  claim if succeeds { promises.groups_agree(fills) }
+
+  // The value of each group's link, in each use of a template.
+  var agreed = Map<(Int, Link), Text>()
+  for at, fill in fills {
+    invariant every done in fills[..at] { promises.is_recorded(agreed, done, done.slot.links) }
+
+    for position, link in fill.slot.links {
+      invariant every done in fills[..at] { promises.is_recorded(agreed, done, done.slot.links) }
+      invariant promises.is_recorded(agreed, fill, fill.slot.links[..position])
+
+      if link.partner is not :group(_) { continue }
+      value = fill.choice.features[link.feature]
+      if agreed.get_or_insert((fill.parent, link), value) != value {
+        fail ReplayError { at, reason: :disagrees }
+      }
     }
   }
 }

@@ -1,0 +1,124 @@
+// The terms that the package's claims are written in. None of this is ever compiled.
+import ./model { Link, Model, Slot, Tags }
+import ./replay { Character, Choice, Fill }
+
+// The fills are the choices, in order. Each has a form of the entry that it names, and each but
+// the first is in a slot of an earlier choice's template.
+pub spec fn describe(fills: [Fill], model: Model, choices: [Choice]) -> Bool {
+  fills.size == choices.size and every at, fill in fills {
+    identical(fill.choice, choices[at])
+      and is_from(fill, model)
+      and (at == 0 or is_placed(fill, fills[..at]))
+  }
+}
+
+pub spec fn is_from(fill: Fill, model: Model) -> Bool {
+  model.sources.get(fill.choice.source) is some(source)
+    and source.position_of.get(fill.choice.line) is some(position)
+    and 0 <= position < source.entries.size
+    and identical(source.entries[position], fill.entry)
+    and any form in fill.entry.forms { identical(form, fill.form) }
+}
+
+pub spec fn is_placed(fill: Fill, earlier: [Fill]) -> Bool {
+  has_slot(earlier, fill.parent, fill.slot)
+    and fill.choice.source == fill.slot.source
+    and fill.choice.character == fill.slot.character
+}
+
+pub spec fn has_slot(fills: [Fill], at: Int, wanted: Slot) -> Bool {
+  0 <= at < fills.size and any slot in fills[at].form.slots { identical(slot, wanted) }
+}
+
+pub spec fn suits(choice: Choice, tags: Tags) -> Bool {
+  every feature, allowed in tags {
+    choice.features.get(feature) is some(value) and allowed.has(value)
+  }
+}
+
+// Each choice has features that both its form's tags and its slot's tags allow.
+pub spec fn tags_are_met(fills: [Fill]) -> Bool {
+  every fill in fills {
+    suits(fill.choice, fill.form.tags) and suits(fill.choice, fill.slot.tags)
+  }
+}
+
+// Both have a value for the feature, and it's the same one.
+pub spec fn agree(first: Map<Text, Text>, second: Map<Text, Text>, feature: Text) -> Bool {
+  first.has(feature) and first.get(feature) == second.get(feature)
+}
+
+// Two slots in the same use of a template agree if they're in the same group.
+pub spec fn groups_agree(fills: [Fill]) -> Bool {
+  every first in fills {
+    every second in fills {
+      every link in first.slot.links {
+        if link.partner is :group(_)
+            and first.parent == second.parent
+            and second.slot.links.has(link) {
+          agree(first.choice.features, second.choice.features, link.feature)
+        }
+      }
+    }
+  }
+}
+
+// `agreed` has the fill's value for each of these links that's to a group.
+pub spec fn is_recorded(agreed: Map<(Int, Link), Text>, fill: Fill, links: [Link]) -> Bool {
+  every link in links {
+    if link.partner is :group(_) {
+      fill.choice.features.has(link.feature)
+        and agreed.get((fill.parent, link)) == fill.choice.features.get(link.feature)
+    }
+  }
+}
+
+// A slot agrees with the rule or the character that it's linked to, which comes before it.
+pub spec fn partners_agree(fills: [Fill], characters: Map<Text, Character>) -> Bool {
+  every at, fill in fills {
+    every link in fill.slot.links { partner_agrees(fills, characters, at, link) }
+  }
+}
+
+pub spec fn partner_agrees(
+  fills: [Fill],
+  characters: Map<Text, Character>,
+  at: Int,
+  link: Link,
+) -> Bool {
+  fill = fills.get(at) else return false
+  match link.partner {
+    :rule => fills.get(fill.parent) is some(rule)
+      and agree(fill.choice.features, rule.choice.features, link.feature)
+    :character(name) => characters.get(name) is some(character)
+      and character.introduced_at < at
+      and agree(fill.choice.features, character.features, link.feature)
+    :group(_) => true
+  }
+}
+
+// Each mention of a character has the word that introduced it, and all the features that it keeps.
+pub spec fn characters_stay(
+  model: Model,
+  choices: [Choice],
+  characters: Map<Text, Character>,
+) -> Bool {
+  every at, choice in choices {
+    if choice.character is some(name) {
+      characters.get(name) is some(character)
+        and 0 <= character.introduced_at <= at
+        and choice.source == choices[character.introduced_at].source
+        and choice.line == choices[character.introduced_at].line
+        and model.characters.get(name) is some(role)
+        and every feature in role.kept { agree(choice.features, character.features, feature) }
+    }
+  }
+}
+
+// Nobody is remembered unless one of the choices mentions them.
+pub spec fn all_are_mentioned(choices: [Choice], characters: Map<Text, Character>) -> Bool {
+  every name, character in characters {
+    0 <= character.introduced_at < choices.size
+      and choices[character.introduced_at].character == name
+  }
+}
