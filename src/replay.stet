@@ -182,11 +182,7 @@ fn kept_features(choice: Choice, kept: [Text]) -> Map<Text, Text> {
   claim every feature in kept { promises.agree(choice.features, result, feature) }
 
   var features = Map<Text, Text>()
-  for at, feature in kept {
-    invariant every done in kept[..at] { promises.agree(choice.features, features, done) }
-
-    features[feature] = choice.features[feature]
-  }
+  for feature in kept { features[feature] = choice.features[feature] }
 
   features
 }
@@ -196,12 +192,6 @@ fn check_partners(fills: [Fill], characters: Map<Text, Character>) fails ReplayE
   claim succeeds == promises.partners_agree(fills, characters)
 
   for at, fill in fills {
-    invariant every done in 0..at {
-      every link in fills[done].slot.links {
-        promises.partner_agrees(fills, characters, done, link)
-      }
-    }
-
     for link in fill.slot.links {
       if objection(fills, characters, at, link) is some(reason) { fail ReplayError { at, reason } }
     }
@@ -231,8 +221,6 @@ fn check_groups(fills: [Fill]) fails ReplayError {
   // The value of each group's link, in each use of a template.
   var agreed = Map<(Int, Link), Text>()
   for at, fill in fills {
-    invariant every done in fills[..at] { promises.is_recorded(agreed, done, done.slot.links) }
-
     for position, link in fill.slot.links {
       invariant every done in fills[..at] { promises.is_recorded(agreed, done, done.slot.links) }
       invariant promises.is_recorded(agreed, fill, fill.slot.links[..position])
