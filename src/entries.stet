@@ -2,6 +2,8 @@
 import ./model { Form, Link, Model, Partner, Slot, Tags }
 import ./syntax { WrittenLink, WrittenSlot, WrittenTemplate, mistake }
 
+type LinkEnds = Map<(Text, Text), Int>
+
 pub fn word_forms(model: Model, source: Str, line: Str) -> List<Form> {
   word = syntax.word(line)
   shared_tags = read_tags(model, source, word.tags)
@@ -28,6 +30,7 @@ pub fn word_forms(model: Model, source: Str, line: Str) -> List<Form> {
 
 pub fn template_form(model: Model, rule: Str, line: Str) -> Form {
   template = syntax.template(line)
+  ends = count_link_ends(model, template)
   var slots = List<Slot>()
   for written in template.slots {
     source = source_of(model, written)
@@ -45,8 +48,7 @@ pub fn template_form(model: Model, rule: Str, line: Str) -> Form {
     }
 
     for link in written.links {
-      offered = partner_features(model, rule, template, link, slots.size)
-      slot.links.append(read_link(model, source, link, offered))
+      slot.links.append(read_link(model, rule, ends, source, link))
     }
 
     slots.push(slot)
@@ -61,26 +63,20 @@ fn source_of(model: Model, slot: WrittenSlot) -> Text {
   slot.name
 }
 
-// Returns the features that the far end of a link has. The link is in the slot at `position`.
-fn partner_features(
-  model: Model,
-  rule: Str,
-  template: WrittenTemplate,
-  link: WrittenLink,
-  position: Int,
-) -> List<Text> {
-  if link.name == "self" { return model.sources[rule].features }
-  if model.characters.get(link.name) is some(role) { return role.kept }
-
-  var offered = List<Text>()
-  for at, other in template.slots {
-    for far_end in other.links {
-      if at == position or far_end.name != link.name { continue }
-      offered.append(covered(far_end, model.sources[source_of(model, other)].features))
+// Counts a template's slots for each pair of a link's name and a feature that the link covers.
+fn count_link_ends(model: Model, template: WrittenTemplate) -> LinkEnds {
+  var counts = LinkEnds()
+  for slot in template.slots {
+    features = model.sources[source_of(model, slot)].features
+    var ends = Set<(Text, Text)>()
+    for link in slot.links {
+      for feature in covered(link, features) { ends.add((link.name, feature)) }
     }
+
+    for end in ends { counts.increment(end) }
   }
 
-  offered
+  counts
 }
 
 // Returns those of a slot's features that a link covers.
@@ -88,19 +84,29 @@ fn covered(link: WrittenLink, features: [Text]) -> List<Text> {
   features.filter(feature => link.feature is none or link.feature == some(feature[..]))
 }
 
-// Returns a Link for each feature that both ends have.
-fn read_link(model: Model, source: Str, link: WrittenLink, offered: [Text]) -> List<Link> {
-  features = covered(link, model.sources[source].features).filter(each => offered.has(each))
-
-  // This is nearly always a misspelled name, which would silently let the words disagree.
-  if features.is_empty() {
-    fail mistake("'{source}' shares no feature with anything that '~{link.name}' links it to")
-  }
-
+// Returns a Link for each feature that a slot for `source` shares with the link's far end.
+fn read_link(
+  model: Model,
+  rule: Str,
+  ends: LinkEnds,
+  source: Str,
+  link: WrittenLink,
+) -> List<Link> {
   partner: Partner = match link.name {
     "self" => :rule
     name if model.characters.has(name) => :character(name)
     name => :group(name)
+  }
+
+  features = covered(link, model.sources[source].features).filter(feature => match partner {
+    :rule => model.sources[rule].features.has(feature)
+    :character(name) => model.characters[name].kept.has(feature)
+    :group(name) => ends[(name, feature)] > 1
+  })
+
+  // This is nearly always a misspelled name, which would silently let the words disagree.
+  if features.is_empty() {
+    fail mistake("'{source}' shares no feature with anything that '~{link.name}' links it to")
   }
 
   features.map(feature => Link { feature, partner })

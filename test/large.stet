@@ -1,0 +1,75 @@
+// Runs the package on large and awkward grammars, and prints how long each takes.
+import phrases { ExpandError, Limits }
+import random
+
+const number = "feature number: singular plural\n"
+
+fn numbered_lines(count: Size, line: fn(Int) -> Text) -> Text {
+  List.filled_by(count, n => "  {line(n)}\n").join("")
+}
+
+// Expands the rule named "start", and returns its text or the reason that there's none.
+fn outcome(title: Str, written: Str, limits: Limits = Limits {}) -> Text {
+  began = Clock.monotonic()
+  grammar = phrases.parse(written)
+  var rng = random.new(1)
+  text = grammar.expand("start", edit rng, limits: limits).text catch e { "{e}" }
+  Console.print("{title}: {(Clock.monotonic() - began).ms()} ms")
+  text
+}
+
+fn only_one_word_fits() -> Bool {
+  words = numbered_lines(200_000, n => "w{n} [singular]")
+  written = "{number}words noun: number\n{words}  scissors [plural]\n"
+    + "words are: number\n  are [plural]\nrule start\n  \{noun ~a} \{are ~a}"
+  outcome("one word in 200,000", written) == "scissors are"
+}
+
+fn one_character_in_a_long_story() -> Bool {
+  written =
+    "{number}words noun: number\n  sheep\nwords is: number\n  is [singular] | are [plural]\n"
+      + "character hero: noun\nrule line\n  \{hero} \{is ~hero}.\n"
+      + "rule start\n  {`{line}`.repeat(100_000)}\{hero plural}"
+  outcome("100,000 sentences", written) == "sheep are.".repeat(100_000) + "sheep"
+}
+
+fn many_characters() -> Bool {
+  cast = List.filled_by(5000, n => "character c{n}: noun\n").join("")
+  mentions = List.filled_by(5000, n => "\{c{n}} ").join("")
+  written = "words noun\n{numbered_lines(5000, n => "w{n}")}{cast}rule start\n  {mentions}"
+  Set.of(outcome("5,000 characters", written).words().list()).size == 5000
+}
+
+fn one_wide_group() -> Bool {
+  written = "{number}words is: number\n  1 [singular] | 2 [plural]\n"
+    + "rule start\n  {`{is ~a}`.repeat(20_000)}\{is plural ~a}"
+  outcome("20,000 slots in a group", written) == "2".repeat(20_001)
+}
+
+fn deep_rules() -> Bool {
+  rules = List.filled_by(50_000, n => "rule r{n}: number\n  \{r{n + 1} ~self}\n").join("")
+  written = "{number}{rules}words r50000: number\n  1 [singular] | 2 [plural]\n"
+    + "rule start\n  \{r0 ~a}\{r50000 plural ~a}"
+  outcome("50,000 rules deep", written, Limits { max_depth: 60_000 }) == "22"
+}
+
+fn runaway_growth() -> Bool {
+  rules = List.filled_by(30, n => "rule r{n}: number\n  \{r{n + 1} ~self}\{r{n + 1} ~self}\n")
+  written = "{number}{rules.join("")}words r30: number\n  x\nrule start\n  \{r0}"
+  outcome("a billion words", written) == "{ExpandError.too_many_steps}"
+}
+
+fn main() -> u8 {
+  results = [
+    only_one_word_fits(),
+    one_character_in_a_long_story(),
+    many_characters(),
+    one_wide_group(),
+    deep_rules(),
+    runaway_growth(),
+  ]
+
+  failed = results.find(false) else return 0
+  Log.line("case {failed + 1} gave the wrong result")
+  1
+}
