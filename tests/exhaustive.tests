@@ -1,7 +1,7 @@
 // Compares the package with an exhaustive search, on small random grammars. The search here is
 // written from README.md's rules. It tries every value of every feature, and shares no code with
 // the package.
-import phrases { ExpandError, Limits }
+import phrases { Choice, Limits }
 import random { Rng }
 
 // Every list and rule has two features, f0 and f1, and each of those has the values 0 and 1.
@@ -297,4 +297,32 @@ test "the same holds for a fixed sample, which has plenty of both outcomes" {
   }
 
   expect 400 < successes < 1600
+}
+
+// Changes one choice, or one of its features, to something else from the same grammar.
+fn tamper(edit choices: List<Choice>, edit rng: Rng) {
+  at = rng.below(choices.size)
+  other = copy choices[rng.below(choices.size)]
+  feature = rng.below(2)
+  match rng.below(4) {
+    0 => choices[at].line = other.line
+    1 => if at > 0 { choices[at] = other }
+    else => choices[at].features["f{feature}"] = "f{feature}v{rng.below(2)}"
+  }
+}
+
+test "choices that were tampered with are refused, unless the rules allow their text" (seed: Int) {
+  var rng = random.new(seed)
+  for _ in 0..10 {
+    sources = random_sources(edit rng)
+    grammar = phrases.parse(written_grammar(sources))
+    expansion = grammar.expand("s{list_count}", edit rng, limits: Limits { max_depth }) catch _ {
+      continue
+    }
+
+    var choices = copy expansion.choices
+    for _ in 0..=rng.below(3) { tamper(edit choices, edit rng) }
+    text = grammar.replay(choices).text catch _ { continue }
+    expect endings(sources, text, choices.size).any(state => state.offset == text.size)
+  }
 }
