@@ -12,3 +12,14 @@
 4. Replaying the recorded choices gives exactly the same text.
 5. I never get a form whose tags don't suit its slot. If a word has no suitable form, the expansion backs up.
 6. I'm told that nothing fits only if nothing does. If a limit got in the way, I'm told that instead.
+
+## Other rules
+- A list, rule or character can't be named `new`, `known` or `self`, or start with a capital. No name can contain a space or any of `\ { } [ ] | ~ . : ,`.
+- A link that shares no feature with anything is refused when the grammar is read, since it's probably a misspelling.
+- A feature that no form settles, such as the number of "sheep", is recorded with a random value from those still possible.
+- A word goes by its first form. That's a character's `word`, and two lines with the same first form count as one word when characters have to differ.
+- Characters from different lists may have the same word.
+- A capital goes on the first letter of the slot's text, after any punctuation. If a digit comes first, nothing changes.
+- `expand` starts from a rule or a word list, and not from a character.
+- A seed gives the same expansion only while the grammar is unchanged. To keep a text, save its choices.
+- `replay` has no limits, so it accepts choices that were made with any.
