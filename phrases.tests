@@ -94,6 +94,19 @@ test "it backs up to another template" {
   expect texts_of(tools, "\{is plural}\n  \{tool singular}") == ["hammer"]
 }
 
+test "a word isn't given up because another that shares some of its values failed" {
+  letters = `
+    feature letter: a b c
+    words pair: letter
+      ab [a b]
+      ac [a c]
+    words single: letter
+      c [c]
+    `
+
+  expect texts_of(letters, `{pair ~x} {single ~x}`) == ["ac c"]
+}
+
 test "when nothing fits, it names the slot" {
   template = `{tool plural ~a} {is ~a}`
   expect texts_of(tools, template) fails ExpandError.nothing_fits(DeadEnd {
@@ -161,6 +174,17 @@ test "a feature that a character's word leaves open is settled once" {
     == ["Sam he him", "Sam she her"]
 }
 
+test "a feature that nothing settles gets each possible value about as often" {
+  grammar = parse("{court}\nrule start\n  \{guest}")
+  var rng = random.new(1), counts = Map<Text, Int>()
+  for _ in 0..2000 {
+    counts.increment(grammar.expand("start", edit rng).characters["guest"].features["gender"])
+  }
+
+  expect counts.keys().sorted() == ["feminine", "masculine"]
+  expect counts.all((_, count) => 900 < count < 1100)
+}
+
 test "only a character's excepted features can vary" {
   expect texts_of(court, `{someone subject} {someone object}`) == ["he him", "she her"]
   expect texts_of(court, `{guest feminine} {guest masculine}`) fails ExpandError.nothing_fits(_)
@@ -170,6 +194,27 @@ test "two characters from one list are different words" {
   expect texts_of(court, `{hero feminine} {rival}`) == ["queen ghost", "queen king"]
   expect texts_of(court, `{hero} {rival feminine masculine} {hero feminine}`)
     == ["queen king queen"]
+}
+
+test "characters from different lists may have the same word" {
+  roses = `
+    words girl
+      Rose
+    words ship
+      Rose
+    character captain: girl
+    character vessel: ship
+    `
+
+  expect texts_of(roses, `{captain} of the {vessel}`) == ["Rose of the Rose"]
+}
+
+test "a character's word is its first form, whichever form is printed" {
+  grammar = parse("{tools}\ncharacter gift: tool\nrule start\n  \{Gift plural}")
+  var rng = random.new(1)
+  expansions = List.filled_by(50, _ => grammar.expand("start", edit rng))
+  expect Set.of(expansions.map(each => "{each.text}: {each.characters["gift"].word}"))
+    == Set.of(["Hammers: hammer", "Scissors: scissors"])
 }
 
 test "a slot can't agree with a character who hasn't appeared" {

@@ -6,6 +6,7 @@ const shop = `
   words noun: number
     cat [singular] | cats [plural]
     scissors [plural]
+    cat [singular] | kittens [plural]
   words verb: number
     costs [singular] | cost [plural]
 
@@ -87,13 +88,16 @@ fn mention(name: Str, choice: Choice) -> Choice { Choice { ..choice, character: 
 test "choices that break a character's rules are refused" {
   pet = mention("pet", cat("plural"))
   scissors = numbered("noun", "scissors [plural]", "plural")
+  kittens = numbered("noun", "cat [singular] | kittens [plural]", "plural")
   expect with_characters(`{pet} {pet} {noun ~pet}`, [pet, pet, scissors]) == "cats cats scissors"
 
   (template, second, reason) = each<(Str, Choice, Reason)>(
     (`{pet} {pet}`, mention("pet", scissors), :changed_character),
     (`{pet} {pet}`, mention("pet", cat("singular")), :changed_character),
+    (`{pet} {pet}`, mention("pet", kittens), :changed_character),
     (`{pet} {pet}`, cat("plural"), :wrong_source),
     (`{pet} {prey}`, mention("prey", cat("singular")), :word_taken),
+    (`{pet} {prey}`, mention("prey", kittens), :word_taken),
     (`{pet} {new pet}`, pet, :bad_timing),
     (`{pet} {known prey}`, mention("prey", scissors), :bad_timing),
     (`{pet} {noun ~prey}`, scissors, :bad_timing),
