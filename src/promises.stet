@@ -122,3 +122,42 @@ pub spec fn all_are_mentioned(choices: [Choice], characters: Map<Text, Character
       and choices[character.introduced_at].character == name
   }
 }
+
+// A character is remembered by its word's first form, with no features but those that it keeps.
+pub spec fn characters_are_described(
+  model: Model,
+  fills: [Fill],
+  characters: Map<Text, Character>,
+) -> Bool {
+  every name, character in characters {
+    fills.get(character.introduced_at) is some(fill)
+      and fill.entry.forms.first() is some(first_form)
+      and character.word == first_form.texts[0]
+      and model.characters.get(name) is some(role)
+      and every feature, _ in character.features { role.kept.has(feature) }
+  }
+}
+
+// Two characters from one list never have the same word.
+pub spec fn characters_differ(choices: [Choice], characters: Map<Text, Character>) -> Bool {
+  every name, character in characters {
+    every other_name, other in characters {
+      name == other_name
+        or character.word != other.word
+        or choices.get(character.introduced_at)?.source != choices.get(other.introduced_at)?.source
+    }
+  }
+}
+
+// A `new` slot is its character's first mention, and a `known` slot is a later one.
+pub spec fn timings_are_met(fills: [Fill], characters: Map<Text, Character>) -> Bool {
+  every at, fill in fills {
+    if fill.choice.character is some(name) {
+      characters.get(name) is some(character) and match fill.slot.timing {
+        :whenever => true
+        :new => character.introduced_at == at
+        :known => character.introduced_at < at
+      }
+    }
+  }
+}

@@ -75,10 +75,13 @@ pub fn replay(model: Model, choices: [Choice]) -> Expansion fails ReplayError {
       and promises.tags_are_met(fills)
       and promises.groups_agree(fills)
       and promises.partners_agree(fills, result.characters)
+      and promises.characters_are_described(model, fills, result.characters)
+      and promises.timings_are_met(fills, result.characters)
   }
 
   claim if succeeds { promises.characters_stay(model, choices, result.characters) }
   claim if succeeds { promises.all_are_mentioned(choices, result.characters) }
+  claim if succeeds { promises.characters_differ(choices, result.characters) }
 
   fills = match_slots(model, choices)
   characters = gather_characters(model, choices, fills)
@@ -142,13 +145,23 @@ fn allows(tags: Tags, features: Map<Text, Text>) -> Bool {
 // Remembers each character at its first mention, and checks its later ones against that.
 fn gather_characters(model: Model, choices: [Choice], fills: [Fill]) -> Map<Text, Character>
     fails ReplayError {
+  proved require promises.describe(fills, model, choices)
   claim if succeeds { promises.characters_stay(model, choices, result) }
   claim if succeeds { promises.all_are_mentioned(choices, result) }
+  claim if succeeds { promises.characters_are_described(model, fills, result) }
+  claim if succeeds { promises.characters_differ(choices, result) }
+  claim if succeeds { promises.timings_are_met(fills, result) }
 
   var characters = Map<Text, Character>(), taken_words = Set<(Str, Str)>()
   for at, choice in choices {
     invariant promises.characters_stay(model, choices[..at], characters)
     invariant promises.all_are_mentioned(choices[..at], characters)
+    invariant promises.characters_are_described(model, fills, characters)
+    invariant promises.characters_differ(choices, characters)
+    invariant promises.timings_are_met(fills[..at], characters)
+    invariant every _, character in characters {
+      taken_words.has((choices[character.introduced_at].source, character.word))
+    }
 
     fill = fills[at]
     name = choice.character else continue
@@ -180,6 +193,7 @@ fn gather_characters(model: Model, choices: [Choice], fills: [Fill]) -> Map<Text
 
 fn kept_features(choice: Choice, kept: [Text]) -> Map<Text, Text> {
   claim every feature in kept { promises.agree(choice.features, result, feature) }
+  claim every feature, _ in result { kept.has(feature) }
 
   var features = Map<Text, Text>()
   for feature in kept { features[feature] = choice.features[feature] }
