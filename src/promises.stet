@@ -30,6 +30,35 @@ pub spec fn has_slot(fills: [Fill], at: Int, wanted: Slot) -> Bool {
   0 <= at < fills.size and any slot in fills[at].form.slots { identical(slot, wanted) }
 }
 
+// Each slot of each chosen template is filled exactly once, in reading order: a template is
+// followed by all that's in its first slot, then all that's in its second, and so on. There's
+// nothing after the first choice's last slot.
+pub spec fn slots_are_filled_in_order(fills: [Fill]) -> Bool {
+  fills.size > 0 and end_of(fills, 0) == fills.size and every at, fill in fills {
+    every position, slot in fill.form.slots {
+      fills.get(after_slots(fills, at, position)) is some(inner)
+        and inner.parent == at
+        and identical(inner.slot, slot)
+    }
+  }
+}
+
+// The position that follows the fill at `at`, and everything in its first `count` slots.
+pub spec fn after_slots(fills: [Fill], at: Int, count: Int) -> Int {
+  decreases (max(fills.size - at, 0), count)
+  claim result > at
+
+  if count <= 0 or at >= fills.size { return at + 1 }
+  inner = after_slots(fills, at, count - 1)
+  after_slots(fills, inner, slot_count(fills, inner))
+}
+
+pub spec fn end_of(fills: [Fill], at: Int) -> Int { after_slots(fills, at, slot_count(fills, at)) }
+
+pub spec fn slot_count(fills: [Fill], at: Int) -> Int {
+  if 0 <= at < fills.size { fills[at].form.slots.size } else { 0 }
+}
+
 pub spec fn suits(choice: Choice, tags: Tags) -> Bool {
   every feature, allowed in tags {
     choice.features.get(feature) is some(value) and allowed.has(value)

@@ -1,6 +1,7 @@
 // Builds the text from a list of choices, and refuses any list that the grammar doesn't allow.
 import json { Json }
 import unicode
+import ./order
 import ./promises
 import ./model { Entry, Form, Link, Model, Slot, Source, Tags }
 
@@ -72,6 +73,7 @@ pub fn replay(model: Model, choices: [Choice]) -> Expansion fails ReplayError {
   claim if succeeds {
     spec fills = match_slots(model, choices)
     promises.describe(fills, model, choices)
+      and promises.slots_are_filled_in_order(fills)
       and promises.tags_are_met(fills)
       and promises.groups_agree(fills)
       and promises.partners_agree(fills, result.characters)
@@ -93,6 +95,7 @@ pub fn replay(model: Model, choices: [Choice]) -> Expansion fails ReplayError {
 // Works out which slot each choice fills.
 pub fn match_slots(model: Model, choices: [Choice]) -> List<Fill> fails ReplayError {
   claim if succeeds { promises.describe(result, model, choices) }
+  claim if succeeds { promises.slots_are_filled_in_order(result) }
   claim if succeeds { promises.tags_are_met(result) }
 
   // The slots that are still empty, each with its parent. The last is the next in reading order.
@@ -103,6 +106,11 @@ pub fn match_slots(model: Model, choices: [Choice]) -> List<Fill> fails ReplayEr
     invariant promises.tags_are_met(fills)
     invariant if at == 0 { empty_slots.size == 1 }
     invariant every empty in empty_slots { at == 0 or promises.has_slot(fills, empty.1, empty.0) }
+    invariant order.each_took_last(fills)
+    invariant empty_slots.size == order.empty_after(fills).size
+    invariant every depth, empty in empty_slots {
+      order.is_at(fills, order.empty_after(fills)[depth], empty.0, empty.1)
+    }
 
     (slot, parent) = empty_slots.pop() else fail ReplayError { at, reason: :left_over }
     if (at > 0 and choice.source != slot.source) or choice.character != slot.character {
@@ -117,6 +125,7 @@ pub fn match_slots(model: Model, choices: [Choice]) -> List<Fill> fails ReplayEr
   }
 
   if not empty_slots.is_empty() { fail ReplayError { at: choices.size, reason: :missing } }
+  proof order.is_reading_order(fills)
   fills
 }
 
