@@ -1,4 +1,5 @@
 // The terms that the package's claims are written in. None of this is ever compiled.
+import unicode
 import ./model { Link, Model, Slot, Tags }
 import ./replay { Character, Choice, Fill }
 
@@ -57,6 +58,43 @@ pub spec fn end_of(fills: [Fill], at: Int) -> Int { after_slots(fills, at, slot_
 
 pub spec fn slot_count(fills: [Fill], at: Int) -> Int {
   if 0 <= at < fills.size { fills[at].form.slots.size } else { 0 }
+}
+
+// What the fill at `at` reads as: its form, with the text of each slot in that slot's place.
+pub spec fn text_of(fills: [Fill], at: Int) -> [u8] {
+  as_asked(fills, at, text_up_to(fills, at, slot_count(fills, at)))
+}
+
+// A form's text as far as the end of what follows its first `count` slots.
+pub spec fn text_up_to(fills: [Fill], at: Int, count: Int) -> [u8] {
+  decreases (max(fills.size - at, 0), count)
+
+  fill = fills.get(at) else return []
+  if count <= 0 { return fill.form.texts[0].bytes }
+  if count > fill.form.slots.size { return [] }
+  inner = after_slots(fills, at, count - 1)
+  text_up_to(fills, at, count - 1)
+    + as_asked(fills, inner, text_up_to(fills, inner, slot_count(fills, inner)))
+    + fill.form.texts[count].bytes
+}
+
+// The text, with a capital if the slot of the fill at `at` asks for one.
+pub spec fn as_asked(fills: [Fill], at: Int, text: [u8]) -> [u8] {
+  if fills.get(at) is some(fill) and fill.slot.is_capitalized { capitalized(text) } else { text }
+}
+
+// The first letter or digit is put in title case, and all else is left as it is.
+pub spec fn capitalized(text: [u8]) -> [u8] {
+  decreases text.size
+
+  if text.size == 0 or not utf8_whole(text, 0) { return text }
+  size = utf8_width(text[0])
+  first = Char.of(u32(utf8_point(text, 0))) else return text
+  if unicode.is_letter(first) or unicode.is_digit(first) {
+    utf8_of(Int(unicode.title_char(first))) + text[size..]
+  } else {
+    text[..size] + capitalized(text[size..])
+  }
 }
 
 pub spec fn suits(choice: Choice, tags: Tags) -> Bool {

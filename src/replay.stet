@@ -74,6 +74,7 @@ pub fn replay(model: Model, choices: [Choice]) -> Expansion fails ReplayError {
     spec fills = match_slots(model, choices)
     promises.describe(fills, model, choices)
       and promises.slots_are_filled_in_order(fills)
+      and result.text.bytes == promises.text_of(fills, 0)
       and promises.tags_are_met(fills)
       and promises.groups_agree(fills)
       and promises.partners_agree(fills, result.characters)
@@ -257,34 +258,107 @@ fn check_groups(fills: [Fill]) fails ReplayError {
   }
 }
 
-// A choice whose text begins at `start`, and has been written as far as its slot at `next_slot`.
-data Unfinished { fill: read Fill, start: Size, next_slot: Int = 0 }
+// The fill at `at`, whose text begins at `start`, and has been written as far as its slot at
+// `next_slot`.
+data Unfinished { at: Int, start: Size, next_slot: Int = 0 }
 
 fn join_text(fills: [Fill]) -> Text {
+  proved require promises.slots_are_filled_in_order(fills)
+  claim result.bytes == promises.text_of(fills, 0)
+
   var text = "", unfinished = List<Unfinished>()
-  for fill in fills {
-    unfinished.push(Unfinished { fill, start: text.size })
+  for at, fill in fills {
+    invariant if at > 0 and unfinished.is_empty() {
+      is_finished(fills, text.bytes, at)
+    } else {
+      is_written(fills, unfinished, text.bytes, at) and awaits_slot(fills, unfinished)
+    }
+
+    spec before = unfinished
+    spec text_before = text.bytes
+    unfinished.push(Unfinished { at, start: text.size })
     text.add(fill.form.texts[0])
-    while unfinished.last() is some(inner) and inner.next_slot == inner.fill.form.slots.size {
-      if inner.fill.slot.is_capitalized { capitalize(edit text, inner.start) }
+    prove unfinished[..unfinished.size - 1] == before
+    prove text.bytes[..text_before.size] == text_before
+    while unfinished.last() is some(inner) and inner.next_slot == fills[inner.at].form.slots.size {
+      invariant is_written(fills, unfinished, text.bytes, at + 1) and not unfinished.is_empty()
+      decreases unfinished.size
+
+      spec outside = text.bytes[..inner.start]
+      spec inner_text = promises.text_of(fills, inner.at)
+      spec inner_at = inner.at
+      if fills[inner.at].slot.is_capitalized { capitalize(edit text, inner.start) }
+      prove text.bytes == outside + inner_text
       _ = unfinished.pop()
+      prove is_written(fills, unfinished, outside, inner_at) and awaits_slot(fills, unfinished)
+      prove at + 1 == promises.end_of(fills, inner_at)
+      spec below = unfinished[..max(unfinished.size - 1, 0)]
       edit outer = unfinished.last() else break
       outer.next_slot += 1
-      text.add(outer.fill.form.texts[outer.next_slot])
+      text.add(fills[outer.at].form.texts[outer.next_slot])
+      prove text.bytes[..outer.start] == outside[..outer.start]
+      prove text.bytes[outer.start..] == promises.text_up_to(fills, outer.at, outer.next_slot)
+      prove at + 1 == promises.after_slots(fills, outer.at, outer.next_slot)
+      prove unfinished[..unfinished.size - 1] == below
     }
+  }
+
+  prove if unfinished.last() is some(inner) {
+    promises.after_slots(fills, inner.at, inner.next_slot) < fills.size
+      and fills[inner.at].form.slots.get(inner.next_slot) is not none
   }
 
   text
 }
 
+// `text` is what the unfinished fills have so far, each inside the one before it, and the fill at
+// `next` is the first that hasn't been begun.
+spec fn is_written(fills: [Fill], unfinished: [Unfinished], text: [u8], next: Int) -> Bool {
+  inner = unfinished.last() else return text.size == 0 and next == 0
+  outer = unfinished[..unfinished.size - 1]
+  0 <= inner.at < fills.size
+    and 0 <= inner.next_slot <= promises.slot_count(fills, inner.at)
+    and inner.start <= text.size
+    and text[inner.start..] == promises.text_up_to(fills, inner.at, inner.next_slot)
+    and next == promises.after_slots(fills, inner.at, inner.next_slot)
+    and awaits_slot(fills, outer)
+    and is_written(fills, outer, text[..inner.start], inner.at)
+}
+
+spec fn awaits_slot(fills: [Fill], unfinished: [Unfinished]) -> Bool {
+  inner = unfinished.last() else return true
+  inner.next_slot < promises.slot_count(fills, inner.at)
+}
+
+spec fn is_finished(fills: [Fill], text: [u8], next: Int) -> Bool {
+  next == fills.size and text == promises.text_of(fills, 0)
+}
+
 // Capitalizes the first word from `start` on, which may come after a quotation mark or a "¿".
 fn capitalize(edit text: Text, start: Size) {
-  (_, word) = unicode.split_prefix_where(text[start..], c => {
-    not unicode.is_letter(c) and not unicode.is_digit(c)
-  })
+  proved require start <= text.size
+  claim text.bytes == (old text).bytes[..start] + promises.capitalized((old text).bytes[start..])
 
-  (first, size) = word.decode_char(0) else return
-  capitalized = "{unicode.title_char(first)}{word[size..]}"
-  text.truncate(text.size - word.size)
-  text.add(capitalized)
+  var at = start
+  while text.decode_char(at) is some((c, size)) {
+    invariant start <= at <= text.size
+    invariant promises.capitalized(text.bytes[start..])
+      == text.bytes[start..at] + promises.capitalized(text.bytes[at..])
+    decreases text.size - at
+
+    spec rest = text.bytes[at..]
+    prove utf8_whole(rest, 0) and size == utf8_width(rest[0])
+    prove Int(c) == utf8_point(rest, 0)
+    if unicode.is_letter(c) or unicode.is_digit(c) {
+      prove promises.capitalized(rest) == utf8_of(Int(unicode.title_char(c))) + rest[size..]
+      capitalized = "{unicode.title_char(c)}{text[at + size..]}"
+      prove capitalized.bytes == promises.capitalized(rest)
+      text.truncate(at)
+      text.add(capitalized)
+      return
+    }
+
+    prove promises.capitalized(rest) == rest[..size] + promises.capitalized(rest[size..])
+    at += size
+  }
 }
