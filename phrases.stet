@@ -4,6 +4,7 @@ pub module
 
 import random { Rng }
 import ./src/model { Model, Slot, Tags }
+import ./src/promises
 import ./src/reader
 import ./src/replay
 import ./src/search
@@ -41,8 +42,14 @@ pub fn Grammar.expand(
 ) -> Expansion fails ExpandError {
   // So whatever is claimed of a replay holds of every expansion too.
   claim if succeeds { identical(@replay(result.choices), result) }
+  claim if succeeds {
+    promises.is_what_was_asked(@model, result.choices, name, tags)
+  }
 
   choices = search.find_choices(@model, @first_slot(name, tags), limits, edit rng)
+
+  // A replay doesn't know what was asked for, so it can't check this.
+  if not @is_answer(choices[0], name, tags) { panic("the search didn't give what was asked for") }
 
   // The result comes from the final choices alone, so an abandoned attempt can't show in it.
   @replay(choices) catch e { panic("the search broke a rule of the grammar: {e}") }
@@ -60,7 +67,17 @@ fn Grammar.first_slot(self, name: Str, values: [Str]) -> Slot fails ExpandError 
   Slot { source: name, tags }
 }
 
+fn Grammar.is_answer(self, first: Choice, name: Str, tags: [Str]) -> Bool {
+  first.source == name and tags.all(tag => {
+    value = first.features[@model.feature_of[tag]]
+    tags.any(each => each == value)
+  })
+}
+
 // Rebuilds an expansion from its choices. It fails if the grammar doesn't allow them.
 pub fn Grammar.replay(self, choices: [Choice]) -> Expansion fails ReplayError {
+  // So the claims in src/replay.stet are about just what a caller gets.
+  claim if succeeds { identical(result, replay.replay(@model, choices)) }
+
   replay.replay(@model, choices)
 }

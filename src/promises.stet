@@ -110,6 +110,27 @@ pub spec fn tags_are_met(fills: [Fill]) -> Bool {
   }
 }
 
+// Each choice has a value of each of its source's features, and no more values than that.
+pub spec fn features_are_valid(model: Model, choices: [Choice]) -> Bool {
+  every choice in choices {
+    model.sources.get(choice.source) is some(source)
+      and choice.features.size == source.features.size
+      and every feature in source.features {
+        choice.features.get(feature) is some(value) and model.feature_of.get(value) == feature
+      }
+  }
+}
+
+// The first choice is from the list or rule that the caller named. If a tag is a value of some
+// feature, then that choice's value of the feature is one of the tags.
+pub spec fn is_what_was_asked(model: Model, choices: [Choice], name: Str, tags: [Str]) -> Bool {
+  choices.first() is some(first) and first.source == name and every tag in tags {
+    model.feature_of.get(tag) is some(feature)
+      and first.features.get(feature) is some(value)
+      and any allowed in tags { allowed == value }
+  }
+}
+
 // Both have a value for the feature, and it's the same one.
 pub spec fn agree(first: Map<Text, Text>, second: Map<Text, Text>, feature: Text) -> Bool {
   first.has(feature) and first.get(feature) == second.get(feature)

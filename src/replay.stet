@@ -82,6 +82,7 @@ pub fn replay(model: Model, choices: [Choice]) -> Expansion fails ReplayError {
       and promises.timings_are_met(fills, result.characters)
   }
 
+  claim if succeeds { promises.features_are_valid(model, choices) }
   claim if succeeds { promises.characters_stay(model, choices, result.characters) }
   claim if succeeds { promises.all_are_mentioned(choices, result.characters) }
   claim if succeeds { promises.characters_differ(choices, result.characters) }
@@ -98,6 +99,7 @@ pub fn match_slots(model: Model, choices: [Choice]) -> List<Fill> fails ReplayEr
   claim if succeeds { promises.describe(result, model, choices) }
   claim if succeeds { promises.slots_are_filled_in_order(result) }
   claim if succeeds { promises.tags_are_met(result) }
+  claim if succeeds { promises.features_are_valid(model, choices) }
 
   // The slots that are still empty, each with its parent. The last is the next in reading order.
   var empty_slots: List<(read Slot, Int)> = [(first_slot, no_parent)]
@@ -105,6 +107,7 @@ pub fn match_slots(model: Model, choices: [Choice]) -> List<Fill> fails ReplayEr
   for at, choice in choices {
     invariant promises.describe(fills, model, choices[..at])
     invariant promises.tags_are_met(fills)
+    invariant promises.features_are_valid(model, choices[..at])
     invariant if at == 0 { empty_slots.size == 1 }
     invariant every empty in empty_slots { at == 0 or promises.has_slot(fills, empty.1, empty.0) }
     invariant order.each_took_last(fills)
