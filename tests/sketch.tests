@@ -1,0 +1,233 @@
+// Small random grammars. A sketch is a grammar as plain data, which a test can reason about without
+// the package's reader, and which can be written out for the package to read.
+import random { Rng }
+
+// Features, sources, characters and groups all go by number. The first sources are word lists.
+pub const value_counts: List<Int> = [3, 2, 2]
+const list_count = 2
+const source_count = 5
+
+pub data Tag { feature: Int, value: Int }
+
+// A value for each feature that a source has.
+pub type Values = [Int?; 3]
+
+pub type Partner = rule | group(Int) | character(Int)
+
+// A link with no feature is a whole one, such as `~a`.
+pub data Link { partner: Partner, feature: Int? }
+
+pub data Slot { source: Int, character: Int?, prefix: Text, tags: List<Tag>, links: List<Link> }
+pub data Form { text: Text, tags: List<Tag>, slots: List<Slot> = [] }
+
+// `tags` are those at the start of the line.
+pub data Entry { tags: List<Tag>, forms: List<Form> }
+
+pub data Source { features: List<Int>, entries: List<Entry> = [] }
+pub data Role { source: Int, kept: List<Int> }
+
+// `start` and `start_tags` are what the caller asks for.
+pub data Sketch {
+  sources: List<Source>,
+  roles: List<Role> = [],
+  start: Int = list_count,
+  start_tags: List<Tag> = [],
+}
+
+// Returns every way to give values to a source's features.
+pub fn Source.all_values(self) -> List<Values> {
+  var found: List<Values> = [[none, none, none]]
+  for feature in @features {
+    found = found.flat_map(values => List.filled_by(value_counts[feature], value => {
+      var more = values
+      more[feature] = value
+      more
+    }))
+  }
+
+  found
+}
+
+// Two values of one feature mean either, and a feature that's left out means any.
+pub fn suits(tags: [Tag], values: Values) -> Bool {
+  tags.all(
+    tag => tags.any(each => each.feature == tag.feature and values[tag.feature] == each.value)
+  )
+}
+
+// Returns those of a slot's features that one of its links is about.
+pub fn Sketch.covered(self, slot: Slot, link: Link) -> List<Int> {
+  @sources[slot.source].features.filter(feature => link.feature is none or link.feature == feature)
+}
+
+pub fn random_sketch(edit rng: Rng) -> Sketch {
+  // In some grammars every source has the same features, and in others they share few.
+  density = [1.0, 0.7, 0.4][rng.below(3)]
+  features = rng.sample([0, 1, 2], 1 + rng.below(3))
+  var sketch = Sketch { sources: [] }
+  for _ in 0..source_count {
+    var own = features.filter(_ => rng.chance(density))
+    rng.shuffle(edit own)
+    sketch.sources.push(Source { features: own })
+  }
+
+  for _ in 0..3 {
+    source = rng.below(list_count)
+    kept = sketch.sources[source].features.filter(_ => rng.chance(0.75))
+    sketch.roles.push(Role { source, kept })
+  }
+
+  for source in 0..source_count {
+    sketch.sources[source].entries = List.filled_by(1 + rng.below(3), entry => {
+      if source < list_count {
+        random_word(edit rng, sketch.sources[source])
+      } else {
+        random_template(edit rng, sketch, source, "t{source}.{entry};")
+      }
+    })
+  }
+
+  if rng.chance(0.05) { sketch.start = 0 }
+  sketch.start_tags = random_tags(edit rng, sketch.sources[sketch.start].features, 0.2)
+  sketch
+}
+
+fn random_tags(edit rng: Rng, features: [Int], chance: F64) -> List<Tag> {
+  var tags = List<Tag>()
+  for feature in features {
+    if not rng.chance(chance) { continue }
+    for _ in 0..=rng.below(2) {
+      tags.push_unique(Tag { feature, value: rng.below(value_counts[feature]) })
+    }
+  }
+
+  rng.shuffle(edit tags)
+  tags
+}
+
+// There are few spellings, so words often share a form, within a list or between two.
+fn random_word(edit rng: Rng, list: Source) -> Entry {
+  var word = Entry { tags: random_tags(edit rng, list.features, 0.3), forms: [] }
+  values = list.all_values().filter(each => suits(word.tags, each))
+  form_count = 1 + rng.below(3)
+  for _ in 0..12 {
+    form = Form { text: "w{rng.below(6)};", tags: random_tags(edit rng, list.features, 0.6) }
+
+    // The reader refuses a form that suits nothing, or that can't be told from another.
+    suited = values.filter(each => suits(form.tags, each))
+    is_unclear = word.forms.any(other => {
+      other.text != form.text and suited.any(each => suits(other.tags, each))
+    })
+
+    if not suited.is_empty() and not is_unclear { word.forms.push(form) }
+    if word.forms.size == form_count { break }
+  }
+
+  if word.forms.is_empty() { word.forms.push(Form { text: "w0;", tags: [] }) }
+  word
+}
+
+fn random_template(edit rng: Rng, sketch: Sketch, rule: Int, label: Str) -> Entry {
+  drawn = List.filled_by(rng.below(5), _ => random_slot(edit rng, sketch))
+  var slots = copy drawn
+  for at, edit slot in slots {
+    // The reader refuses a link that links nothing.
+    slot.links.retain(link => sketch.covered(drawn[at], link).any(feature => match link.partner {
+      :rule => sketch.sources[rule].features.has(feature)
+      :character(character) => sketch.roles[character].kept.has(feature)
+      :group(_) => drawn.count(other => other.links.any(each => {
+        each.partner == link.partner and sketch.covered(other, each).has(feature)
+      })) > 1
+    }))
+  }
+
+  tags = random_tags(edit rng, sketch.sources[rule].features, 0.2)
+  Entry { tags, forms: [Form { text: label, tags: [], slots }] }
+}
+
+fn random_slot(edit rng: Rng, sketch: Sketch) -> Slot {
+  var slot = Slot {
+    source: rng.below(source_count),
+    character: none,
+    prefix: "",
+    tags: [],
+    links: [],
+  }
+
+  if rng.chance(0.35) {
+    character = rng.below(3)
+    slot.character = character
+    slot.source = sketch.roles[character].source
+    slot.prefix = ["", "", "", "", "new ", "known "][rng.below(6)]
+  }
+
+  features = sketch.sources[slot.source].features
+  slot.tags = random_tags(edit rng, features, 0.15)
+  for _ in 0..rng.below(4) {
+    partners: List<Partner> = [
+      :rule,
+      :rule,
+      :group(0),
+      :group(0),
+      :group(1),
+      :character(rng.below(3)),
+    ]
+    feature = if rng.chance(0.5) { rng.choice(features) } else { none }
+    slot.links.push(Link { partner: partners[rng.below(6)], feature })
+  }
+
+  slot
+}
+
+pub fn Tag.name(self) -> Text { "f{@feature}v{@value}" }
+
+fn written_tags(tags: [Tag]) -> Text { tags.map(tag => " {tag.name()}").join("") }
+
+fn written_features(features: [Int]) -> Text { features.map(feature => " f{feature}").join("") }
+
+fn Link.written(self) -> Text {
+  name = match @partner {
+    :rule => copy "self"
+    :group(group) => "g{group}"
+    :character(character) => "c{character}"
+  }
+
+  if @feature is some(feature) { " ~{name}.f{feature}" } else { " ~{name}" }
+}
+
+fn Slot.written(self) -> Text {
+  name = if @character is some(character) { "c{character}" } else { "s{@source}" }
+  "\{{@prefix}{name}{written_tags(@tags)}{@links.map(link => link.written()).join("")}}"
+}
+
+fn Form.written(self) -> Text {
+  text = @text + @slots.map(slot => slot.written()).join("")
+  if @tags.is_empty() { text } else { "{text} [{written_tags(@tags)}]" }
+}
+
+pub fn Entry.line(self) -> Text {
+  forms = @forms.map(form => form.written()).join(" | ")
+  if @tags.is_empty() { forms } else { "[{written_tags(@tags)}] {forms}" }
+}
+
+pub fn Sketch.written(self) -> Text {
+  var text = ""
+  for feature, count in value_counts {
+    values = List.filled_by(count, value => Tag { feature, value })
+    text.add("feature f{feature}:{written_tags(values)}\n")
+  }
+
+  for character, role in @roles {
+    varying = @sources[role.source].features.filter(feature => not role.kept.has(feature))
+    exception = if varying.is_empty() { "" } else { " except{written_features(varying)}" }
+    text.add("character c{character}: s{role.source}{exception}\n")
+  }
+
+  for at, source in @sources {
+    text.add("{if at < list_count { "words" } else { "rule" }} s{at}:")
+    text.add("{written_features(source.features)}\n")
+    for entry in source.entries { text.add("  {entry.line()}\n") }
+  }
+
+  text
+}
