@@ -1,21 +1,38 @@
 // Compares the package with an exhaustive search, on small random grammars. The search here is
 // written from README.md's rules. It tries every value of every feature, and shares no code with
 // the package.
-import phrases { Choice, Expansion, Grammar, Limits }
+import phrases { Character, Choice, Expansion, Grammar, Limits }
 import random { Rng }
 import ./sketch { Sketch, Slot, Tag, Values, random_sketch, suits, value_counts }
 
 const max_depth = 3
 
-// What's known part of the way through an expansion: the characters, and how much text there is.
-data Memory { entry: Int, kept_values: Values }
-data State { characters: [Memory?; 3] = [none, none, none], offset: Int = 0 }
-data Task { source: Int, only_entry: Int?, values: Values, state: State, depth: Int }
+// What's known part of the way through an expansion.
+data Memory { entry: Int, kept_values: Values, introduced_at: Int }
+data Pick { source: Int, character: Int?, entry: Int, values: Values }
 
-// If there's a `target`, only expansions that spell it are counted.
+data State {
+  characters: [Memory?; 3] = [none, none, none],
+  picks: List<Pick> = [],
+  text: Text = "",
+}
+
+data Task {
+  source: Int,
+  character: Int?,
+  only_entry: Int?,
+  values: Values,
+  state: State,
+  depth: Int,
+}
+
+// To learn whether there's any expansion, the search needn't keep picks or text, and is much
+// faster.
+type Goal = any_expansion | follow(List<Choice>)
+
 type Explorer {
   sketch: read Sketch,
-  target: Text?,
+  goal: Goal,
   max_depth: Int,
   known: Map<Task, Set<State>> = Map(),
 }
@@ -29,12 +46,18 @@ fn Explorer.outcomes(edit self, task: Task) -> Set<State> {
   var found = Set<State>()
   for at, entry in grammar.sources[task.source].entries {
     if task.only_entry is some(only) and at != only { continue }
+    pick = Pick { source: task.source, character: task.character, entry: at, values: task.values }
+    if @goal is :follow(choices)
+        and choices.get(task.state.picks.size) != choice_of(grammar, pick) {
+      continue
+    }
+
     for form in entry.forms {
       if not suits(entry.tags, task.values) or not suits(form.tags, task.values) { continue }
-      var state = task.state
-      if @target is some(text) {
-        if not text[state.offset..].starts_with(form.text) { continue }
-        state.offset += form.text.size
+      var state = copy task.state
+      if @goal is not :any_expansion {
+        state.picks.push(pick)
+        state.text.add(form.text)
       }
 
       found.add_all(@after_slots(form.slots, task, state))
@@ -63,13 +86,18 @@ fn Explorer.after_slots(edit self, slots: [Slot], rule: Task, start: State) -> S
         for (only_entry, before) in casting(grammar, slot, values, state) {
           task = Task {
             source: slot.source,
+            character: slot.character,
             only_entry,
             values,
             state: before,
             depth: rule.depth + 1,
           }
 
-          for after in @outcomes(task) { next.add((after, new_groups)) }
+          for after in @outcomes(task) {
+            var closed = copy after
+            if @goal is not :any_expansion { close_slot(edit closed.text, state.text.size, slot) }
+            next.add((closed, new_groups))
+          }
         }
       }
     }
@@ -78,6 +106,17 @@ fn Explorer.after_slots(edit self, slots: [Slot], rule: Task, start: State) -> S
   }
 
   Set.of(paths.map(((state, _)) => state))
+}
+
+// Finishes a slot whose text began at `start`.
+fn close_slot(edit text: Text, start: Size, slot: Slot) {
+  first = text.bytes[start..].find_where(byte => byte.is_letter() or byte.is_digit())
+  if slot.is_capitalized and first is some(offset) {
+    at = start + offset
+    text = "{text[..at]}{text[at..at + 1].upper_ascii()}{text[at + 1..]}"
+  }
+
+  text.add(slot.suffix)
 }
 
 // Returns the groups with a slot's values in them, or none if those break one of its links.
@@ -127,21 +166,71 @@ fn casting(grammar: Sketch, slot: Slot, values: Values, state: State) -> List<(I
     })
 
     if is_taken { continue }
-    var after = state
-    after.characters[character] = Memory { entry, kept_values }
+    var after = copy state
+    after.characters[character] = Memory { entry, kept_values, introduced_at: state.picks.size }
     options.push((entry, after))
   }
 
   options
 }
 
-fn endings(grammar: Sketch, tags: [Tag], target: Text?, depth: Int = max_depth) -> List<State> {
-  var explorer = Explorer { sketch: grammar, target, max_depth: depth }
+fn endings(grammar: Sketch, tags: [Tag], take goal: Goal, depth: Int) -> List<State> {
+  var explorer = Explorer { sketch: grammar, goal, max_depth: depth }
   suited = grammar.sources[grammar.start].all_values().filter(values => suits(tags, values))
   suited.flat_map(values => {
-    task = Task { source: grammar.start, only_entry: none, values, state: State {}, depth: 0 }
-    explorer.outcomes(task).keys()
+    explorer.outcomes(Task {
+      source: grammar.start,
+      character: none,
+      only_entry: none,
+      values,
+      state: State {},
+      depth: 0,
+    }).keys()
   })
+}
+
+fn named(values: Values) -> Map<Text, Text> {
+  var features = Map<Text, Text>()
+  for feature, each in values {
+    if each is some(value) { features["f{feature}"] = Tag { feature, value }.name() }
+  }
+
+  features
+}
+
+fn choice_of(grammar: Sketch, pick: Pick) -> Choice {
+  Choice {
+    source: "s{pick.source}",
+    character: pick.character.map(character => "c{character}"),
+    line: grammar.sources[pick.source].entries[pick.entry].line(),
+    features: named(pick.values),
+  }
+}
+
+fn expansion_of(grammar: Sketch, state: State) -> Expansion {
+  var characters = Map<Text, Character>()
+  for at, pick in state.picks {
+    character = pick.character else continue
+    memory = state.characters[character] else panic("a mention is remembered")
+    if memory.introduced_at != at { continue }
+    characters["c{character}"] = Character {
+      word: grammar.sources[pick.source].entries[memory.entry].forms[0].text,
+      features: named(memory.kept_values),
+      introduced_at: at,
+    }
+  }
+
+  Expansion {
+    text: state.text,
+    choices: state.picks.map(pick => choice_of(grammar, pick)),
+    characters,
+  }
+}
+
+// Returns the expansion that some choices make, or none if the rules don't allow them.
+fn judge(grammar: Sketch, tags: [Tag], choices: [Choice], depth: Int) -> Expansion? {
+  states = endings(grammar, tags, :follow(choices), depth)
+  expansion_of(grammar, try states.first_where(state => state.picks.size == choices.size))
 }
 
 fn expand(grammar: Grammar, drawn: Sketch, edit rng: Rng) -> Expansion {
@@ -158,21 +247,17 @@ fn compare(edit rng: Rng) -> Bool {
 
     // If the limit isn't blamed, then a higher one mustn't help.
     depth = if e is :too_deep { max_depth } else { max_depth + 2 }
-    expect endings(drawn, drawn.start_tags, none, depth).is_empty()
+    expect endings(drawn, drawn.start_tags, :any_expansion, depth).is_empty()
     return false
   }
 
-  expect endings(drawn, drawn.start_tags, expansion.text).any(state => {
-    state.offset == expansion.text.size and [0, 1, 2].all(character => {
-      expansion.characters.has("c{character}") == (state.characters[character] is not none)
-    })
-  })
-
+  expect judge(drawn, drawn.start_tags, expansion.choices, max_depth) == expansion
+  expect expansion.characters.values().map(character => character.introduced_at).is_sorted()
   expect grammar.replay(expansion.choices) == expansion
   true
 }
 
-test "it gives a text that the rules allow, and only fails if there's none" (seed: Int) {
+test "it gives an expansion that the rules allow, and only fails if there's none" (seed: Int) {
   var rng = random.new(seed)
   for _ in 0..10 { _ = compare(edit rng) }
 }
@@ -187,27 +272,42 @@ test "the same holds for a fixed sample, which has plenty of both outcomes" {
   expect 400 < successes < 1600
 }
 
-// Changes one choice, or one of its features, to something else from the same grammar.
-fn tamper(edit choices: List<Choice>, edit rng: Rng) {
+// Changes one choice to something else from the same grammar, or moves it or drops it. The first
+// choice keeps its source, since a replay may start from any.
+fn tamper(edit choices: List<Choice>, drawn: Sketch, edit rng: Rng) {
   at = rng.below(choices.size)
-  other = copy choices[rng.below(choices.size)]
+  other = rng.below(choices.size)
   feature = rng.below(value_counts.size)
-  match rng.below(4) {
-    0 => choices[at].line = other.line
-    1 => if at > 0 { choices[at] = other }
+  match rng.below(12) {
+    0 => choices[at].line = choices[other].line
+    1 => if at > 0 { choices[at] = choices[other] }
+    2 => if at > 0 and other > 0 { choices.swap(at, other) }
+    3 => if at > 0 { _ = choices.remove(at) }
+    4 => choices.push(choices[other])
+    5 => choices[at].character = choices[other].character
+    6 => _ = choices[at].features.swap_remove("f{feature}")
+    7 | 8 => {
+      source = choices[at].source[1..].to_int() else panic("a source goes by its number")
+      entries = drawn.sources[source].entries
+      choices[at].line = entries[rng.below(entries.size)].line()
+    }
     else => choices[at].features["f{feature}"] = "f{feature}v{rng.below(value_counts[feature])}"
   }
 }
 
-test "choices that were tampered with are refused, unless the rules allow their text" (seed: Int) {
+test "choices that were tampered with are replayed just if the rules allow them" (seed: Int) {
   var rng = random.new(seed)
   for _ in 0..10 {
     drawn = random_sketch(edit rng)
     grammar = phrases.parse(drawn.written())
     expansion = expand(grammar, drawn, edit rng) catch _ { continue }
-    var choices = copy expansion.choices
-    for _ in 0..=rng.below(3) { tamper(edit choices, edit rng) }
-    text = grammar.replay(choices).text catch _ { continue }
-    expect endings(drawn, [], text, choices.size).any(state => state.offset == text.size)
+    for _ in 0..4 {
+      var choices = copy expansion.choices
+      for _ in 0..=rng.below(3) { tamper(edit choices, drawn, edit rng) }
+      match judge(drawn, [], choices, choices.size) {
+        some(allowed) => expect grammar.replay(choices) == allowed
+        none => expect grammar.replay(choices) fails _
+      }
+    }
   }
 }

@@ -17,7 +17,17 @@ pub type Partner = rule | group(Int) | character(Int)
 // A link with no feature is a whole one, such as `~a`.
 pub data Link { partner: Partner, feature: Int? }
 
-pub data Slot { source: Int, character: Int?, prefix: Text, tags: List<Tag>, links: List<Link> }
+// `suffix` is the template's text between this slot and the next.
+pub data Slot {
+  source: Int,
+  character: Int? = none,
+  prefix: Text = "",
+  is_capitalized: Bool,
+  tags: List<Tag> = [],
+  links: List<Link> = [],
+  suffix: Text,
+}
+
 pub data Form { text: Text, tags: List<Tag>, slots: List<Slot> = [] }
 
 // `tags` are those at the start of the line.
@@ -78,11 +88,11 @@ pub fn random_sketch(edit rng: Rng) -> Sketch {
   }
 
   for source in 0..source_count {
-    sketch.sources[source].entries = List.filled_by(1 + rng.below(3), entry => {
+    sketch.sources[source].entries = List.filled_by(1 + rng.below(3), _ => {
       if source < list_count {
         random_word(edit rng, sketch.sources[source])
       } else {
-        random_template(edit rng, sketch, source, "t{source}.{entry};")
+        random_template(edit rng, sketch, source, ["", "(", "t", "2"][rng.below(4)])
       }
     })
   }
@@ -127,7 +137,7 @@ fn random_word(edit rng: Rng, list: Source) -> Entry {
   word
 }
 
-fn random_template(edit rng: Rng, sketch: Sketch, rule: Int, label: Str) -> Entry {
+fn random_template(edit rng: Rng, sketch: Sketch, rule: Int, opening: Str) -> Entry {
   drawn = List.filled_by(rng.below(5), _ => random_slot(edit rng, sketch))
   var slots = copy drawn
   for at, edit slot in slots {
@@ -142,16 +152,14 @@ fn random_template(edit rng: Rng, sketch: Sketch, rule: Int, label: Str) -> Entr
   }
 
   tags = random_tags(edit rng, sketch.sources[rule].features, 0.2)
-  Entry { tags, forms: [Form { text: label, tags: [], slots }] }
+  Entry { tags, forms: [Form { text: opening, tags: [], slots }] }
 }
 
 fn random_slot(edit rng: Rng, sketch: Sketch) -> Slot {
   var slot = Slot {
     source: rng.below(source_count),
-    character: none,
-    prefix: "",
-    tags: [],
-    links: [],
+    is_capitalized: rng.chance(0.2),
+    suffix: ["", ",", "a", "1"][rng.below(4)],
   }
 
   if rng.chance(0.35) {
@@ -196,12 +204,14 @@ fn Link.written(self) -> Text {
 }
 
 fn Slot.written(self) -> Text {
-  name = if @character is some(character) { "c{character}" } else { "s{@source}" }
-  "\{{@prefix}{name}{written_tags(@tags)}{@links.map(link => link.written()).join("")}}"
+  var name = if @character is some(character) { "c{character}" } else { "s{@source}" }
+  if @is_capitalized { name = name.upper_ascii() }
+  "\{{@prefix}{name}{written_tags(@tags)}{@links.map(link => link.written()).join("")}}{@suffix}"
 }
 
 fn Form.written(self) -> Text {
-  text = @text + @slots.map(slot => slot.written()).join("")
+  var text = @text + @slots.map(slot => slot.written()).join("")
+  if text.is_empty() { text = `{}` }
   if @tags.is_empty() { text } else { "{text} [{written_tags(@tags)}]" }
 }
 
