@@ -9,7 +9,7 @@ const max_depth = 3
 
 // What's known part of the way through an expansion.
 data Memory { entry: Int, kept_values: Values, introduced_at: Int }
-data Pick { source: Int, character: Int?, entry: Int, values: Values }
+data Pick { source: Int, character: Int?, entry: Int, form: Int = 0, values: Values }
 
 data State {
   characters: [Memory?; 3] = [none, none, none],
@@ -28,18 +28,24 @@ data Task {
 
 // To learn whether there's any expansion, the search needn't keep picks or text, and is much
 // faster.
-type Goal = any_expansion | follow(List<Choice>)
+type Goal = any_expansion | every_expansion | follow(List<Choice>)
+
+// The search for every expansion gives up once it has filled this many slots.
+const max_filled = 400
 
 type Explorer {
   sketch: read Sketch,
   goal: Goal,
   max_depth: Int,
   known: Map<Task, Set<State>> = Map(),
+  filled: Int = 0,
 }
+
+fn Explorer.gave_up(self) -> Bool { @goal is :every_expansion and @filled > max_filled }
 
 // Returns every state that filling one slot can lead to.
 fn Explorer.outcomes(edit self, task: Task) -> Set<State> {
-  if task.depth > @max_depth { return Set() }
+  if task.depth > @max_depth or @gave_up() { return Set() }
   if @known.get(task) is some(states) { return states }
 
   grammar = @sketch
@@ -52,11 +58,11 @@ fn Explorer.outcomes(edit self, task: Task) -> Set<State> {
       continue
     }
 
-    for form in entry.forms {
+    for position, form in entry.forms {
       if not suits(entry.tags, task.values) or not suits(form.tags, task.values) { continue }
       var state = copy task.state
       if @goal is not :any_expansion {
-        state.picks.push(pick)
+        state.picks.push(Pick { ..pick, form: position })
         state.text.add(form.text)
       }
 
@@ -97,6 +103,7 @@ fn Explorer.after_slots(edit self, slots: [Slot], rule: Task, start: State) -> S
             var closed = copy after
             if @goal is not :any_expansion { close_slot(edit closed.text, state.text.size, slot) }
             next.add((closed, new_groups))
+            @filled += 1
           }
         }
       }
@@ -174,10 +181,11 @@ fn casting(grammar: Sketch, slot: Slot, values: Values, state: State) -> List<(I
   options
 }
 
-fn endings(grammar: Sketch, tags: [Tag], take goal: Goal, depth: Int) -> List<State> {
+// Returns the states that an expansion can end in, or none if there are too many to list.
+fn endings(grammar: Sketch, tags: [Tag], take goal: Goal, depth: Int) -> List<State>? {
   var explorer = Explorer { sketch: grammar, goal, max_depth: depth }
   suited = grammar.sources[grammar.start].all_values().filter(values => suits(tags, values))
-  suited.flat_map(values => {
+  states = suited.flat_map(values => {
     explorer.outcomes(Task {
       source: grammar.start,
       character: none,
@@ -187,6 +195,8 @@ fn endings(grammar: Sketch, tags: [Tag], take goal: Goal, depth: Int) -> List<St
       depth: 0,
     }).keys()
   })
+
+  if explorer.gave_up() { none } else { states }
 }
 
 fn named(values: Values) -> Map<Text, Text> {
@@ -229,7 +239,7 @@ fn expansion_of(grammar: Sketch, state: State) -> Expansion {
 
 // Returns the expansion that some choices make, or none if the rules don't allow them.
 fn judge(grammar: Sketch, tags: [Tag], choices: [Choice], depth: Int) -> Expansion? {
-  states = endings(grammar, tags, :follow(choices), depth)
+  states = endings(grammar, tags, :follow(choices), depth) else panic("following never gives up")
   expansion_of(grammar, try states.first_where(state => state.picks.size == choices.size))
 }
 
@@ -247,7 +257,7 @@ fn compare(edit rng: Rng) -> Bool {
 
     // If the limit isn't blamed, then a higher one mustn't help.
     depth = if e is :too_deep { max_depth } else { max_depth + 2 }
-    expect endings(drawn, drawn.start_tags, :any_expansion, depth).is_empty()
+    expect endings(drawn, drawn.start_tags, :any_expansion, depth)?.size == 0
     return false
   }
 
@@ -270,6 +280,100 @@ test "the same holds for a fixed sample, which has plenty of both outcomes" {
   }
 
   expect 400 < successes < 1600
+}
+
+// A way to an expansion. Several can lead to the same one, as when a line is repeated.
+data Route { expansion: Expansion, chance: F64 }
+
+// What's left to chance, in order: each slot's line and form, and then the values that are open.
+fn decisions(state: State) -> List<Int?> {
+  var found = List<Int?>()
+  for pick in state.picks { found.extend([pick.entry, pick.form]) }
+  for pick in state.picks { found.extend(pick.values) }
+  found
+}
+
+// Returns every route, or none if there are too many. At each decision, whatever can still lead to
+// an expansion is equally likely.
+fn routes(grammar: Sketch) -> List<Route>? {
+  states = try endings(grammar, grammar.start_tags, :every_expansion, max_depth)
+  var options = Map<List<Int?>, Set<Int?>>()
+  for state in states {
+    made = decisions(state)
+    for at, decision in made { options.get_or_insert(copy made[..at], Set()).add(decision) }
+  }
+
+  states.map(state => {
+    made = decisions(state)
+    var chance = 1.0
+    for at in 0..made.size { chance /= F64(options[made[..at]].size) }
+    Route { expansion: expansion_of(grammar, state), chance }
+  })
+}
+
+// A route that's this likely is missed in this many draws less than once in 10^17 times. A few are
+// far rarer, and aren't waited for.
+const least_chance = 0.0005
+const max_draws = 80_000
+
+// Expands a grammar until each of its expansions has come out, down to the values that no form
+// settles. Whatever an abandoned attempt left behind would keep some from ever coming. Returns how
+// many routes it waited for.
+fn draw_all(edit rng: Rng) -> Size {
+  drawn = random_sketch(edit rng)
+  allowed = routes(drawn) else return 0
+  grammar = phrases.parse(drawn.written())
+  var missing = allowed.filter(route => route.chance >= least_chance)
+  awaited = missing.size
+  for _ in 0..max_draws {
+    if missing.is_empty() { break }
+    expansion = expand(grammar, drawn, edit rng)
+    expect allowed.any(route => route.expansion == expansion)
+    missing.retain(route => route.expansion != expansion)
+  }
+
+  expect missing.is_empty()
+  awaited
+}
+
+test "every expansion that the rules allow can come out" (seed: Int) {
+  var rng = random.new(seed)
+  for _ in 0..3 { _ = draw_all(edit rng) }
+}
+
+test "so it can in a fixed sample, where plenty of grammars have several" {
+  set_time_limit(120s)
+  var rng = random.new(2), varied = 0
+  for _ in 0..2000 {
+    if draw_all(edit rng) >= 5 { varied += 1 }
+  }
+
+  expect varied > 400
+}
+
+test "each line that fits is equally likely, however the search backs up" {
+  set_time_limit(120s)
+  draws = 500
+  var rng = random.new(3), varied = 0
+  while varied < 150 {
+    drawn = random_sketch(edit rng)
+    allowed = routes(drawn) else continue
+    var chances = Map<Text, F64>(), counts = Map<Text, Int>()
+    for route in allowed {
+      chances.get_or_insert(route.expansion.text, 0.0) += route.chance
+    }
+
+    if chances.size < 2 { continue }
+    varied += 1
+    grammar = phrases.parse(drawn.written())
+    for _ in 0..draws { counts.increment(expand(grammar, drawn, edit rng).text) }
+    for text, chance in chances {
+      // Five standard deviations, and a little for a text that's rare.
+      mean = chance * F64(draws)
+      expect (F64(counts.get(text) else 0) - mean).abs()
+        < 5.0 * (mean * (1.0 - chance)).sqrt() + 3.0
+    }
+  }
 }
 
 // Changes one choice to something else from the same grammar, or moves it or drops it. The first
