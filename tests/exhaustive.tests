@@ -282,6 +282,30 @@ test "the same holds for a fixed sample, which has plenty of both outcomes" {
   expect 400 < successes < 1600
 }
 
+// This needs no exhaustive search, so it can try many more grammars. A search that backs up too far
+// fails with some random numbers, and not with others.
+fn expect_same_outcome(edit rng: Rng) {
+  drawn = random_sketch(edit rng)
+  grammar = phrases.parse(drawn.written())
+  fits = List.filled_by(8, _ => {
+    _ = expand(grammar, drawn, edit rng) catch _ { return false }
+    true
+  })
+
+  expect fits.all(each => each == fits[0])
+}
+
+test "whether anything fits doesn't depend on the random numbers" (seed: Int) {
+  var rng = random.new(seed)
+  for _ in 0..10 { expect_same_outcome(edit rng) }
+}
+
+test "nor does it in a large fixed sample" {
+  set_time_limit(120s)
+  var rng = random.new(4)
+  for _ in 0..15_000 { expect_same_outcome(edit rng) }
+}
+
 // A way to an expansion. Several can lead to the same one, as when a line is repeated.
 data Route { expansion: Expansion, chance: F64 }
 

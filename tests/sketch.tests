@@ -70,31 +70,60 @@ pub fn Sketch.covered(self, slot: Slot, link: Link) -> List<Int> {
   @sources[slot.source].features.filter(feature => link.feature is none or link.feature == feature)
 }
 
+// How often a grammar uses each thing. One that used everything evenly would mostly fail or succeed
+// at once. The search's slips show in those that are crowded with just a few things.
+data Style {
+  // Rules only use later rules, and the first is one long template.
+  is_layered: Bool,
+  feature_chance: F64,
+  mention_chance: F64,
+  timing_chance: F64,
+  character_link_chance: F64,
+  slot_tag_chance: F64,
+  max_links: Int,
+  max_words: Int,
+  spellings: Int,
+}
+
+fn random_style(edit rng: Rng) -> Style {
+  Style {
+    is_layered: rng.chance(0.6),
+    feature_chance: [1.0, 0.7, 0.4][rng.below(3)],
+    mention_chance: [0.0, 0.35, 0.35, 0.9][rng.below(4)],
+    timing_chance: [0.0, 0.3][rng.below(2)],
+    character_link_chance: [0.0, 0.15][rng.below(2)],
+    slot_tag_chance: [0.15, 0.4][rng.below(2)],
+    max_links: [1, 3][rng.below(2)],
+    max_words: [3, 5][rng.below(2)],
+    spellings: [3, 6][rng.below(2)],
+  }
+}
+
 pub fn random_sketch(edit rng: Rng) -> Sketch {
-  // In some grammars every source has the same features, and in others they share few.
-  density = [1.0, 0.7, 0.4][rng.below(3)]
+  style = random_style(edit rng)
   features = rng.sample([0, 1, 2], 1 + rng.below(3))
   var sketch = Sketch { sources: [] }
   for _ in 0..source_count {
-    var own = features.filter(_ => rng.chance(density))
+    var own = features.filter(_ => rng.chance(style.feature_chance))
     rng.shuffle(edit own)
     sketch.sources.push(Source { features: own })
   }
 
   for _ in 0..3 {
     source = rng.below(list_count)
-    kept = sketch.sources[source].features.filter(_ => rng.chance(0.75))
+    kept = sketch.sources[source].features.filter(_ => rng.chance(0.6))
     sketch.roles.push(Role { source, kept })
   }
 
   for source in 0..source_count {
-    sketch.sources[source].entries = List.filled_by(1 + rng.below(3), _ => {
-      if source < list_count {
-        random_word(edit rng, sketch.sources[source])
-      } else {
-        random_template(edit rng, sketch, source, ["", "(", "t", "2"][rng.below(4)])
-      }
-    })
+    sketch.sources[source].entries = if source < list_count {
+      List.filled_by(rng.between(1, style.max_words), _ => {
+        random_word(edit rng, style, sketch.sources[source])
+      })
+    } else {
+      count = if style.is_layered and source == list_count { 1 } else { rng.between(1, 3) }
+      List.filled_by(count, _ => random_template(edit rng, style, sketch, source))
+    }
   }
 
   if rng.chance(0.05) { sketch.start = 0 }
@@ -106,7 +135,7 @@ fn random_tags(edit rng: Rng, features: [Int], chance: F64) -> List<Tag> {
   var tags = List<Tag>()
   for feature in features {
     if not rng.chance(chance) { continue }
-    for _ in 0..=rng.below(2) {
+    for _ in 0..=rng.below(3) {
       tags.push_unique(Tag { feature, value: rng.below(value_counts[feature]) })
     }
   }
@@ -116,12 +145,15 @@ fn random_tags(edit rng: Rng, features: [Int], chance: F64) -> List<Tag> {
 }
 
 // There are few spellings, so words often share a form, within a list or between two.
-fn random_word(edit rng: Rng, list: Source) -> Entry {
+fn random_word(edit rng: Rng, style: Style, list: Source) -> Entry {
   var word = Entry { tags: random_tags(edit rng, list.features, 0.3), forms: [] }
   values = list.all_values().filter(each => suits(word.tags, each))
   form_count = 1 + rng.below(3)
   for _ in 0..12 {
-    form = Form { text: "w{rng.below(6)};", tags: random_tags(edit rng, list.features, 0.6) }
+    form = Form {
+      text: "w{rng.below(style.spellings)};",
+      tags: random_tags(edit rng, list.features, 0.6),
+    }
 
     // The reader refuses a form that suits nothing, or that can't be told from another.
     suited = values.filter(each => suits(form.tags, each))
@@ -137,8 +169,16 @@ fn random_word(edit rng: Rng, list: Source) -> Entry {
   word
 }
 
-fn random_template(edit rng: Rng, sketch: Sketch, rule: Int, opening: Str) -> Entry {
-  drawn = List.filled_by(rng.below(5), _ => random_slot(edit rng, sketch))
+fn random_template(edit rng: Rng, style: Style, sketch: Sketch, rule: Int) -> Entry {
+  (least, most) = if not style.is_layered {
+    (0, 4)
+  } else if rule == list_count {
+    (2, 4)
+  } else {
+    (0, 2)
+  }
+
+  drawn = List.filled_by(rng.between(least, most), _ => random_slot(edit rng, style, sketch, rule))
   var slots = copy drawn
   for at, edit slot in slots {
     // The reader refuses a link that links nothing.
@@ -152,36 +192,32 @@ fn random_template(edit rng: Rng, sketch: Sketch, rule: Int, opening: Str) -> En
   }
 
   tags = random_tags(edit rng, sketch.sources[rule].features, 0.2)
-  Entry { tags, forms: [Form { text: opening, tags: [], slots }] }
+  Entry { tags, forms: [Form { text: ["", "(", "t", "2"][rng.below(4)], tags: [], slots }] }
 }
 
-fn random_slot(edit rng: Rng, sketch: Sketch) -> Slot {
+fn random_slot(edit rng: Rng, style: Style, sketch: Sketch, rule: Int) -> Slot {
   var slot = Slot {
     source: rng.below(source_count),
     is_capitalized: rng.chance(0.2),
     suffix: ["", ",", "a", "1"][rng.below(4)],
   }
 
-  if rng.chance(0.35) {
+  if style.is_layered and list_count <= slot.source <= rule { slot.source = rng.below(list_count) }
+  if rng.chance(style.mention_chance) and (slot.source < list_count or not style.is_layered) {
     character = rng.below(3)
     slot.character = character
     slot.source = sketch.roles[character].source
-    slot.prefix = ["", "", "", "", "new ", "known "][rng.below(6)]
+    if rng.chance(style.timing_chance) { slot.prefix = ["new ", "known "][rng.below(2)] }
   }
 
   features = sketch.sources[slot.source].features
-  slot.tags = random_tags(edit rng, features, 0.15)
-  for _ in 0..rng.below(4) {
-    partners: List<Partner> = [
-      :rule,
-      :rule,
-      :group(0),
-      :group(0),
-      :group(1),
-      :character(rng.below(3)),
-    ]
+  slot.tags = random_tags(edit rng, features, style.slot_tag_chance)
+  for _ in 0..rng.between(0, style.max_links) {
+    partners: List<Partner> = [:rule, :rule, :group(0), :group(0), :group(1)]
+    var partner = partners[rng.below(5)]
+    if rng.chance(style.character_link_chance) { partner = :character(rng.below(3)) }
     feature = if rng.chance(0.5) { rng.choice(features) } else { none }
-    slot.links.push(Link { partner: partners[rng.below(6)], feature })
+    slot.links.push(Link { partner, feature })
   }
 
   slot
