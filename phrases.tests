@@ -115,6 +115,16 @@ test "when nothing fits, it names the slot" {
   })
 }
 
+test "of the slots that nothing fitted, it names the furthest" (seed: Int) {
+  furthest = `{tool} {tool} {is plural}`
+  grammar = parse("{tools}\nrule start\n  \{is plural}\n  {furthest}\n  \{tool} \{is plural}")
+  var rng = random.new(seed)
+  expect grammar.expand("start", edit rng) fails ExpandError.nothing_fits(DeadEnd {
+    source: "is",
+    template: furthest,
+  })
+}
+
 const nested = `
   rule nest
     x
@@ -132,6 +142,10 @@ test "it gives up after max_steps" {
   grammar = "rule pair\n  \{one}\{one}\nwords one\n  1"
   expect texts(grammar, "pair", limits: Limits { max_steps: 3 }) == ["11"]
   expect texts(grammar, "pair", limits: Limits { max_steps: 2 }) fails ExpandError.too_many_steps
+}
+
+test "the limits are as README.md gives them, unless the caller says otherwise" {
+  expect Limits {} == Limits { max_depth: 32, max_steps: 1_000_000 }
 }
 
 const court = `
@@ -308,6 +322,33 @@ test "a character gives up its word to one that needs it, for another with the s
   expect texts_of(twins, `{first feminine} {second masculine}`) == ["Ann Sam"]
 }
 
+test "a character gets another word if a later mention needs a form that its word lacks" {
+  kit = "{tools}\ncharacter gift: tool except number"
+  expect texts_of(kit, `{gift plural} {gift singular}`) == ["hammers hammer"]
+}
+
+test "it backs up through a character that has no other word, to the one that took it" {
+  cast = `
+    feature gender: feminine masculine
+    words name: gender
+      Ann [feminine]
+      Bea [feminine]
+      Bea [masculine]
+      Cy [feminine]
+    character first: name
+    character second: name
+    rule other
+      {second masculine}
+    `
+
+  expect texts_of(cast, `{first} {other}`) == ["Ann Bea", "Cy Bea"]
+}
+
+test "it backs up past a rule that can't introduce a missing character, to one that can" {
+  rules = "{court}\nrule maybe\n  \{}\n  \{hero neuter}, \{}\nrule again\n  \{known hero}"
+  expect texts_of(rules, `{maybe}{again}`) == ["ghost, ghost"]
+}
+
 test "it backs up to a rule that could only introduce a character through other rules" {
   rules = "{court}\nrule outer\n  \{}\n  \{inner}\nrule inner\n  \{the_hero}, \{}"
   expect texts_of(rules, `{outer}{known hero neuter}`) == ["a ghost, ghost"]
@@ -318,6 +359,7 @@ test "a capital in a slot capitalizes the first word that fills it" {
     ("old king", "Old king"),
     ("été", "Été"),
     ("«¿qué?»", "«¿Qué?»"),
+    ("ǆep", "ǅep"),
     ("3rd", "3rd"),
     ("...", "..."),
     ("", ""),

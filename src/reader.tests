@@ -30,7 +30,7 @@ test "a form can narrow its word's tags" {
 
 test "escapes and empty braces" {
   expect forms_of(`a {} [singular] | {} [plural]`).map(form => form.texts[0]) == ["a ", ""]
-  expect forms_of(`\[é\] \{\|\} \\ \n`)[0].texts[0] == "[é] \{|} \\ \n"
+  expect forms_of(`\[é\] \{\|\} \\ \n\r\t`)[0].texts[0] == "[é] \{|} \\ \n\r\t"
 }
 
 test "comments, blank lines, tabs, CR LF and a byte order mark are accepted" {
@@ -54,6 +54,11 @@ test complaint {
   "feature size: plural"      => "line 2: 'plural' is already a value of 'size'"
 }
 
+test "a name can't contain a character that means something in a grammar" {
+  c = each(`\{}[]|~.:,`.char_list())
+  expect complaint("feature size: a{c}b") == "line 1: a name can't contain '{c}', as 'a{c}b' does"
+}
+
 fn word_complaint(line: Str) -> Text {
   complaint("words noun: number\n  {line}").trim_prefix("line 2: ")
 }
@@ -70,6 +75,38 @@ test word_complaint {
   "cat]"                    => `unexpected ']'. To print it, write \]`
   `{size} cat`              => `a word can't have slots. For a brace, write \{`
   `cat\`                    => `a backslash must be followed by one of n r t \ { } [ ] |`
+}
+
+const tag_choices: List<Text> = [
+  "",
+  "singular",
+  "plural",
+  "feminine",
+  "feminine masculine",
+  "masculine neuter",
+  "plural neuter",
+]
+
+fn suits(tags: Str, values: [Text], value: Str) -> Bool {
+  tags.words().has(value) or not values.any(each => tags.words().has(each))
+}
+
+// A character's mentions only agree on their line and features. If two spellings suited the same
+// features, its name could change between them.
+test "a word is refused just if two of its spellings suit the same features" {
+  numbers: List<Text> = ["singular", "plural"]
+  genders: List<Text> = ["feminine", "masculine", "neuter"]
+  tags = [each(tag_choices), each(tag_choices), each(tag_choices)]
+  is_unclear = numbers.any(number => genders.any(gender => {
+    tags.count(one => suits(one, numbers, number) and suits(one, genders, gender)) > 1
+  }))
+
+  said = complaint("words noun: number gender\n  a [{tags[0]}] | b [{tags[1]}] | c [{tags[2]}]")
+  expect if is_unclear {
+    said.contains("need tags that tell them apart")
+  } else {
+    said == "nothing"
+  }
 }
 
 const lists = """
@@ -161,5 +198,28 @@ test character_complaint {
   "pet: verb except gender" => "'verb' has no feature 'gender'"
   "noun: noun"              => "'noun' is declared twice"
   "Pet: noun"               => "'Pet' can't start with a capital, since in a slot that asks for one"
+  "new: noun"               => "the name 'new' is reserved"
+  "known: noun"             => "the name 'known' is reserved"
   "self: noun"              => "the name 'self' is reserved"
+}
+
+test "a rule may mention the characters in any of its slots, and those of the rules that it uses" {
+  written = `
+    character cat: noun
+    character dog: noun
+    rule outer
+      {verb} {verb} {verb} {verb} {inner}
+    rule inner
+      {plain}
+      {verb} {verb} {verb} {verb} {cat} {loop}
+    rule loop
+      {dog} {loop}
+    rule plain
+      {noun ~cat}
+    `
+
+  sources = read_grammar("{features}{lists}{written}").sources
+  expect sources["outer"].may_mention.keys().sorted() == ["cat", "dog"]
+  expect sources["loop"].may_mention.keys() == ["dog"]
+  expect sources["plain"].may_mention.is_empty()
 }

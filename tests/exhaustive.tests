@@ -243,9 +243,14 @@ fn judge(grammar: Sketch, tags: [Tag], choices: [Choice], depth: Int) -> Expansi
   expansion_of(grammar, try states.first_where(state => state.picks.size == choices.size))
 }
 
-fn expand(grammar: Grammar, drawn: Sketch, edit rng: Rng) -> Expansion {
+fn expand(
+  grammar: Grammar,
+  drawn: Sketch,
+  edit rng: Rng,
+  limits: Limits = Limits { max_depth },
+) -> Expansion {
   tags = drawn.start_tags.map(tag => tag.name())
-  grammar.expand("s{drawn.start}", edit rng, tags.map(tag => tag[..]), Limits { max_depth })
+  grammar.expand("s{drawn.start}", edit rng, tags.map(tag => tag[..]), limits)
 }
 
 // Returns whether the grammar had an expansion.
@@ -304,6 +309,23 @@ test "nor does it in a large fixed sample" {
   set_time_limit(120s)
   var rng = random.new(4)
   for _ in 0..15_000 { expect_same_outcome(edit rng) }
+}
+
+test "too few steps are reported as that, and never change the answer" (seed: Int) {
+  var rng = random.new(seed)
+  drawn = random_sketch(edit rng)
+  grammar = phrases.parse(drawn.written())
+  var first = copy rng
+  unhurried = expand(grammar, drawn, edit first) catch _ { return }
+  for max_steps in 0..40 {
+    var again = copy rng
+    hurried = expand(grammar, drawn, edit again, Limits { max_depth, max_steps }) catch e {
+      expect e is :too_many_steps
+      continue
+    }
+
+    expect hurried == unhurried
+  }
 }
 
 // A way to an expansion. Several can lead to the same one, as when a line is repeated.
