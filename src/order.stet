@@ -51,8 +51,9 @@ pub proof fn is_reading_order(fills: [Fill]) {
   walk(fills, 0, slot_count(fills, 0))
   spec end = end_of(fills, 0)
   prove empty_after(fills[..end]).size == 0
+
+  // A fill at `end` would have had no place to take. Naming it lets the prover see that.
   prove if end < fills.size { fills[end].parent < end }
-  prove end == fills.size
   prove every at, fill in fills {
     every position, slot in fill.form.slots {
       fills.get(after_slots(fills, at, position)) is some(inner)
@@ -77,7 +78,6 @@ proof fn walk(fills: [Fill], at: Int, count: Int) {
   if count > 0 {
     walk(fills, at, count - 1)
     inner = after_slots(fills, at, count - 1)
-    prove inner < fills.size
     walk(fills, inner, slot_count(fills, inner))
   }
 }

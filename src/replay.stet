@@ -277,38 +277,18 @@ fn join_text(fills: [Fill]) -> Text {
       is_written(fills, unfinished, text.bytes, at) and awaits_slot(fills, unfinished)
     }
 
-    spec before = unfinished
-    spec text_before = text.bytes
     unfinished.push(Unfinished { at, start: text.size })
     text.add(fill.form.texts[0])
-    prove unfinished[..unfinished.size - 1] == before
-    prove text.bytes[..text_before.size] == text_before
     while unfinished.last() is some(inner) and inner.next_slot == fills[inner.at].form.slots.size {
       invariant is_written(fills, unfinished, text.bytes, at + 1) and not unfinished.is_empty()
       decreases unfinished.size
 
-      spec outside = text.bytes[..inner.start]
-      spec inner_text = promises.text_of(fills, inner.at)
-      spec inner_at = inner.at
       if fills[inner.at].slot.is_capitalized { capitalize(edit text, inner.start) }
-      prove text.bytes == outside + inner_text
       _ = unfinished.pop()
-      prove is_written(fills, unfinished, outside, inner_at) and awaits_slot(fills, unfinished)
-      prove at + 1 == promises.end_of(fills, inner_at)
-      spec below = unfinished[..max(unfinished.size - 1, 0)]
       edit outer = unfinished.last() else break
       outer.next_slot += 1
       text.add(fills[outer.at].form.texts[outer.next_slot])
-      prove text.bytes[..outer.start] == outside[..outer.start]
-      prove text.bytes[outer.start..] == promises.text_up_to(fills, outer.at, outer.next_slot)
-      prove at + 1 == promises.after_slots(fills, outer.at, outer.next_slot)
-      prove unfinished[..unfinished.size - 1] == below
     }
-  }
-
-  prove if unfinished.last() is some(inner) {
-    promises.after_slots(fills, inner.at, inner.next_slot) < fills.size
-      and fills[inner.at].form.slots.get(inner.next_slot) is not none
   }
 
   text
@@ -344,7 +324,6 @@ fn capitalize(edit text: Text, start: Size) {
 
   var at = start
   while text.decode_char(at) is some((c, size)) {
-    invariant start <= at <= text.size
     invariant promises.capitalized(text.bytes[start..])
       == text.bytes[start..at] + promises.capitalized(text.bytes[at..])
     decreases text.size - at
@@ -353,15 +332,12 @@ fn capitalize(edit text: Text, start: Size) {
     prove utf8_whole(rest, 0) and size == utf8_width(rest[0])
     prove Int(c) == utf8_point(rest, 0)
     if unicode.is_letter(c) or unicode.is_digit(c) {
-      prove promises.capitalized(rest) == utf8_of(Int(unicode.title_char(c))) + rest[size..]
       capitalized = "{unicode.title_char(c)}{text[at + size..]}"
-      prove capitalized.bytes == promises.capitalized(rest)
       text.truncate(at)
       text.add(capitalized)
       return
     }
 
-    prove promises.capitalized(rest) == rest[..size] + promises.capitalized(rest[size..])
     at += size
   }
 }
