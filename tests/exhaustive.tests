@@ -50,12 +50,16 @@ fn Explorer.outcomes(edit self, task: Task) -> Set<State> {
 
   grammar = @sketch
   var found = Set<State>()
-  for at, entry in grammar.sources[task.source].entries {
+  entries = grammar.sources[task.source].entries
+  for at, entry in entries {
     if task.only_entry is some(only) and at != only { continue }
     pick = Pick { source: task.source, character: task.character, entry: at, values: task.values }
-    if @goal is :follow(choices)
-        and choices.get(task.state.picks.size) != choice_of(grammar, pick) {
-      continue
+    if @goal is :follow(choices) {
+      if choices.get(task.state.picks.size) != choice_of(grammar, pick) { continue }
+
+      // A line that's repeated gives the same expansion, and so do two forms that both suit. To
+      // follow them all would double the work at each choice.
+      if entries[..at].any(earlier => earlier.line() == entry.line()) { continue }
     }
 
     for position, form in entry.forms {
@@ -67,6 +71,7 @@ fn Explorer.outcomes(edit self, task: Task) -> Set<State> {
       }
 
       found.add_all(@after_slots(form.slots, task, state))
+      if @goal is :follow(_) { break }
     }
   }
 
@@ -274,6 +279,11 @@ fn compare(edit rng: Rng) -> Bool {
 
 test "it gives an expansion that the rules allow, and only fails if there's none" (seed: Int) {
   var rng = random.new(seed)
+  for _ in 0..10 { _ = compare(edit rng) }
+}
+
+test "so it does for a long expansion whose words have forms that overlap" {
+  var rng = random.new(774)
   for _ in 0..10 { _ = compare(edit rng) }
 }
 
