@@ -21,5 +21,6 @@
 - Characters from different lists may have the same word.
 - A capital goes on the first letter of the slot's text, after any punctuation. If a digit comes first, nothing changes.
 - `expand` starts from a rule or a word list, and not from a character.
+- Two values of one feature mean either in a slot and in the `tags` passed to `expand`, as they do on a word.
 - A seed gives the same expansion only while the grammar is unchanged. To keep a text, save its choices.
 - `replay` has no limits, so it accepts choices that were made with any.
