@@ -4,12 +4,12 @@ import ./model { Link, Model, Slot, Tags }
 import ./replay { Character, Choice, Fill }
 
 // The fills are the choices, in order. Each has a form of the entry that it names, and each but
-// the first is in a slot of an earlier choice's template.
+// the first is in a slot of an earlier choice's template. Nothing asks the first for a capital.
 pub spec fn describe(fills: [Fill], model: Model, choices: [Choice]) -> Bool {
   fills.size == choices.size and every at, fill in fills {
     identical(fill.choice, choices[at])
       and is_from(fill, model)
-      and (at == 0 or is_placed(fill, fills[..at]))
+      and if at == 0 { not fill.slot.is_capitalized } else { is_placed(fill, fills[..at]) }
   }
 }
 

@@ -108,7 +108,10 @@ pub fn match_slots(model: Model, choices: [Choice]) -> List<Fill> fails ReplayEr
     invariant promises.describe(fills, model, choices[..at])
     invariant promises.tags_are_met(fills)
     invariant promises.features_are_valid(model, choices[..at])
-    invariant if at == 0 { empty_slots.size == 1 }
+    invariant if at == 0 {
+      empty_slots.size == 1 and not empty_slots[0].0.is_capitalized
+    }
+
     invariant every empty in empty_slots { at == 0 or promises.has_slot(fills, empty.1, empty.0) }
     invariant order.each_took_last(fills)
     invariant empty_slots.size == order.empty_after(fills).size
