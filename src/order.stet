@@ -50,6 +50,8 @@ pub proof fn is_reading_order(fills: [Fill]) {
 
   walk(fills, 0, slot_count(fills, 0))
   spec end = end_of(fills, 0)
+
+  // Nothing was below the first fill, so no place is empty once its slots are full.
   prove empty_after(fills[..end]).size == 0
 
   // A fill at `end` would have had no place to take. Naming it lets the prover see that.
