@@ -178,6 +178,11 @@ test "a later pronoun fits an earlier noun" {
   expect texts_of(court, `{hero}: {pronoun subject ~hero}`) == ["king: he", "queen: she"]
 }
 
+test "a link that only looks like one to a character is refused" {
+  template = `{Hero}: {pronoun subject ~Hero} came, {pronoun subject ~Hero} saw`
+  expect texts_of(court, template) fails GrammarError { .. }
+}
+
 test "a character is the same word in every rule, and is only new once" {
   expect texts_of(court, `{the_hero}, {the_hero}`)
     == ["a ghost, the ghost", "a king, the king", "a queen, the queen"]
