@@ -183,6 +183,38 @@ test "a link that only looks like one to a character is refused" {
   expect texts_of(court, template) fails GrammarError { .. }
 }
 
+test "links that are named after a slot or their rule agree with it, or else are refused" {
+  (lead, name) = each(
+    (`{hero}`, "hero"),
+    (`{new Hero}`, "hero"),
+    (`{the_hero}`, "hero"),
+    (`{person}`, "person"),
+    (`{Person}`, "person"),
+    (`{person ~self}`, "self"),
+  )
+
+  link = each(copy name, name[..1].upper_ascii() + name[1..]) + each("", ".gender")
+  pronouns = " \{pronoun subject ~{link}}".repeat(each(1..=3))
+  found = texts("{court}\nrule start: gender\n  {lead}{pronouns}", "start") catch GrammarError(e) {
+    expect e.message.contains("'~{link.cut('.').0}'")
+    return
+  }
+
+  expect found.all(text => text.lower_ascii().contains("queen") == text.ends_with(" she"))
+}
+
+test "a group can share its name with a slot that's in it, or with a list that isn't used" {
+  template = each(
+    `{person ~person}: {pronoun subject ~person}`,
+    `{hero ~Hero}: {pronoun subject ~Hero}`,
+    `{hero ~person}: {pronoun subject ~person}`,
+    `{person ~anyone}: {pronoun subject ~anyone}`,
+    `{person ~A}: {pronoun subject ~A}`,
+  )
+
+  expect texts_of(court, template) == ["king: he", "queen: she"]
+}
+
 test "a character is the same word in every rule, and is only new once" {
   expect texts_of(court, `{the_hero}, {the_hero}`)
     == ["a ghost, the ghost", "a king, the king", "a queen, the queen"]
