@@ -16,6 +16,7 @@
 ## Other rules
 - A list, rule or character can't be named `new`, `known` or `self`, or start with a capital. No name can contain a space or any of `\ { } [ ] | ~ . : ,`.
 - A link that shares no feature with anything is refused when the grammar is read, since it's probably a misspelling.
+- So is a group that leaves out what it seems to be named after: `~Self`, `~Hero` for the character `hero`, or `~noun` in a template that has a `{noun}`. The last two are accepted if a slot of that name has the link too.
 - A feature that no form settles, such as the number of "sheep", is recorded with a random value from those still possible.
 - A word goes by its first form. That's a character's `word`, and two lines with the same first form count as one word when characters have to differ.
 - Characters from different lists may have the same word.

@@ -54,7 +54,32 @@ pub fn template_form(model: Model, rule: Str, line: Str) -> Form {
     slots.push(slot)
   }
 
+  check_group_names(model, template, slots)
   Form { tags: read_tags(model, rule, template.tags), texts: template.texts, slots }
+}
+
+// In "{person} {is ~person} {their ~person}", the last two slots would agree with each other and
+// not with the person. So would two with ~Hero or ~Self. This refuses a group that leaves out what
+// it seems to be named after.
+fn check_group_names(model: Model, template: WrittenTemplate, slots: [Slot]) {
+  var members = Map<Text, Set<Text>>()
+  for at, slot in slots {
+    for link in slot.links {
+      :group(group) = link.partner else continue
+      members.get_or_insert(group, Set()).add(template.slots[at].name)
+    }
+  }
+
+  slot_names = Set.of(template.slots.map(slot => slot.name))
+  for group, names in members {
+    name = syntax.without_capital(group)
+    is_in_use = name == "self" or model.characters.has(name) or slot_names.has(name)
+    if is_in_use and not names.has(name) {
+      fail mistake(
+        "'~{group}' only links the slots that have it, and doesn't link them to '{name}'"
+      )
+    }
+  }
 }
 
 fn source_of(model: Model, slot: WrittenSlot) -> Text {
