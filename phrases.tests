@@ -345,6 +345,13 @@ test "words with the same tags aren't all blamed in turn" {
   }) fails ExpandError.nothing_fits(_)
 }
 
+test "a character isn't blamed for taking a word that wouldn't have fitted" {
+  names = List.filled_by(120, n => "  n{n} [feminine]").join("\n")
+  cast = "words name: gender\n{names}\ncharacter a: name\ncharacter b: name\ncharacter c: name"
+  found = texts_of("{court}\n{cast}", `{pronoun subject ~x} {a} {b} {c ~x}`)
+  expect found.all(text => text.starts_with("she "))
+}
+
 test "a character gives up its word to one that needs it, for another with the same tags" {
   twins = `
     feature gender: feminine masculine
