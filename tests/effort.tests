@@ -1,0 +1,48 @@
+// The grammars of exhaustive.tests are too small to show a search that does needless work. Those
+// here begin with a choice that's wrong half of the time, and put many innocent ones between it and
+// the slot that it spoils. A search that tried their combinations would run out of steps.
+import phrases { Limits }
+import random
+
+const declarations = `
+  feature number: singular plural
+  feature gender: feminine masculine
+
+  words is: number
+    is [singular] | are [plural]
+  `
+
+// Checks that every seed gets a text that starts with the right choice, within some steps.
+fn expect_to_find(start: Str, written: Str, max_steps: Size, seed: Int) {
+  grammar = phrases.parse("{declarations}\n{written}")
+  var rng = random.new(seed)
+  for _ in 0..8 {
+    expect grammar.expand("start", edit rng, limits: Limits { max_steps }).text.starts_with(start)
+  }
+}
+
+type Few = Int where 1 <= it <= 8
+
+test "characters whose words wouldn't suit a slot add little work" (count: Few, seed: Int) {
+  (first, last) = each(
+    (`{is ~x}`, `{late ~x}`),
+    (`{is ~x}`, `{late feminine ~x}`),
+    (`{is ~x}`, `{the_late ~x}`),
+    (`{verb}`, `{late ~verb}`),
+  )
+
+  names = List.filled_by(30, n => "  n{n} [singular {["feminine", "masculine"][n % 2]}]")
+  written = """
+    words name: number gender
+    {names.join("\n")}
+    {List.filled_by(count, n => "character c{n}: name").join("\n")}
+    character late: name
+    character verb: is
+    rule the_late: number
+      the \{late ~self}
+    rule start
+      {first} {List.filled_by(count, n => "\{c{n}}").join(" ")} {last}
+    """
+
+  expect_to_find("is ", written, 4 * names.size, seed)
+}
