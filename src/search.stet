@@ -222,19 +222,20 @@ fn Search.choose(edit self, edit rng: Rng) -> Bool {
   while @frames[last].next_form(edit rng) is some(form) {
     if @steps >= @limits.max_steps { fail ExpandError.too_many_steps }
     @steps += 1
-    rival = @rival_of(@frames[last])
     edit frame = @frames[last]
     if not frame.failed_tags.is_empty() and frame.failed_tags.has(form.tag_list()) { continue }
-    if rival is some(at) {
-      frame.causes.add(:word(at))
+    @cells.undo_to(frame.before_choice)
+    suits = form.tags.all((feature, allowed) => @cells.narrow(frame.cell(feature), allowed, last))
+    if not suits { continue }
+
+    // This comes last, since a rival is only at fault if its word would otherwise have fitted.
+    if @rival_of(@frames[last]) is some(at) {
+      @frames[last].causes.add(:word(at))
       continue
     }
 
-    @cells.undo_to(frame.before_choice)
-    if form.tags.all((feature, allowed) => @cells.narrow(frame.cell(feature), allowed, last)) {
-      frame.form = form
-      return true
-    }
+    @frames[last].form = form
+    return true
   }
 
   false
