@@ -125,6 +125,17 @@ test "of the slots that nothing fitted, it names the furthest" (seed: Int) {
   })
 }
 
+test "it doesn't name a slot that it found a way around" (seed: Int) {
+  template = `{opening} {is plural}`
+  opening = "rule opening\n  Look:\n  \{tool} \{tool} \{is plural}"
+  grammar = parse("{tools}\n{opening}\nrule start\n  {template}")
+  var rng = random.new(seed)
+  expect grammar.expand("start", edit rng) fails ExpandError.nothing_fits(DeadEnd {
+    source: "is",
+    template,
+  })
+}
+
 const nested = `
   rule nest
     x
