@@ -321,6 +321,36 @@ test "nor does it in a large fixed sample" {
   for _ in 0..15_000 { expect_same_outcome(edit rng) }
 }
 
+// Writes a grammar's lists, rules and characters under other names, so that it can go beside
+// another.
+fn renamed(drawn: Sketch) -> Text {
+  var text = drawn.written().lines()[value_counts.size..].join("\n")
+  for number in 0..drawn.sources.size {
+    for initial in ["s", "S", "c", "C"] {
+      text = text.replace("{initial}{number}", "{initial}_other{number}")
+    }
+  }
+
+  text
+}
+
+test "when nothing fits, it doesn't name a slot in a part of the text that fitted" (seed: Int) {
+  var rng = random.new(seed)
+  for _ in 0..10 {
+    opening = random_sketch(edit rng)
+    rest = random_sketch(edit rng)
+    both = "rule both\n  \{s_other{opening.start}}\{s{rest.start}}"
+    grammar = phrases.parse("{rest.written()}{renamed(opening)}\n{both}")
+    _ = grammar.expand("s_other{opening.start}", edit rng, [], Limits { max_depth }) catch _ {
+      continue
+    }
+
+    _ = grammar.expand("both", edit rng, [], Limits { max_depth: max_depth + 1 }) catch e {
+      expect e is :too_deep or (e is :nothing_fits(end) and not end.source.contains("other"))
+    }
+  }
+}
+
 test "too few steps are reported as that, and never change the answer" (seed: Int) {
   var rng = random.new(seed)
   drawn = random_sketch(edit rng)
