@@ -60,6 +60,13 @@ type Cause =
   | absence(Text)  // That this character hasn't been introduced.
   | depth_limit
 
+// A dead end, and the position that its frame had. `template` is a rule's name and one of its
+// entries, since a line could be long to copy.
+data Obstacle { at: Int, source: Text, template: (Text, Int)? }
+
+// Why an attempt failed, and the furthest dead end that had a part in that.
+data Failure { causes: Set<Cause>, furthest: Frozen<Obstacle> }
+
 // A slot that has been reached, with what's in it and what's left to try.
 type Frame {
   place: Place,
@@ -76,7 +83,9 @@ type Frame {
   entry: Int = 0,
   // This is none until a form has fitted.
   form: read Form? = none,
+  // What's been collected from the forms that were tried, for when there are no more.
   causes: Set<Cause> = Set(),
+  furthest: Frozen<Obstacle>? = none,
   // The tags of forms that led to a failure which any word with those tags would lead to.
   failed_tags: Set<List<Text>> = Set(),
 }
@@ -89,13 +98,10 @@ type Search {
   // The frame that introduced each character. A character is forgotten along with that frame.
   introductions: Map<Text, Int> = Map(),
   steps: Int = 0,
-  // The furthest slot that nothing fitted, and its frame's position, to help the writer find it.
-  dead_end: DeadEnd,
-  dead_end_at: Int = -1,
 }
 
 pub fn find_choices(model: Model, start: Slot, limits: Limits, edit rng: Rng) -> List<Choice> {
-  var search = Search { model, limits, dead_end: DeadEnd { source: start.source, template: none } }
+  var search = Search { model, limits }
   search.enter(Place { slot: start })
   loop {
     while not search.choose(edit rng) { search.back_up() }
@@ -266,33 +272,27 @@ fn Frame.next_form(edit self, edit rng: Rng) -> read Form? {
 // Abandons the last frame, which has nothing left to try, and those before it as far as the latest
 // one that had a part in its failure.
 fn Search.back_up(edit self) {
-  @note_dead_end()
-  causes = @causes_of_failure()
+  failure = @take_failure()
   @abandon_last()
   while not @frames.is_empty() {
     last = @frames.size - 1
     edit frame = @frames[last]
-    if frame.take_blame(last, causes) { return }
+    if frame.take_blame(last, failure) { return }
     @abandon_last()
   }
 
-  if causes.has(:depth_limit) { fail ExpandError.too_deep }
-  fail ExpandError.nothing_fits(@dead_end)
-}
-
-fn Search.note_dead_end(edit self) {
-  last = @frames.size - 1
-  frame = @frames[last]
-  if frame.form is not none or last <= @dead_end_at { return }
-  template = frame.place.parent.map(parent => copy @frames[parent].line())
-  @dead_end = DeadEnd { source: frame.place.slot.source, template }
-  @dead_end_at = last
+  if failure.causes.has(:depth_limit) { fail ExpandError.too_deep }
+  end = failure.furthest
+  template = end.template.map(((rule, entry)) => copy @model.sources[rule].entries[entry].line)
+  fail ExpandError.nothing_fits(DeadEnd { source: end.source, template })
 }
 
 // Returns why nothing fitted the last frame: the causes that it has collected, the template that
 // put it there, and whatever narrowed its cells before it was filled.
-fn Search.causes_of_failure(edit self) -> Set<Cause> {
-  edit frame = @frames[@frames.size - 1]
+fn Search.take_failure(edit self) -> Failure {
+  last = @frames.size - 1
+  furthest = @frames[last].furthest else Frozen.of(@obstacle_at(last))
+  edit frame = @frames[last]
   var causes = replace(edit frame.causes, Set())
   causes.add(:choice(frame.place.author()))
   @cells.undo_to(frame.before_choice)
@@ -300,12 +300,19 @@ fn Search.causes_of_failure(edit self) -> Set<Cause> {
     for culprit in @cells.culprits(cell) { causes.add(:choice(culprit)) }
   }
 
-  causes
+  Failure { causes, furthest }
+}
+
+fn Search.obstacle_at(self, at: Int) -> Obstacle {
+  place = @frames[at].place
+  template = place.parent.map(rule => (copy @frames[rule].place.slot.source, @frames[rule].entry))
+  Obstacle { at, source: place.slot.source, template }
 }
 
 // Returns whether another choice in this frame, which is at `at`, could avoid a later failure. If
 // so, the frame takes on that failure's causes, for when it runs out of choices itself.
-fn Frame.take_blame(edit self, at: Int, causes: Set<Cause>) -> Bool {
+fn Frame.take_blame(edit self, at: Int, failure: Failure) -> Bool {
+  causes = failure.causes
   is_about_word = causes.has(:word(at))
   is_involved = is_about_word
     or causes.has(:choice(at))
@@ -320,6 +327,7 @@ fn Frame.take_blame(edit self, at: Int, causes: Set<Cause>) -> Bool {
     if cause != :choice(at) and cause != :word(at) { @causes.add(cause) }
   }
 
+  if failure.furthest.at > (@furthest?.at else at) { @furthest = failure.furthest }
   true
 }
 
