@@ -404,6 +404,12 @@ test "it backs up past a rule that can't introduce a missing character, to one t
   expect texts_of(rules, `{maybe}{again}`) == ["ghost, ghost"]
 }
 
+test "it backs up past many sentences that could only have mentioned a known character" {
+  rules = "{court}\nrule maybe\n  \{}\n  \{hero neuter}\nrule aside\n  .\n  !\n  \{known hero}"
+  found = texts_of(rules, `{maybe}` + `{aside}`.repeat(20) + `{known hero}`)
+  expect found.all(text => text.starts_with("ghost"))
+}
+
 test "it backs up to a rule that could only introduce a character through other rules" {
   rules = "{court}\nrule outer\n  \{}\n  \{inner}\nrule inner\n  \{the_hero}, \{}"
   expect texts_of(rules, `{outer}{known hero neuter}`) == ["a ghost, ghost"]
