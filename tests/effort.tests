@@ -46,3 +46,59 @@ test "characters whose words wouldn't suit a slot add little work" (count: Few, 
 
   expect_to_find("is ", written, 4 * names.size, seed)
 }
+
+const story = `
+  words person: number
+    witch [singular]
+  character hero: person
+  character rival: person
+
+  rule opening
+    Once,
+    A {hero}:
+  rule remark
+    {is ~hero}
+  `
+
+type Many = Int where 20 <= it <= 60
+
+test "sentences that can't introduce a missing character add little work" (count: Many, seed: Int) {
+  mention = each(
+    `{known hero}`,
+    `{is ~hero} {hero}`,
+    `{remark} {hero}`,
+    `{known rival} {new hero}`,
+    `{hero plural}`,
+    `[plural] {hero}`,
+  )
+
+  middle = each(`{aside singular}`, `{sentence}`).repeat(count)
+  last = each(`{known hero}`, `{remark}`)
+  rules = """
+    rule aside: number
+      .
+      !
+      {mention}
+    rule sentence
+      \{aside singular}
+      Then \{aside singular}
+    rule start
+      \{opening}{middle}{last}
+    """
+
+  expect_to_find("A ", "{story}\n{rules}", 30 * count, seed)
+}
+
+test "nor does a rule that uses itself, if it only mentions the character as known" (seed: Int) {
+  rules = `
+    rule asides
+      {known hero}
+      .
+      and {asides}
+      but {asides}
+    rule start
+      {opening} {asides} {known hero}
+    `
+
+  expect_to_find("A ", "{story}\n{rules}", 200, seed)
+}
