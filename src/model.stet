@@ -23,8 +23,8 @@ pub data Source {
   entries: List<Entry> = [],
   // Finds an entry by its line. Entries with the same line are interchangeable.
   position_of: Map<Text, Int> = Map(),
-  // The characters that expanding it could mention, directly or through other rules.
-  may_mention: Set<Text> = Set(),
+  // The characters that expanding it could introduce, directly or through other rules.
+  may_introduce: Set<Text> = Set(),
 }
 
 // A word, or a template, which has just one form. `line` is how it was written, without the

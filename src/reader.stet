@@ -31,7 +31,7 @@ pub fn read_grammar(text: Str) -> Model fails GrammarError {
     }
   }
 
-  find_mentions(edit model)
+  find_introductions(edit model)
   model
 }
 
@@ -150,20 +150,23 @@ fn add_entry(edit model: Model, section: Section, line: Line) {
   source.entries.push(Entry { line: line.text, forms })
 }
 
-// Fills in each rule's `may_mention`, by passing each mention up to the rules that use its rule.
-fn find_mentions(edit model: Model) {
+// Fills in each rule's `may_introduce`, by passing each mention that could be a first one up to the
+// rules that use its rule.
+fn find_introductions(edit model: Model) {
   var users = Map<Text, Set<Text>>(), pending = List<(Text, Text)>()
   for rule, source in model.sources {
     for entry in source.entries {
       for slot in entry.forms[0].slots {
         users.get_or_insert(slot.source, Set()).add(rule)
-        if slot.character is some(character) { pending.push((rule, character)) }
+        if slot.character is some(character) and slot.timing != :known {
+          pending.push((rule, character))
+        }
       }
     }
   }
 
   while pending.pop() is some((rule, character)) {
-    edit mentioned = model.sources[rule].may_mention
+    edit mentioned = model.sources[rule].may_introduce
     if mentioned.has(character) { continue }
     mentioned.add(character)
     for user in users.get(rule) else continue { pending.push((user, character)) }

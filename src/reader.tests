@@ -203,7 +203,7 @@ test character_complaint {
   "self: noun"              => "the name 'self' is reserved"
 }
 
-test "a rule may mention the characters in any of its slots, and those of the rules that it uses" {
+test "a rule may introduce the characters in its slots and its rules' slots, unless they're known" {
   written = `
     character cat: noun
     character dog: noun
@@ -215,11 +215,11 @@ test "a rule may mention the characters in any of its slots, and those of the ru
     rule loop
       {dog} {loop}
     rule plain
-      {noun ~cat}
+      {noun ~cat} {known dog}
     `
 
   sources = read_grammar("{features}{lists}{written}").sources
-  expect sources["outer"].may_mention.keys().sorted() == ["cat", "dog"]
-  expect sources["loop"].may_mention.keys() == ["dog"]
-  expect sources["plain"].may_mention.is_empty()
+  expect sources["outer"].may_introduce.keys().sorted() == ["cat", "dog"]
+  expect sources["loop"].may_introduce.keys() == ["dog"]
+  expect sources["plain"].may_introduce.is_empty()
 }

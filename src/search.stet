@@ -67,6 +67,9 @@ data Obstacle { at: Int, source: Text, template: (Text, Int)? }
 // Why an attempt failed, and the furthest dead end that had a part in that.
 data Failure { causes: Set<Cause>, furthest: Frozen<Obstacle> }
 
+// How a slot failed, and how many steps had been taken by then.
+data Setback { failure: Failure, step: Int }
+
 // A slot that has been reached, with what's in it and what's left to try.
 type Frame {
   place: Place,
@@ -83,6 +86,7 @@ type Frame {
   entry: Int = 0,
   // This is none until a form has fitted.
   form: read Form? = none,
+  filled_at_step: Int = 0,
   // What's been collected from the forms that were tried, for when there are no more.
   causes: Set<Cause> = Set(),
   furthest: Frozen<Obstacle>? = none,
@@ -98,6 +102,10 @@ type Search {
   // The frame that introduced each character. A character is forgotten along with that frame.
   introductions: Map<Text, Int> = Map(),
   steps: Int = 0,
+  // The slots that failed for want of a character, by their parents and positions. That's blamed on
+  // every rule that may introduce it, though most of their choices won't. Without this, each such
+  // choice would have all that follows it searched again.
+  setbacks: Map<(Int?, Int), Setback> = Map(),
 }
 
 pub fn find_choices(model: Model, start: Slot, limits: Limits, edit rng: Rng) -> List<Choice> {
@@ -148,6 +156,9 @@ fn Search.enter(edit self, take place: Place) {
   for feature in source.features { @cells.add(model.features[feature].map(value => value[..])) }
   if frame.place.depth > @limits.max_depth {
     frame.causes.add(:depth_limit)
+  } else if @known_failure(frame.place) is some(failure) {
+    frame.causes = failure.causes
+    frame.furthest = failure.furthest
   } else if @constrain(edit frame) {
     if frame.first_mention is some(first) {
       frame.open_entry(@frames[first].entry)
@@ -160,6 +171,19 @@ fn Search.enter(edit self, take place: Place) {
   if frame.introduces() is some(name) { @introductions[name] = @frames.size }
   frame.before_choice = @cells.mark()
   @frames.push(frame)
+}
+
+// Returns how this slot failed before, if none of the causes has changed since.
+fn Search.known_failure(self, place: Place) -> Failure? {
+  setback = try @setbacks.get((place.parent, place.position))
+  still_holds = setback.failure.causes.all(cause => match cause {
+    :choice(at) | :word(at) =>
+      @frames.get(at) is some(frame) and frame.filled_at_step <= setback.step
+    :absence(name) => not @introductions.has(name)
+    :depth_limit => true
+  })
+
+  if still_holds { setback.failure } else { none }
 }
 
 // Applies a slot's tags and links, and returns false if they contradict what's been chosen.
@@ -241,6 +265,7 @@ fn Search.choose(edit self, edit rng: Rng) -> Bool {
     }
 
     @frames[last].form = form
+    @frames[last].filled_at_step = @steps
     return true
   }
 
@@ -273,6 +298,11 @@ fn Frame.next_form(edit self, edit rng: Rng) -> read Form? {
 // one that had a part in its failure.
 fn Search.back_up(edit self) {
   failure = @take_failure()
+  if failure.causes.any(cause => cause is :absence(_)) {
+    place = @frames[@frames.size - 1].place
+    @setbacks[(place.parent, place.position)] = Setback { failure, step: @steps }
+  }
+
   @abandon_last()
   while not @frames.is_empty() {
     last = @frames.size - 1
@@ -316,7 +346,7 @@ fn Frame.take_blame(edit self, at: Int, failure: Failure) -> Bool {
   is_about_word = causes.has(:word(at))
   is_involved = is_about_word
     or causes.has(:choice(at))
-    or @source.may_mention.any(name => causes.has(:absence(name)))
+    or @source.may_introduce.any(name => causes.has(:absence(name)))
   if not is_involved { return false }
 
   if @source.is_word_list and not is_about_word and @form is some(form) {
