@@ -149,6 +149,18 @@ test "a rule can use itself as far as max_depth" {
   expect texts(nested, "endless") fails ExpandError.too_deep
 }
 
+test "it backs out of a rule that uses itself, when its word has no suitable form" {
+  rules = `
+    rule being: number
+      {is ~self}
+      really {being ~self}
+      still {being ~self}
+    `
+
+  found = texts_of("{tools}\n{rules}", `{tool ~a} {being ~a}`)
+  expect found.all(text => text.starts_with("hammer ") and text.ends_with(" is"))
+}
+
 test "it gives up after max_steps" {
   grammar = "rule pair\n  \{one}\{one}\nwords one\n  1"
   expect texts(grammar, "pair", limits: Limits { max_steps: 3 }) == ["11"]
