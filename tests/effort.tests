@@ -102,3 +102,50 @@ test "nor does a rule that uses itself, if it only mentions the character as kno
 
   expect_to_find("A ", "{story}\n{rules}", 200, seed)
 }
+
+type Depth = Int where 4 <= it <= 32
+
+test "templates that share the slot at fault add little work" (max_depth: Depth, seed: Int) {
+  longer = each(
+    `{thing ~self}`,
+    `{adjective ~self} {thing ~self}`,
+    `{thing ~self} {adjective ~self}`,
+    `{thing ~self} or {noun ~self}`,
+    `{owner}'s {Thing ~self}`,
+    `[feminine] {thing ~self}`,
+  )
+
+  // No noun is both feminine and plural. That shows either inside the rule, or only after it.
+  doomed = each(
+    `{thing feminine plural}`,
+    `{adjective feminine plural ~a} {thing ~a}`,
+    `{thing ~a} {adjective feminine plural ~a}`,
+    `{owner feminine plural} {thing ~owner}`,
+    `{owner} {thing ~owner} {owner feminine plural}`,
+  )
+
+  grammar = phrases.parse("""
+    {declarations}
+    words noun: number gender
+      [masculine] ring [singular] | rings [plural]
+      crown [feminine singular]
+    words adjective: number gender
+      old [singular] | olds [plural]
+    words name: number gender
+      Sam
+    character owner: name
+    rule thing: number gender
+      \{noun ~self}
+      {longer}.
+      {longer}!
+    rule start
+      {doomed}
+      Nothing.
+    """)
+
+  var rng = random.new(seed)
+  limits = Limits { max_depth, max_steps: 50_000 }
+  for _ in 0..4 {
+    expect grammar.expand("start", edit rng, [], limits).text == "Nothing."
+  }
+}
