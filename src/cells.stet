@@ -1,19 +1,22 @@
 // Tracks which values are still possible while the search goes on. A cell is one feature of one
 // slot. Cells that are joined always have the same values, and every change can be undone.
 //
-// Each change names a culprit, which is the position of the choice that called for it, so that the
-// search can ask which choices cost a cell its values.
+// Each change names a culprit, so that the search can ask which choices cost a cell its values.
 import random { Rng }
 
 pub type Cells { cells: List<Cell> = [], changes: List<Change> = [] }
 
+// `choice` is the position of the choice that called for a change. If that's a template and just
+// one of its slots is responsible, `slot` is that one's position.
+pub data Culprit { choice: Int, slot: Int? = none }
+
 // `values` is never empty.
 type Cell { values: List<Str>, neighbors: List<Neighbor> = [], losses: List<Loss> = [] }
 
-data Neighbor { cell: Int, culprit: Int }
+data Neighbor { cell: Int, culprit: Culprit }
 
 // Why a cell lost some values. `via` is the neighbor that passed the loss on, if one did.
-data Loss { culprit: Int, via: Int? }
+data Loss { culprit: Culprit, via: Int? }
 
 // `narrowed` has the values that the cell had before.
 type Change = added | joined(Int, Int) | narrowed(Int, List<Str>)
@@ -35,7 +38,7 @@ pub fn Cells.add(edit self, take values: List<Str>) {
 
 // Keeps just the allowed values, in a cell and in all that are joined to it. If that would leave
 // none, it changes nothing and returns false.
-pub fn Cells.narrow(edit self, cell: Int, allowed: [Text], culprit: Int) -> Bool {
+pub fn Cells.narrow(edit self, cell: Int, allowed: [Text], culprit: Culprit) -> Bool {
   values = @cells[cell].values.filter(value => allowed.has(value))
   if values.is_empty() { return false }
   @spread(cell, values, Loss { culprit, via: none })
@@ -43,7 +46,7 @@ pub fn Cells.narrow(edit self, cell: Int, allowed: [Text], culprit: Int) -> Bool
 }
 
 // Makes two cells agree from now on. If they can't, it changes nothing and returns false.
-pub fn Cells.join(edit self, first: Int, second: Int, culprit: Int) -> Bool {
+pub fn Cells.join(edit self, first: Int, second: Int, culprit: Culprit) -> Bool {
   values = @cells[first].values.filter(value => @cells[second].values.has(value))
   if values.is_empty() { return false }
   @spread(first, values, Loss { culprit, via: second })
@@ -55,7 +58,7 @@ pub fn Cells.join(edit self, first: Int, second: Int, culprit: Int) -> Bool {
 }
 
 // Narrows a cell to one of its values, at random, and returns that.
-pub fn Cells.settle(edit self, cell: Int, culprit: Int, edit rng: Rng) -> Text {
+pub fn Cells.settle(edit self, cell: Int, culprit: Culprit, edit rng: Rng) -> Text {
   value = rng.choice(@cells[cell].values) else panic("a cell is never empty")
   @spread(cell, [value], Loss { culprit, via: none })
   value
@@ -77,8 +80,8 @@ fn Cells.spread(edit self, start: Int, take values: List<Str>, first_loss: Loss)
 }
 
 // Returns choices that are enough, between them, to rule out all that a cell has lost.
-pub fn Cells.culprits(self, start: Int) -> List<Int> {
-  var found = List<Int>(), seen = Set.of([start]), pending: List<Int> = [start]
+pub fn Cells.culprits(self, start: Int) -> List<Culprit> {
+  var found = List<Culprit>(), seen = Set.of([start]), pending: List<Int> = [start]
   while pending.pop() is some(at) {
     for loss in @cells[at].losses {
       found.push(loss.culprit)

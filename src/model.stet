@@ -31,10 +31,10 @@ pub data Source {
 // indentation.
 pub data Entry { line: Text, forms: List<Form> }
 
-// A form's slots go between its texts. A word's forms have no slots.
 // The text of a word's first form, which stands for the word.
 pub fn Entry.headword(self) -> Str { @forms[0].texts[0] }
 
+// A form's slots go between its texts. A word's forms have no slots.
 pub data Form { tags: Tags, texts: List<Text>, slots: List<Slot> = [] }
   where texts.size == slots.size + 1
 

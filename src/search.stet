@@ -5,7 +5,7 @@
 // a bad choice and the slot that it spoils. So each slot collects the causes of its failures, and
 // the search jumps to the latest choice among them ("conflict-directed backjumping").
 import random { Rng }
-import ./cells { Cells, Mark }
+import ./cells { Cells, Culprit, Mark }
 import ./model { Form, Link, Model, Slot, Source, Timing }
 import ./replay { Choice }
 import ./shuffle { Shuffle }
@@ -55,20 +55,36 @@ data Place {
 
 // Something that would have to change for a failed attempt to succeed.
 type Cause =
-  | choice(Int)    // This frame's template, or the tags of its word's form.
-  | word(Int)      // The word of the character that this frame introduced.
-  | absence(Text)  // That this character hasn't been introduced.
+  | choice(Culprit)  // A frame's template or one of its slots, or the tags of its word's form.
+  | word(Int)        // The word of the character that this frame introduced.
+  | absence(Text)    // That this character hasn't been introduced.
   | depth_limit
+
+fn Cause.frame(self) -> Int? {
+  match self {
+    :choice(culprit) => culprit.choice
+    :word(at) => at
+    :absence(_) | :depth_limit => none
+  }
+}
 
 // A dead end, and the position that its frame had. `template` is a rule's name and one of its
 // entries, since a line could be long to copy.
 data Obstacle { at: Int, source: Text, template: (Text, Int)? }
 
-// Why an attempt failed, and the furthest dead end that had a part in that.
-data Failure { causes: Set<Cause>, furthest: Frozen<Obstacle> }
+// Why an attempt failed, and the furthest dead end that had a part in that. `latest` is the last
+// frame that the causes name.
+data Failure { causes: Set<Cause>, latest: Int, furthest: Frozen<Obstacle> }
 
 // How a slot failed, and how many steps had been taken by then.
 data Setback { failure: Failure, step: Int }
+
+// All that decides whether a slot for a rule can be filled, whichever template it's in.
+data Demand { rule: Text, tags: List<List<Text>>, links: List<Link> }
+
+fn demand_of(slot: Slot) -> Demand {
+  Demand { rule: slot.source, tags: slot.tags.values(), links: slot.links }
+}
 
 // A slot that has been reached, with what's in it and what's left to try.
 type Frame {
@@ -92,6 +108,9 @@ type Frame {
   furthest: Frozen<Obstacle>? = none,
   // The tags of forms that led to a failure which any word with those tags would lead to.
   failed_tags: Set<List<Text>> = Set(),
+  // The slots that led to a failure which any template with such a slot would lead to. Without
+  // this, a rule that uses itself in two templates would double the work at each level.
+  failed_demands: Set<Demand> = Set(),
 }
 
 type Search {
@@ -121,6 +140,11 @@ pub fn find_choices(model: Model, start: Slot, limits: Limits, edit rng: Rng) ->
 // itself.
 fn Place.author(self) -> Int { @parent else 0 }
 
+// Blames this slot, and nothing else in its template.
+fn Place.culprit(self) -> Culprit {
+  Culprit { choice: @author(), slot: @parent.map(_ => @position) }
+}
+
 fn Frame.cell(self, feature: Str) -> Int {
   @first_cell + (@source.features.find(feature) else panic("the reader checks each feature"))
 }
@@ -132,6 +156,12 @@ fn Frame.headword(self) -> Str { @source.entries[@entry].headword() }
 // Returns the character that this frame is the first to mention.
 fn Frame.introduces(self) -> Str? {
   if @first_mention is none { try @place.slot.character } else { none }
+}
+
+// Returns whether a form would lead to the same failure as one that this frame has tried.
+fn Frame.has_ruled_out(self, form: Form) -> Bool {
+  if not @failed_tags.is_empty() { return @failed_tags.has(form.tag_list()) }
+  not @failed_demands.is_empty() and form.slots.any(slot => @failed_demands.has(demand_of(slot)))
 }
 
 fn Frame.open_entry(edit self, entry: Int) {
@@ -176,29 +206,30 @@ fn Search.enter(edit self, take place: Place) {
 // Returns how this slot failed before, if none of the causes has changed since.
 fn Search.known_failure(self, place: Place) -> Failure? {
   setback = try @setbacks.get((place.parent, place.position))
-  still_holds = setback.failure.causes.all(cause => match cause {
-    :choice(at) | :word(at) =>
-      @frames.get(at) is some(frame) and frame.filled_at_step <= setback.step
-    :absence(name) => not @introductions.has(name)
-    :depth_limit => true
-  })
 
-  if still_holds { setback.failure } else { none }
+  // No frame is filled again without those after it being abandoned.
+  if (try @frames.get(setback.failure.latest)).filled_at_step > setback.step { return none }
+  for cause in setback.failure.causes {
+    if cause is :absence(name) and @introductions.has(name) { return none }
+  }
+
+  setback.failure
 }
 
 // Applies a slot's tags and links, and returns false if they contradict what's been chosen.
 fn Search.constrain(edit self, edit frame: Frame) -> Bool {
   model = @model
   slot = frame.place.slot
+  culprit = frame.place.culprit()
   for feature, allowed in slot.tags {
-    if not @cells.narrow(frame.cell(feature), allowed, frame.place.author()) { return false }
+    if not @cells.narrow(frame.cell(feature), allowed, culprit) { return false }
   }
 
   if slot.character is some(name) {
     if not @has_timing(edit frame, name, slot.timing) { return false }
     if frame.first_mention is some(first) {
       kept = model.characters[name].kept
-      if not kept.all(feature => @join(edit frame, first, feature)) { return false }
+      if not kept.all(feature => @join(edit frame, first, feature, culprit)) { return false }
     }
   }
 
@@ -212,7 +243,9 @@ fn Search.constrain(edit self, edit frame: Frame) -> Bool {
       }
     }
 
-    if not @join(edit frame, partner, link.feature) { return false }
+    // It takes two slots to make a group.
+    blamed = if link.partner is :group(_) { Culprit { choice: culprit.choice } } else { culprit }
+    if not @join(edit frame, partner, link.feature, blamed) { return false }
   }
 
   true
@@ -223,7 +256,7 @@ fn Search.has_timing(self, edit frame: Frame, name: Str, timing: Timing) -> Bool
   introduction = @introductions.get(name)
   if timing.allows(introduction is not none) { return true }
   frame.causes.add(match introduction {
-    some(at) => :choice(@frames[at].place.author())
+    some(at) => :choice(@frames[at].place.culprit())
     none => :absence(name)
   })
 
@@ -231,9 +264,9 @@ fn Search.has_timing(self, edit frame: Frame, name: Str, timing: Timing) -> Bool
 }
 
 // Makes a frame agree with an earlier one. If it can't, this records the causes and returns false.
-fn Search.join(edit self, edit frame: Frame, partner: Int, feature: Str) -> Bool {
+fn Search.join(edit self, edit frame: Frame, partner: Int, feature: Str, blamed: Culprit) -> Bool {
   other_cell = @frames[partner].cell(feature)
-  if @cells.join(frame.cell(feature), other_cell, frame.place.author()) { return true }
+  if @cells.join(frame.cell(feature), other_cell, blamed) { return true }
   for culprit in @cells.culprits(other_cell) { frame.causes.add(:choice(culprit)) }
   false
 }
@@ -253,10 +286,11 @@ fn Search.choose(edit self, edit rng: Rng) -> Bool {
     if @steps >= @limits.max_steps { fail ExpandError.too_many_steps }
     @steps += 1
     edit frame = @frames[last]
-    if not frame.failed_tags.is_empty() and frame.failed_tags.has(form.tag_list()) { continue }
+    if frame.has_ruled_out(form) { continue }
     @cells.undo_to(frame.before_choice)
-    suits = form.tags.all((feature, allowed) => @cells.narrow(frame.cell(feature), allowed, last))
-    if not suits { continue }
+    culprit = Culprit { choice: last }
+    fits = form.tags.all((feature, allowed) => @cells.narrow(frame.cell(feature), allowed, culprit))
+    if not fits { continue }
 
     // This comes last, since a rival is only at fault if its word would otherwise have fitted.
     if @rival_of(@frames[last]) is some(at) {
@@ -307,7 +341,7 @@ fn Search.back_up(edit self) {
   while not @frames.is_empty() {
     last = @frames.size - 1
     edit frame = @frames[last]
-    if frame.take_blame(last, failure) { return }
+    if frame.take_blame(@model, last, failure) { return }
     @abandon_last()
   }
 
@@ -317,20 +351,28 @@ fn Search.back_up(edit self) {
   fail ExpandError.nothing_fits(DeadEnd { source: end.source, template })
 }
 
-// Returns why nothing fitted the last frame: the causes that it has collected, the template that
-// put it there, and whatever narrowed its cells before it was filled.
+// Returns why nothing fitted the last frame: the causes that it has collected, its own slot,
+// and whatever narrowed its cells before it was filled.
 fn Search.take_failure(edit self) -> Failure {
   last = @frames.size - 1
   furthest = @frames[last].furthest else Frozen.of(@obstacle_at(last))
   edit frame = @frames[last]
   var causes = replace(edit frame.causes, Set())
-  causes.add(:choice(frame.place.author()))
+  causes.add(:choice(frame.place.culprit()))
   @cells.undo_to(frame.before_choice)
   for cell in frame.first_cell..@cells.count() {
     for culprit in @cells.culprits(cell) { causes.add(:choice(culprit)) }
   }
 
-  Failure { causes, furthest }
+  // Several slots count as their whole template, so that a long one doesn't pile up causes.
+  author = frame.place.author()
+  if causes.count(cause => cause.frame() == author) > 1 {
+    causes.retain(cause => cause.frame() != author)
+    causes.add(:choice(Culprit { choice: author }))
+  }
+
+  latest = causes.filter_map(cause => cause.frame()).max() else panic("its slot is a cause")
+  Failure { causes, latest, furthest }
 }
 
 fn Search.obstacle_at(self, at: Int) -> Obstacle {
@@ -341,24 +383,30 @@ fn Search.obstacle_at(self, at: Int) -> Obstacle {
 
 // Returns whether another choice in this frame, which is at `at`, could avoid a later failure. If
 // so, the frame takes on that failure's causes, for when it runs out of choices itself.
-fn Frame.take_blame(edit self, at: Int, failure: Failure) -> Bool {
-  causes = failure.causes
-  is_about_word = causes.has(:word(at))
-  is_involved = is_about_word
-    or causes.has(:choice(at))
-    or @source.may_introduce.any(name => causes.has(:absence(name)))
-  if not is_involved { return false }
+fn Frame.take_blame(edit self, model: Model, at: Int, failure: Failure) -> Bool {
+  may_introduce = @source.may_introduce.any(name => failure.causes.has(:absence(name)))
+  if at != failure.latest and not may_introduce { return false }
 
-  if @source.is_word_list and not is_about_word and @form is some(form) {
-    @failed_tags.add(form.tag_list())
+  var own = List<Cause>()
+  for cause in failure.causes {
+    if cause.frame() == at { own.push(cause) } else { @causes.add(cause) }
   }
 
-  for cause in causes {
-    if cause != :choice(at) and cause != :word(at) { @causes.add(cause) }
-  }
-
+  if not may_introduce and own is [:choice(culprit)] { @rule_out_forms_like(model, culprit) }
   if failure.furthest.at > (@furthest?.at else at) { @furthest = failure.furthest }
   true
+}
+
+// Just one part of this frame's form was at fault, so no other form with that part need be tried.
+fn Frame.rule_out_forms_like(edit self, model: Model, culprit: Culprit) {
+  form = @form else panic("a frame that's at fault has been filled")
+  if @source.is_word_list {
+    @failed_tags.add(form.tag_list())
+  } else if culprit.slot is some(position) {
+    // A slot for a word is quick to try again, and may get further, as a dead end to report.
+    slot = form.slots[position]
+    if not model.sources[slot.source].is_word_list { @failed_demands.add(demand_of(slot)) }
+  }
 }
 
 // Forgets all that came of the last frame.
@@ -392,7 +440,8 @@ fn Search.finish(edit self, edit rng: Rng) -> List<Choice> {
   for at, frame in @frames {
     var features = Map<Text, Text>()
     for position, feature in frame.source.features {
-      features[feature] = @cells.settle(frame.first_cell + position, at, edit rng)
+      cell = frame.first_cell + position
+      features[feature] = @cells.settle(cell, Culprit { choice: at }, edit rng)
     }
 
     slot = frame.place.slot

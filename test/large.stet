@@ -33,6 +33,13 @@ fn one_character_in_a_long_story() -> Bool {
   outcome("100,000 sentences", written) == "sheep are.".repeat(100_000) + "sheep"
 }
 
+fn missing_character_in_a_long_story() -> Bool {
+  written = "{number}words noun: number\n  cat [singular]\ncharacter hero: noun\n"
+    + "rule line\n  .\n  !\n  \{hero plural}\n"
+    + "rule start\n  {`{line}`.repeat(50_000)}\{known hero}"
+  outcome("50,000 sentences without their hero", written).starts_with("nothing in 'noun' fits")
+}
+
 fn many_characters() -> Bool {
   cast = List.filled_by(5000, n => "character c{n}: noun\n").join("")
   mentions = List.filled_by(5000, n => "\{c{n}} ").join("")
@@ -63,6 +70,7 @@ fn main() -> u8 {
   results = [
     only_one_word_fits(),
     one_character_in_a_long_story(),
+    missing_character_in_a_long_story(),
     many_characters(),
     one_wide_group(),
     deep_rules(),
