@@ -427,6 +427,46 @@ test "it backs up to a rule that could only introduce a character through other 
   expect texts_of(rules, `{outer}{known hero neuter}`) == ["a ghost, ghost"]
 }
 
+test "a slot that failed beside another is still tried without it" {
+  rules = `
+    rule lady: gender
+      {person feminine ~self}
+    rule greeting
+      {new hero feminine}
+    `
+
+  (spoiled, sound) = each(
+    (`{hero} {greeting}`, `{greeting}`),
+    (`{lady ~a} {impossible ~a}`, `{lady ~a}{nothing ~a}`),
+    (`{impossible ~a} {lady ~a}`, `{nothing ~a}{lady ~a}`),
+  )
+
+  declarations = "{court}\n{rules}\nwords nothing: gender\n  \{}"
+  expect texts_of(declarations, "{spoiled}\n  {sound}") == ["queen"]
+}
+
+test "a slot that lacked a character is still tried after one that introduces it" {
+  rules = "{court}\nrule again\n  \{known hero}"
+  expect texts_of(rules, "\{again}\n  \{hero neuter} \{again}") == ["ghost ghost"]
+}
+
+test "a slot that keeps lacking a character names the same dead end" {
+  rules = court + `
+
+    rule aside
+      Well,
+      {person}, {person} or {person},
+      {known rival} met {hero},
+    rule again
+      {known hero}
+    `
+
+  expect texts_of(rules, `{aside} {again}`) fails ExpandError.nothing_fits(DeadEnd {
+    source: "person",
+    template: `{known hero}`,
+  })
+}
+
 test "a capital in a slot capitalizes the first word that fills it" {
   (word, capitalized) = each(
     ("old king", "Old king"),

@@ -3,7 +3,9 @@
 // the package.
 import phrases { Character, Choice, Expansion, Grammar, Limits }
 import random { Rng }
-import ./sketch { Sketch, Slot, Tag, Values, random_sketch, suits, value_counts }
+import ./sketch {
+  Sketch, Slot, Tag, Values, random_sketch, sketch_with_shared_slots, suits, value_counts,
+}
 
 const max_depth = 3
 
@@ -259,8 +261,7 @@ fn expand(
 }
 
 // Returns whether the grammar had an expansion.
-fn compare(edit rng: Rng) -> Bool {
-  drawn = random_sketch(edit rng)
+fn compare(drawn: Sketch, edit rng: Rng) -> Bool {
   grammar = phrases.parse(drawn.written())
   expansion = expand(grammar, drawn, edit rng) catch e {
     expect e is :nothing_fits(_) | :too_deep
@@ -279,19 +280,19 @@ fn compare(edit rng: Rng) -> Bool {
 
 test "it gives an expansion that the rules allow, and only fails if there's none" (seed: Int) {
   var rng = random.new(seed)
-  for _ in 0..10 { _ = compare(edit rng) }
+  for _ in 0..10 { _ = compare(random_sketch(edit rng), edit rng) }
 }
 
 test "so it does for a long expansion whose words have forms that overlap" {
   var rng = random.new(774)
-  for _ in 0..10 { _ = compare(edit rng) }
+  for _ in 0..10 { _ = compare(random_sketch(edit rng), edit rng) }
 }
 
 test "the same holds for a fixed sample, which has plenty of both outcomes" {
   set_time_limit(120s)
   var rng = random.new(1), successes = 0
   for _ in 0..2000 {
-    if compare(edit rng) { successes += 1 }
+    if compare(random_sketch(edit rng), edit rng) { successes += 1 }
   }
 
   expect 400 < successes < 1600
@@ -299,8 +300,7 @@ test "the same holds for a fixed sample, which has plenty of both outcomes" {
 
 // This needs no exhaustive search, so it can try many more grammars. A search that backs up too far
 // fails with some random numbers, and not with others.
-fn expect_same_outcome(edit rng: Rng) {
-  drawn = random_sketch(edit rng)
+fn expect_same_outcome(drawn: Sketch, edit rng: Rng) {
   grammar = phrases.parse(drawn.written())
   fits = List.filled_by(8, _ => {
     _ = expand(grammar, drawn, edit rng) catch _ { return false }
@@ -312,13 +312,13 @@ fn expect_same_outcome(edit rng: Rng) {
 
 test "whether anything fits doesn't depend on the random numbers" (seed: Int) {
   var rng = random.new(seed)
-  for _ in 0..10 { expect_same_outcome(edit rng) }
+  for _ in 0..10 { expect_same_outcome(random_sketch(edit rng), edit rng) }
 }
 
 test "nor does it in a large fixed sample" {
   set_time_limit(120s)
   var rng = random.new(4)
-  for _ in 0..15_000 { expect_same_outcome(edit rng) }
+  for _ in 0..15_000 { expect_same_outcome(random_sketch(edit rng), edit rng) }
 }
 
 // Writes a grammar's lists, rules and characters under other names, so that it can go beside
@@ -405,8 +405,7 @@ const max_draws = 80_000
 // Expands a grammar until each of its expansions has come out, down to the values that no form
 // settles. Whatever an abandoned attempt left behind would keep some from ever coming. Returns how
 // many routes it waited for.
-fn draw_all(edit rng: Rng) -> Size {
-  drawn = random_sketch(edit rng)
+fn draw_all(drawn: Sketch, edit rng: Rng) -> Size {
   allowed = routes(drawn) else return 0
   grammar = phrases.parse(drawn.written())
   var missing = allowed.filter(route => route.chance >= least_chance)
@@ -424,17 +423,35 @@ fn draw_all(edit rng: Rng) -> Size {
 
 test "every expansion that the rules allow can come out" (seed: Int) {
   var rng = random.new(seed)
-  for _ in 0..3 { _ = draw_all(edit rng) }
+  for _ in 0..3 { _ = draw_all(random_sketch(edit rng), edit rng) }
 }
 
 test "so it can in a fixed sample, where plenty of grammars have several" {
   set_time_limit(120s)
   var rng = random.new(2), varied = 0
   for _ in 0..2000 {
-    if draw_all(edit rng) >= 5 { varied += 1 }
+    if draw_all(random_sketch(edit rng), edit rng) >= 5 { varied += 1 }
   }
 
   expect varied > 400
+}
+
+fn expect_nothing_lost(edit rng: Rng) {
+  drawn = sketch_with_shared_slots(edit rng)
+  _ = compare(drawn, edit rng)
+  expect_same_outcome(drawn, edit rng)
+  _ = draw_all(drawn, edit rng)
+}
+
+test "no expansion is lost where templates share slots" (seed: Int) {
+  var rng = random.new(seed)
+  for _ in 0..3 { expect_nothing_lost(edit rng) }
+}
+
+test "nor is any in a fixed sample" {
+  set_time_limit(120s)
+  var rng = random.new(5)
+  for _ in 0..800 { expect_nothing_lost(edit rng) }
 }
 
 test "each line that fits is equally likely, however the search backs up" {

@@ -131,6 +131,28 @@ pub fn random_sketch(edit rng: Rng) -> Sketch {
   sketch
 }
 
+// Each rule gets more templates, made from some of the slots of those that it has. The search skips
+// a template that shares a failed slot with another, and this shows if it skips too many.
+pub fn sketch_with_shared_slots(edit rng: Rng) -> Sketch {
+  var sketch = random_sketch(edit rng)
+  for rule in list_count..source_count {
+    for _ in 0..2 {
+      entries = sketch.sources[rule].entries
+      form = entries[rng.below(entries.size)].forms[0]
+      kept = form.slots.filter(slot => rng.chance(if slot.source < list_count { 0.4 } else { 0.8 }))
+      if kept.is_empty() { continue }
+      entry = Entry {
+        tags: random_tags(edit rng, sketch.sources[rule].features, 0.2),
+        forms: [Form { ..form, slots: without_loose_links(sketch, rule, kept) }],
+      }
+
+      sketch.sources[rule].entries.push(entry)
+    }
+  }
+
+  sketch
+}
+
 fn random_tags(edit rng: Rng, features: [Int], chance: F64) -> List<Tag> {
   var tags = List<Tag>()
   for feature in features {
@@ -179,9 +201,15 @@ fn random_template(edit rng: Rng, style: Style, sketch: Sketch, rule: Int) -> En
   }
 
   drawn = List.filled_by(rng.between(least, most), _ => random_slot(edit rng, style, sketch, rule))
+  slots = without_loose_links(sketch, rule, drawn)
+  tags = random_tags(edit rng, sketch.sources[rule].features, 0.2)
+  Entry { tags, forms: [Form { text: ["", "(", "t", "2"][rng.below(4)], tags: [], slots }] }
+}
+
+// The reader refuses a link that links nothing.
+fn without_loose_links(sketch: Sketch, rule: Int, drawn: [Slot]) -> List<Slot> {
   var slots = copy drawn
   for at, edit slot in slots {
-    // The reader refuses a link that links nothing.
     slot.links.retain(link => sketch.covered(drawn[at], link).any(feature => match link.partner {
       :rule => sketch.sources[rule].features.has(feature)
       :character(character) => sketch.roles[character].kept.has(feature)
@@ -191,8 +219,7 @@ fn random_template(edit rng: Rng, style: Style, sketch: Sketch, rule: Int) -> En
     }))
   }
 
-  tags = random_tags(edit rng, sketch.sources[rule].features, 0.2)
-  Entry { tags, forms: [Form { text: ["", "(", "t", "2"][rng.below(4)], tags: [], slots }] }
+  slots
 }
 
 fn random_slot(edit rng: Rng, style: Style, sketch: Sketch, rule: Int) -> Slot {
