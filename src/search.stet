@@ -79,7 +79,7 @@ data Failure { causes: Set<Cause>, latest: Int, furthest: Frozen<Obstacle> }
 // How a slot failed, and how many steps had been taken by then.
 data Setback { failure: Failure, step: Int }
 
-// All that decides whether a slot for a rule can be filled, whichever template it's in.
+// What a slot asks of a rule, whichever template it's in.
 data Demand { rule: Text, tags: List<List<Text>>, links: List<Link> }
 
 fn demand_of(slot: Slot) -> Demand {
@@ -220,16 +220,15 @@ fn Search.known_failure(self, place: Place) -> Failure? {
 fn Search.constrain(edit self, edit frame: Frame) -> Bool {
   model = @model
   slot = frame.place.slot
-  culprit = frame.place.culprit()
   for feature, allowed in slot.tags {
-    if not @cells.narrow(frame.cell(feature), allowed, culprit) { return false }
+    if not @cells.narrow(frame.cell(feature), allowed, frame.place.culprit()) { return false }
   }
 
   if slot.character is some(name) {
     if not @has_timing(edit frame, name, slot.timing) { return false }
     if frame.first_mention is some(first) {
       kept = model.characters[name].kept
-      if not kept.all(feature => @join(edit frame, first, feature, culprit)) { return false }
+      if not kept.all(feature => @join(edit frame, first, feature)) { return false }
     }
   }
 
@@ -243,9 +242,7 @@ fn Search.constrain(edit self, edit frame: Frame) -> Bool {
       }
     }
 
-    // It takes two slots to make a group.
-    blamed = if link.partner is :group(_) { Culprit { choice: culprit.choice } } else { culprit }
-    if not @join(edit frame, partner, link.feature, blamed) { return false }
+    if not @join(edit frame, partner, link.feature) { return false }
   }
 
   true
@@ -264,9 +261,9 @@ fn Search.has_timing(self, edit frame: Frame, name: Str, timing: Timing) -> Bool
 }
 
 // Makes a frame agree with an earlier one. If it can't, this records the causes and returns false.
-fn Search.join(edit self, edit frame: Frame, partner: Int, feature: Str, blamed: Culprit) -> Bool {
+fn Search.join(edit self, edit frame: Frame, partner: Int, feature: Str) -> Bool {
   other_cell = @frames[partner].cell(feature)
-  if @cells.join(frame.cell(feature), other_cell, blamed) { return true }
+  if @cells.join(frame.cell(feature), other_cell, frame.place.culprit()) { return true }
   for culprit in @cells.culprits(other_cell) { frame.causes.add(:choice(culprit)) }
   false
 }
