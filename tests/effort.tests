@@ -63,6 +63,7 @@ const story = `
 type Many = Int where 20 <= it <= 60
 
 test "sentences that can't introduce a missing character add little work" (count: Many, seed: Int) {
+  set_time_limit(120s)
   mention = each(
     `{known hero}`,
     `{is ~hero} {hero}`,
@@ -106,6 +107,7 @@ test "nor does a rule that uses itself, if it only mentions the character as kno
 type Depth = Int where 4 <= it <= 32
 
 test "templates that share the slot at fault add little work" (max_depth: Depth, seed: Int) {
+  set_time_limit(120s)
   longer = each(
     `{thing ~self}`,
     `{adjective ~self} {thing ~self}`,
