@@ -4,6 +4,12 @@
 - Should a character carry over from one expansion to the next? The spec says "throughout one expansion", so each expansion starts with nobody.
 - May two characters turn out to be the same word? The spec is silent. "The baker robbed the baker" reads as one person, so two characters from one list always get different words.
 - May a pronoun come before its character? The spec speaks of "a later pronoun" and "an earlier noun", so a slot that refers to a character who hasn't appeared doesn't fit, and the expansion backs up.
+- Should `expand` start again with a lower depth when it runs out of steps? It fails with `too_many_steps`, which some small grammars reach (README.md, "Backing up"). Starting again would rescue most of them, but would favor short texts.
+- Should there be a limit on memory or on the text's size? Only steps and depth are limited, so a runaway grammar can take gigabytes.
+- Should two characters differ in every form? Only first forms are compared, so with the words "person | people" and "people" you can get "people robbed people". Comparing every form would also keep apart words that only share a form that isn't printed.
+- Should a group be written differently from a link to a character? Any unknown name makes a group, so a character's name that's misspelled the same way twice in a template, as `~heor`, isn't noticed, and the words can disagree.
+- Should `//` start a comment in the middle of a line? It doesn't, so that a word can be a URL. But a remark after a word is printed, and one after a feature's values becomes more values.
+- Should a capital know about markup, fractions or the language? It goes on the first letter, so `<b>x` becomes `<B>x`, "½ cup" becomes "½ Cup", and a Turkish "i" becomes "I".
 
 ## Rules that must always hold
 1. Slots that I linked carry identical values for the features that link them.
@@ -23,5 +29,5 @@
 - A capital goes on the first letter of the slot's text, after any punctuation. If a digit comes first, nothing changes.
 - `expand` starts from a rule or a word list, and not from a character.
 - Two values of one feature mean either in a slot and in the `tags` passed to `expand`, as they do on a word.
-- A seed gives the same expansion only while the grammar is unchanged. To keep a text, save its choices.
+- A seed gives the same expansion only while the grammar and this package are unchanged. To keep a text, save its choices.
 - `replay` has no limits, so it accepts choices that were made with any.
