@@ -321,6 +321,17 @@ test "nor does it in a large fixed sample" {
   for _ in 0..15_000 { expect_same_outcome(random_sketch(edit rng), edit rng) }
 }
 
+test "a grammar that has a shallow expansion gives one at the usual max_depth too" {
+  set_time_limit(180s)
+  var rng = random.new(6)
+  for _ in 0..2000 {
+    drawn = sketch_with_shared_slots(edit rng)
+    grammar = phrases.parse(drawn.written())
+    _ = expand(grammar, drawn, edit rng) catch _ { continue }
+    expect expand(grammar, drawn, edit rng, Limits { max_steps: 100_000 }) succeeds
+  }
+}
+
 // Writes a grammar's lists, rules and characters under other names, so that it can go beside
 // another.
 fn renamed(drawn: Sketch) -> Text {

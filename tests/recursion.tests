@@ -83,3 +83,39 @@ test "a long text still comes out" {
   found = outcomes(things + rule("start", [`{thing}`.repeat(20_000)]), 1)
   expect found[0].count("sword") == 20_000
 }
+
+type Few = Int where 1 <= it <= 12
+
+// Returns `count` rules that each use all of them, in the ways that `templates` use "next".
+fn tangle(count: Few, templates: [Str]) -> Text {
+  lines = List.filled_by(count, n => templates.join("\n  ").replace("next", "t{n}")).join("\n  ")
+  List.filled_by(count, n => rule("t{n}: number", [`{noun ~self}`, lines])).join("")
+}
+
+test "a text that a lower max_depth would find is found without it" (count: Few, seed: Int) {
+  set_time_limit(180s)
+  (longer, line) = each(
+    // Nothing fits, which shows inside the rules or only after them.
+    (`{next ~self}`, `{t0 plural}`),
+    (`{next ~self}`, `{t0 ~a} {are ~a}`),
+    // They only seem able to introduce the hero.
+    (`{maybe_hero}{next}`, `{t0} {known hero}`),
+    (`{maybe_hero}{next}`, `{t0} {filler} {known hero}`),
+    // They branch faster than they end.
+    (`{next} {next}`, `{t0}`),
+    (`{next} {filler} {next} {next}`, `{t0}`),
+  )
+
+  grammar = phrases.parse(
+    "{things}\nwords are: number\n  are [plural]\ncharacter hero: noun"
+      + rule("maybe_hero", [`{}`, `{hero plural}`])
+      + rule("filler", [`{noun}`.repeat(200)])
+      + tangle(count, ["{longer}.", "{longer}!"])
+      + rule("line", [line, "nothing"])
+      + rule("start", [`{line}`.repeat(10)])
+  )
+
+  var rng = random.new(seed)
+  expect grammar.expand("start", edit rng, [], Limits { max_depth: 3 }) succeeds
+  expect grammar.expand("start", edit rng, [], brief) succeeds
+}
