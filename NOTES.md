@@ -4,7 +4,6 @@
 - Should a character carry over from one expansion to the next? The spec says "throughout one expansion", so each expansion starts with nobody.
 - May two characters turn out to be the same word? The spec is silent. "The baker robbed the baker" reads as one person, so two characters from one list always get different words.
 - May a pronoun come before its character? The spec speaks of "a later pronoun" and "an earlier noun", so a slot that refers to a character who hasn't appeared doesn't fit, and the expansion backs up.
-- Should `expand` start again with a lower depth when it runs out of steps? It fails with `too_many_steps`, which some small grammars reach (README.md, "Backing up"). Starting again would rescue most of them, but would favor short texts.
 - Should there be a limit on memory or on the text's size? Only steps and depth are limited, so a runaway grammar can take gigabytes.
 - Should two characters differ in every form? Only first forms are compared, so with the words "person | people" and "people" you can get "people robbed people". Comparing every form would also keep apart words that only share a form that isn't printed.
 - Should a group be written differently from a link to a character? Any unknown name makes a group, so a character's name that's misspelled the same way twice in a template, as `~heor`, isn't noticed, and the words can disagree.
@@ -15,9 +14,10 @@
 1. Slots that I linked carry identical values for the features that link them.
 2. A character is the same word, with the same features, wherever it appears in one expansion.
 3. An attempt that was abandoned leaves nothing behind: no character, no feature value and no text.
-4. Replaying the recorded choices gives exactly the same text.
+4. However a text was found, replaying its choices gives exactly the same text.
 5. I never get a form whose tags don't suit its slot. If a word has no suitable form, the expansion backs up.
-6. I'm told that nothing fits only if nothing does. If a limit got in the way, I'm told that instead.
+6. I'm told that nothing fits, or nothing within my depth, only if that's true. If a limit got in the way, I'm told that instead.
+7. No call goes past my limits.
 
 ## Other rules
 - A list, rule or character can't be named `new`, `known` or `self`, or start with a capital. No name can contain a space or any of `\ { } [ ] | ~ . : ,`.

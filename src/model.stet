@@ -49,6 +49,8 @@ pub data Slot {
   is_capitalized: Bool = false,
   tags: Tags = Map(),
   links: List<Link> = [],
+  // Whether `source` is this template's rule, or leads back to it through other rules.
+  is_recursive: Bool = false,
 }
 
 // A `new` mention has to be its character's first, and a `known` one has to be a later one.

@@ -1,4 +1,5 @@
 // Reads a grammar's text, and checks that its declarations fit together.
+import graph
 import ./entries
 import ./model { Entry, Form, Model, Role, Source }
 import ./syntax { Mistake, mistake }
@@ -32,6 +33,7 @@ pub fn read_grammar(text: Str) -> Model fails GrammarError {
   }
 
   find_introductions(edit model)
+  find_recursion(edit model)
   model
 }
 
@@ -170,5 +172,29 @@ fn find_introductions(edit model: Model) {
     if mentioned.has(character) { continue }
     mentioned.add(character)
     for user in users.get(rule) else continue { pending.push((user, character)) }
+  }
+}
+
+// Fills in each slot's `is_recursive`.
+fn find_recursion(edit model: Model) {
+  var node_of = Map<Text, Int>()
+  for node, name in model.sources.keys() { node_of[name] = node }
+  var uses = graph.Graph.new()
+  for _, source in model.sources {
+    for entry in source.entries {
+      for slot in entry.forms[0].slots { uses.add(node_of[slot.source]) }
+    }
+
+    uses.end_node()
+  }
+
+  component_of = uses.strongly_connected_components().labels
+  for rule, edit source in model.sources {
+    own = component_of[node_of[rule]]
+    for edit entry in source.entries {
+      for edit slot in entry.forms[0].slots {
+        slot.is_recursive = component_of[node_of[slot.source]] == own
+      }
+    }
   }
 }

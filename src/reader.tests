@@ -223,3 +223,23 @@ test "a rule may introduce the characters in its slots and its rules' slots, unl
   expect sources["loop"].may_introduce.keys() == ["dog"]
   expect sources["plain"].may_introduce.is_empty()
 }
+
+test "a slot is recursive just if it can lead back to its own rule" {
+  written = `
+    rule outer
+      {first} {outer} {verb}
+    rule first
+      {second} {other}
+    rule second
+      {noun} {first}
+    rule other
+      {other}
+    `
+
+  sources = read_grammar("{features}{lists}{written}").sources
+  recursive = ["outer", "first", "second", "other"].map(rule => {
+    sources[rule].entries[0].forms[0].slots.map(slot => slot.is_recursive)
+  })
+
+  expect recursive == [[false, true, false], [true, false], [false, true], [true]]
+}

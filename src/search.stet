@@ -44,13 +44,15 @@ pub ExpandError is Shown {
 }
 
 // Where a slot is. `parent` is the frame of its template, and `position` is its place there.
-// `previous` is the frame of that template's slot before it.
+// `previous` is the frame of that template's slot before it. `recursion` counts the recursive slots
+// on the way down to it, including itself.
 data Place {
   slot: read Slot,
   parent: Int? = none,
   previous: Int? = none,
   position: Int = 0,
   depth: Int = 0,
+  recursion: Int = 0,
 }
 
 // Something that would have to change for a failed attempt to succeed.
@@ -59,12 +61,13 @@ type Cause =
   | word(Int)        // The word of the character that this frame introduced.
   | absence(Text)    // That this character hasn't been introduced.
   | depth_limit
+  | recursion_limit
 
 fn Cause.frame(self) -> Int? {
   match self {
     :choice(culprit) => culprit.choice
     :word(at) => at
-    :absence(_) | :depth_limit => none
+    :absence(_) | :depth_limit | :recursion_limit => none
   }
 }
 
@@ -115,25 +118,96 @@ type Frame {
 
 type Search {
   model: read Model,
+  start: read Slot,
   limits: Limits,
+  // A place with any more recursion doesn't fit. If that leaves nothing, the search raises it.
+  max_recursion: Int,
+  // The search has found that no expansion has less recursion than this.
+  min_recursion: Int = 0,
   cells: Cells = Cells.new(),
   frames: List<Frame> = [],
   // The frame that introduced each character. A character is forgotten along with that frame.
   introductions: Map<Text, Int> = Map(),
-  steps: Int = 0,
   // The slots that failed for want of a character, by their parents and positions. That's blamed on
   // every rule that may introduce it, though most of their choices won't. Without this, each such
   // choice would have all that follows it searched again.
   setbacks: Map<(Int?, Int), Setback> = Map(),
+  progress: Progress = Progress {},
 }
 
-pub fn find_choices(model: Model, start: Slot, limits: Limits, edit rng: Rng) -> List<Choice> {
-  var search = Search { model, limits }
-  search.enter(Place { slot: start })
+// What tells a search that's lost in recursion from one that's writing a long text. An outer frame
+// is one whose place has no recursion.
+data Progress { outer_frames: Int = 0, most_outer_frames: Int = 0, recursive_slots_met: Int = 0 }
+
+fn Progress.enter(edit self, place: Place) {
+  if place.slot.is_recursive { @recursive_slots_met += 1 }
+  if place.recursion == 0 { @outer_frames += 1 }
+  @most_outer_frames = max(@most_outer_frames, @outer_frames)
+}
+
+fn Progress.abandon(edit self, place: Place) {
+  if place.recursion == 0 { @outer_frames -= 1 }
+}
+
+// A text that grows at least this fast is coming along well, and keeps all the steps for itself.
+const max_steps_per_outer_frame = 100
+
+// Returns whether recursion has held the search up, in the steps since `before`.
+fn Progress.is_held_up(self, before: Progress, steps: Int) -> Bool {
+  gained = @most_outer_frames - before.most_outer_frames
+  @recursive_slots_met > before.recursive_slots_met and steps > gained * max_steps_per_outer_frame
+}
+
+// The shallow search tries this for one turn, for the sake of variety. If that isn't enough time,
+// it settles for the least recursion that fits.
+const modest_recursion = 4
+
+// The full search allows all that the caller does. After each turn in which recursion holds it up,
+// a shallow search has a turn, and the first to finish gives the answer. The full one is never
+// dropped, since the only text may be a long or a deep one.
+pub fn find_choices(
+  model: Model,
+  start: Slot,
+  limits: Limits,
+  edit rng: Rng,
+  steps_per_turn: Size = 10_000,
+) -> List<Choice> {
+  var full = Search { model, start, limits, max_recursion: limits.max_depth }
+  var shallow = Search { model, start, limits, max_recursion: modest_recursion }
+  var steps = 0
   loop {
-    while not search.choose(edit rng) { search.back_up() }
-    if not search.enter_next_slot() { return search.finish(edit rng) }
+    before = full.progress
+    if full.take_turn(steps_per_turn, edit steps, edit rng) { return full.finish(edit rng) }
+    if not full.progress.is_held_up(before, steps_per_turn) { continue }
+    if shallow.take_turn(steps_per_turn, edit steps, edit rng) { return shallow.finish(edit rng) }
+    if shallow.max_recursion > shallow.min_recursion { shallow.start_again(shallow.min_recursion) }
   }
+}
+
+// Goes on for `length` more steps, or until the expansion is complete, and returns whether it is.
+// `steps` counts those of the whole call.
+fn Search.take_turn(edit self, length: Size, edit steps: Int, edit rng: Rng) -> Bool {
+  if @frames.is_empty() { @enter(Place { slot: @start }) }
+  end = steps + length
+  while steps < end {
+    while not @choose(edit steps, edit rng) { @back_up(steps) }
+    if not @enter_next_slot() { return true }
+  }
+
+  false
+}
+
+// Forgets everything, and looks for an expansion with the least recursion that's still possible.
+fn Search.start_again(edit self, min_recursion: Int) {
+  self = Search {
+    model: @model,
+    start: @start,
+    limits: @limits,
+    max_recursion: min_recursion,
+    min_recursion,
+  }
+
+  @enter(Place { slot: @start })
 }
 
 // The frame whose choice put this slot here, with its tags and links. The first slot answers for
@@ -186,6 +260,8 @@ fn Search.enter(edit self, take place: Place) {
   for feature in source.features { @cells.add(model.features[feature].map(value => value[..])) }
   if frame.place.depth > @limits.max_depth {
     frame.causes.add(:depth_limit)
+  } else if frame.place.recursion > @max_recursion {
+    frame.causes.add(:recursion_limit)
   } else if @known_failure(frame.place) is some(failure) {
     frame.causes = failure.causes
     frame.furthest = failure.furthest
@@ -200,6 +276,7 @@ fn Search.enter(edit self, take place: Place) {
 
   if frame.introduces() is some(name) { @introductions[name] = @frames.size }
   frame.before_choice = @cells.mark()
+  @progress.enter(frame.place)
   @frames.push(frame)
 }
 
@@ -277,11 +354,11 @@ fn Search.last_in_group(self, place: Place, link: Link) -> Int? {
 
 // Fills the last frame with the next form that fits, in place of any that it has. Returns false
 // if there are no more.
-fn Search.choose(edit self, edit rng: Rng) -> Bool {
+fn Search.choose(edit self, edit steps: Int, edit rng: Rng) -> Bool {
   last = @frames.size - 1
   while @frames[last].next_form(edit rng) is some(form) {
-    if @steps >= @limits.max_steps { fail ExpandError.too_many_steps }
-    @steps += 1
+    if steps >= @limits.max_steps { fail ExpandError.too_many_steps }
+    steps += 1
     edit frame = @frames[last]
     if frame.has_ruled_out(form) { continue }
     @cells.undo_to(frame.before_choice)
@@ -296,7 +373,7 @@ fn Search.choose(edit self, edit rng: Rng) -> Bool {
     }
 
     @frames[last].form = form
-    @frames[last].filled_at_step = @steps
+    @frames[last].filled_at_step = steps
     return true
   }
 
@@ -327,11 +404,11 @@ fn Frame.next_form(edit self, edit rng: Rng) -> read Form? {
 
 // Abandons the last frame, which has nothing left to try, and those before it as far as the latest
 // one that had a part in its failure.
-fn Search.back_up(edit self) {
+fn Search.back_up(edit self, steps: Int) {
   failure = @take_failure()
   if failure.causes.any(cause => cause is :absence(_)) {
     place = @frames[@frames.size - 1].place
-    @setbacks[(place.parent, place.position)] = Setback { failure, step: @steps }
+    @setbacks[(place.parent, place.position)] = Setback { failure, step: steps }
   }
 
   @abandon_last()
@@ -340,6 +417,12 @@ fn Search.back_up(edit self) {
     edit frame = @frames[last]
     if frame.take_blame(@model, last, failure) { return }
     @abandon_last()
+  }
+
+  // The caller didn't set this limit, so it's no reason to fail.
+  if failure.causes.has(:recursion_limit) {
+    @start_again(@max_recursion + 1)
+    return
   }
 
   if failure.causes.has(:depth_limit) { fail ExpandError.too_deep }
@@ -410,6 +493,7 @@ fn Frame.rule_out_forms_like(edit self, model: Model, culprit: Culprit) {
 fn Search.abandon_last(edit self) {
   frame = @frames.pop() else panic("there's a frame to abandon")
   @cells.undo_to(frame.before_slot)
+  @progress.abandon(frame.place)
   if frame.introduces() is some(name) { _ = @introductions.swap_remove(name) }
 }
 
@@ -420,7 +504,8 @@ fn Search.enter_next_slot(edit self) -> Bool {
     frame = @frames[parent]
     form = frame.form else panic("each frame has been filled")
     if form.slots.get(position) is some(slot) {
-      @enter(Place { slot, parent, previous, position, depth: frame.place.depth + 1 })
+      recursion = frame.place.recursion + if slot.is_recursive { 1 } else { 0 }
+      @enter(Place { slot, parent, previous, position, depth: frame.place.depth + 1, recursion })
       return true
     }
 

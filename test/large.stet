@@ -66,6 +66,36 @@ fn runaway_growth() -> Bool {
   outcome("a billion words", written) == "{ExpandError.too_many_steps}"
 }
 
+const things = `
+  words noun: number
+    sword [singular]
+  rule thing: number
+    {noun ~self}
+    {aged ~self}
+    {colored ~self}
+    {sized ~self}
+  rule aged: number
+    old {thing ~self}
+  rule colored: number
+    red {thing ~self}
+  rule sized: number
+    big {thing ~self}
+  rule line
+    some {thing plural}
+    nothing
+  `
+
+// This takes nearly all of the steps that are allowed.
+fn recursion_in_a_long_story() -> Bool {
+  written = "{number}{things}\nrule start\n  {`{thing}`.repeat(120_000)}"
+  outcome("120,000 things", written).count("sword") == 120_000
+}
+
+fn hopeless_recursion_in_a_long_story() -> Bool {
+  written = "{number}{things}\nrule start\n  {`{line}`.repeat(100_000)}"
+  outcome("100,000 chances to get lost", written) == "nothing".repeat(100_000)
+}
+
 fn main() -> u8 {
   results = [
     only_one_word_fits(),
@@ -75,6 +105,8 @@ fn main() -> u8 {
     one_wide_group(),
     deep_rules(),
     runaway_growth(),
+    recursion_in_a_long_story(),
+    hopeless_recursion_in_a_long_story(),
   ]
 
   failed = results.find(false) else return 0

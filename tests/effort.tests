@@ -145,8 +145,9 @@ test "templates that share the slot at fault add little work" (max_depth: Depth,
       Nothing.
     """)
 
+  // With any more steps, a shallow search could make up for needless work.
+  limits = Limits { max_depth, max_steps: 10_000 }
   var rng = random.new(seed)
-  limits = Limits { max_depth, max_steps: 50_000 }
   for _ in 0..4 {
     expect grammar.expand("start", edit rng, [], limits).text == "Nothing."
   }

@@ -1,8 +1,11 @@
 // Compares the package with an exhaustive search, on small random grammars. The search here is
 // written from README.md's rules. It tries every value of every feature, and shares no code with
 // the package.
-import phrases { Character, Choice, Expansion, Grammar, Limits }
+import phrases { Character, Choice, ExpandError, Expansion, Grammar, Limits }
 import random { Rng }
+import /src/model
+import /src/reader
+import /src/search
 import ./sketch {
   Sketch, Slot, Tag, Values, random_sketch, sketch_with_shared_slots, suits, value_counts,
 }
@@ -260,15 +263,19 @@ fn expand(
   grammar.expand("s{drawn.start}", edit rng, tags.map(tag => tag[..]), limits)
 }
 
+fn expect_true_failure(drawn: Sketch, tags: [Tag], failure: ExpandError) {
+  expect failure is :nothing_fits(_) | :too_deep
+
+  // If the limit isn't blamed, then a higher one mustn't help.
+  depth = if failure is :too_deep { max_depth } else { max_depth + 2 }
+  expect endings(drawn, tags, :any_expansion, depth)?.size == 0
+}
+
 // Returns whether the grammar had an expansion.
 fn compare(drawn: Sketch, edit rng: Rng) -> Bool {
   grammar = phrases.parse(drawn.written())
   expansion = expand(grammar, drawn, edit rng) catch e {
-    expect e is :nothing_fits(_) | :too_deep
-
-    // If the limit isn't blamed, then a higher one mustn't help.
-    depth = if e is :too_deep { max_depth } else { max_depth + 2 }
-    expect endings(drawn, drawn.start_tags, :any_expansion, depth)?.size == 0
+    expect_true_failure(drawn, drawn.start_tags, e)
     return false
   }
 
@@ -330,6 +337,32 @@ test "a grammar that has a shallow expansion gives one at the usual max_depth to
     _ = expand(grammar, drawn, edit rng) catch _ { continue }
     expect expand(grammar, drawn, edit rng, Limits { max_steps: 100_000 }) succeeds
   }
+}
+
+// These grammars are too small to fill a turn of 10,000 steps, so this gives the full search and
+// the shallow one turns of just a few.
+fn compare_in_short_turns(edit rng: Rng) {
+  drawn = sketch_with_shared_slots(edit rng)
+  grammar = reader.read_grammar(drawn.written())
+  start = model.Slot { source: "s{drawn.start}" }
+  turn = rng.between(1, 4)
+  choices = search.find_choices(grammar, start, Limits { max_depth }, edit rng, turn) catch e {
+    expect_true_failure(drawn, [], e)
+    return
+  }
+
+  expect judge(drawn, [], choices, max_depth) is not none
+}
+
+test "searches that take turns give an allowed expansion, or a true failure" (seed: Int) {
+  var rng = random.new(seed)
+  for _ in 0..10 { compare_in_short_turns(edit rng) }
+}
+
+test "so they do in a fixed sample" {
+  set_time_limit(120s)
+  var rng = random.new(7)
+  for _ in 0..2000 { compare_in_short_turns(edit rng) }
 }
 
 // Writes a grammar's lists, rules and characters under other names, so that it can go beside

@@ -56,7 +56,7 @@ test "it ends a rule that branches faster than it ends" {
   set_time_limit(180s)
   found = outcomes(sums, 100, brief)
   expect found.all(text => text.starts_with("1"))
-  expect found.any(text => text != "1")
+  expect found.count(text => text != "1") > 50
 }
 
 // The only text is "far", which is 20 templates deep.
@@ -118,4 +118,68 @@ test "a text that a lower max_depth would find is found without it" (count: Few,
   var rng = random.new(seed)
   expect grammar.expand("start", edit rng, [], Limits { max_depth: 3 }) succeeds
   expect grammar.expand("start", edit rng, [], brief) succeeds
+}
+
+// "x" inside `count` pairs of brackets, each of which takes a level of recursion.
+fn onion(count: Size) -> Text {
+  levels = List.filled_by(count + 1, n => "l{n}").join(" ")
+  layers = List.filled_by(count, n => "[l{n}] (\{onion l{n + 1}})").join("\n  ")
+  "\nfeature level: {levels}" + rule("onion: level", [layers, "[l{count}] x"])
+}
+
+test "a text that needs some recursion is found, where more would get out of hand" {
+  count = each(2, 4, 7)
+  written = things + onion(count) + rule("line", [`{thing plural}`, `{onion l0}`])
+  text = "{"(".repeat(count)}x{")".repeat(count)}".repeat(10)
+  expect outcomes(written + rule("start", [`{line}`.repeat(10)]), 1, brief) == [text]
+}
+
+test "a long text that needs deep recursion still comes out" {
+  found = outcomes(onion(30) + rule("start", [`{onion l0}`.repeat(100)]), 1)
+  expect found[0].count("(") == 3000
+}
+
+test "a long text that's coming along loses few steps to a shallow search" {
+  set_time_limit(180s)
+
+  // A thing takes eight steps on average. In the second, recursion isn't what makes the text long.
+  (start, max_steps) = each(
+    (rule("start", [`{thing}`.repeat(5000)]), 42_000),
+    (rule("start", [`{noun}`.repeat(39_000), `({start})`]), 49_100),
+  )
+
+  expect outcomes(things + start, 4, Limits { max_steps }).all(text => text.count("sword") >= 5000)
+}
+
+test "shallow expansions aren't favored in the first 10,000 steps" {
+  set_time_limit(180s)
+
+  // All of this text is inside a recursive slot. It takes just under 10,000 steps.
+  written = things
+    + "\nfeature part: whole inside"
+    + rule("start", [`{text whole}`])
+    + rule("text: part", [`[whole] {text inside}`, "[inside] " + `{thing},`.repeat(1100)])
+  var counts = Map<Int, Int>()
+  for text in outcomes(written, 10) {
+    for thing in text.split(',').list()[1000..1100] { counts.increment(min(thing.count(" "), 4)) }
+  }
+
+  // Each adjective is followed by another three times in four.
+  for adjectives, mean in [250, 188, 141, 105, 316] {
+    expect (counts[adjectives] - mean).abs() < 60
+  }
+}
+
+test "max_steps bounds the whole call, and never changes the answer" {
+  set_time_limit(180s)
+
+  // The nouns take 4,000 steps in each search, and the shallow one can't begin before 10,000.
+  written = things
+    + rule("line", [`{thing plural}`, "."])
+    + rule("start", [`{line}`.repeat(20) + `{noun}`.repeat(4000)])
+  expect outcomes(written, 3, Limits { max_steps: 14_000 })
+    .all(text => text == "{ExpandError.too_many_steps}")
+  expect outcomes(written, 3, Limits { max_steps: 17_000 })
+    .all(text => text == ".".repeat(20) + "sword".repeat(4000))
+  expect outcomes(sums, 10, Limits { max_steps: 11_000 }) == outcomes(sums, 10)
 }
