@@ -238,6 +238,45 @@ test "a group can share its name with a slot that's in it, or with a list that i
   expect texts_of(court, template) == ["king: he", "queen: she"]
 }
 
+const royals = `
+  feature gender: feminine masculine
+  words royal: gender
+    queen [feminine]
+    king [masculine]
+  words p: gender
+    she [feminine] | he [masculine]
+  words their: gender
+    her [feminine] | his [masculine]
+  words elf: gender
+    Arwen [feminine]
+  character hero: royal
+  character foe: royal
+  `
+
+test "a group that's one slip from a character's name, or from self, is refused" {
+  group = each("heor", "Heor", "her", "hero2", "hera", "slef")
+  meant = if group == "slef" { "self" } else { "hero" }
+  template = "\{hero} \{p ~{group}}" + each(" \{their ~{group}}", "")
+  _ = parse("rule start\n  {template}\n{royals}") catch e {
+    expect e.line == 2 and e.message.contains("'~{group}'") and e.message.contains("'{meant}'")
+    return
+  }
+
+  panic("it was accepted")
+}
+
+test "a group that's further off, or only near a short name, is accepted" {
+  group = each("a", "fo", "hoer")
+  expect texts_of(royals, "\{hero} \{p ~{group}} \{their ~{group}}").size == 4
+}
+
+test "so is one that has the character in it, or a slot with its own name" {
+  expect texts_of(royals, `{hero ~heor} {p ~heor}`) == ["king he", "queen she"]
+  expect texts_of(royals, `{elf ~elf} {p ~elf}`) == ["Arwen she"]
+  expect texts_of(royals, `{Elf ~Elf} {p ~Elf}`) == ["Arwen she"]
+  expect texts_of(royals, `{foe ~heor} {p ~heor}`) fails GrammarError { .. }
+}
+
 test "a character is the same word in every rule, and is only new once" {
   expect texts_of(court, `{the_hero}, {the_hero}`)
     == ["a ghost, the ghost", "a king, the king", "a queen, the queen"]
