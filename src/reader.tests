@@ -243,3 +243,42 @@ test "a slot is recursive just if it can lead back to its own rule" {
 
   expect recursive == [[false, true, false], [true, false], [false, true], [true]]
 }
+
+// Returns all that one slip can make of a name, with a few letters to add or to change to.
+fn slips_of(name: Str) -> Set<Text> {
+  letters = name.char_list().map(letter => "{letter}")
+  var found = Set<Text>()
+  for at in 0..=letters.size {
+    before = letters[..at].join("")
+    for other in ["", "e", "è", "2", "_"] {
+      found.add(before + other + letters[at..].join(""))
+      if at < letters.size { found.add(before + other + letters[at + 1..].join("")) }
+    }
+
+    if at + 1 < letters.size {
+      found.add(before + letters[at + 1] + letters[at] + letters[at + 2..].join(""))
+    }
+  }
+
+  found.retain(slip => slip != name)
+  found
+}
+
+test "a group is refused just if it's one slip from self, or from a long enough name" {
+  set_time_limit(120s)
+  name = each("self", "hero", "anna", "fées", "n1_b2", "foe", "fée")
+  cast = if name == "self" { "" } else { "character {name}: noun" }
+  near = slips_of(name)
+  for group in Set.of(near.keys().flat_map(slip => slips_of(slip).keys())).union(near) {
+    if group == name { continue }
+    capital = group.first_bytes(1).upper_ascii()
+    for link in [copy group, capital + group[capital.size..]] {
+      said = complaint("rule line\n  \{noun ~{link}} \{verb ~{link}.number}\n{lists}{cast}")
+      expect if near.has(group) and name.char_count() >= 4 {
+        said.starts_with("line 2: ") and said.contains("'~{link}'") and said.contains("'{name}'")
+      } else {
+        said == "nothing"
+      }
+    }
+  }
+}
