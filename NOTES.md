@@ -6,7 +6,7 @@
 - May a pronoun come before its character? The spec speaks of "a later pronoun" and "an earlier noun", so a slot that refers to a character who hasn't appeared doesn't fit, and the expansion backs up.
 - Should there be a limit on memory or on the text's size? Only steps and depth are limited, so a runaway grammar can take gigabytes.
 - Should two characters differ in every form? Only first forms are compared, so with the words "person | people" and "people" you can get "people robbed people". Comparing every form would also keep apart words that only share a form that isn't printed.
-- Should a group be written differently from a link to a character? Any unknown name makes a group, so a character's name that's misspelled the same way twice in a template, as `~heor`, isn't noticed, and the words can disagree.
+- If a group's name is one slip from two characters, as `~hero` is from `hero1` and `hero2`, is it enough that one of them has the link? It's refused unless both do, since the writer may have meant the other.
 - Should `//` start a comment in the middle of a line? It doesn't, so that a word can be a URL. But a remark after a word is printed, and one after a feature's values becomes more values.
 - Should a capital know about markup, fractions or the language? It goes on the first letter, so `<b>x` becomes `<B>x`, "½ cup" becomes "½ Cup", and a Turkish "i" becomes "I".
 

@@ -31,6 +31,7 @@ pub fn word_forms(model: Model, source: Str, line: Str) -> List<Form> {
 pub fn template_form(model: Model, rule: Str, line: Str) -> Form {
   template = syntax.template(line)
   ends = count_link_ends(model, template)
+  check_group_names(model, template)
   var slots = List<Slot>()
   for written in template.slots {
     source = source_of(model, written)
@@ -54,19 +55,18 @@ pub fn template_form(model: Model, rule: Str, line: Str) -> Form {
     slots.push(slot)
   }
 
-  check_group_names(model, template, slots)
   Form { tags: read_tags(model, rule, template.tags), texts: template.texts, slots }
 }
 
 // In "{person} {is ~person} {their ~person}", the last two slots would agree with each other and
 // not with the person. So would two with ~Hero or ~Self. This refuses a group that leaves out what
 // it seems to be named after.
-fn check_group_names(model: Model, template: WrittenTemplate, slots: [Slot]) {
+fn check_group_names(model: Model, template: WrittenTemplate) {
   var members = Map<Text, Set<Text>>()
-  for at, slot in slots {
+  for slot in template.slots {
     for link in slot.links {
-      :group(group) = link.partner else continue
-      members.get_or_insert(group, Set()).add(template.slots[at].name)
+      :group(group) = partner_of(model, link) else continue
+      members.get_or_insert(group, Set()).add(slot.name)
     }
   }
 
@@ -79,6 +79,48 @@ fn check_group_names(model: Model, template: WrittenTemplate, slots: [Slot]) {
         "'~{group}' only links the slots that have it, and doesn't link them to '{name}'"
       )
     }
+
+    if not names.has(name) and likely_meant(model, name, names) is some(meant) {
+      fail mistake("'~{group}' looks like a misspelling of '{meant}', and doesn't link to it")
+    }
+  }
+}
+
+// A shorter name is one slip from too many that a writer might choose on purpose.
+const min_guarded_letters = 4
+
+// Returns `self` or a character that isn't among a group's members, if the group's name is one slip
+// from it.
+fn likely_meant(model: Model, group: Str, members: Set<Text>) -> Text? {
+  if is_one_slip(group, "self") { return "self" }
+  for name, _ in model.characters {
+    is_near = is_one_slip(group, name) and name.char_count() >= min_guarded_letters
+    if is_near and not members.has(name) { return name }
+  }
+
+  none
+}
+
+// A slip is one letter added, dropped or changed, or two neighbors swapped.
+fn is_one_slip(first: Str, second: Str) -> Bool {
+  var at = 0
+  while first.decode_char(at) is some(next) and second.decode_char(at) == next { at += next.1 }
+
+  (mine, my_size) = first.decode_char(at) else return second[at..].char_count() == 1
+  (theirs, their_size) = second.decode_char(at) else return first[at..].char_count() == 1
+  my_rest = first[at + my_size..]
+  their_rest = second[at + their_size..]
+  if my_rest == their_rest or my_rest == second[at..] or their_rest == first[at..] { return true }
+  my_rest.decode_char(0) == (theirs, their_size)
+    and their_rest.decode_char(0) == (mine, my_size)
+    and my_rest[their_size..] == their_rest[my_size..]
+}
+
+fn partner_of(model: Model, link: WrittenLink) -> Partner {
+  match link.name {
+    "self" => :rule
+    name if model.characters.has(name) => :character(name)
+    name => :group(name)
   }
 }
 
@@ -117,12 +159,7 @@ fn read_link(
   source: Str,
   link: WrittenLink,
 ) -> List<Link> {
-  partner: Partner = match link.name {
-    "self" => :rule
-    name if model.characters.has(name) => :character(name)
-    name => :group(name)
-  }
-
+  partner = partner_of(model, link)
   features = covered(link, model.sources[source].features).filter(feature => match partner {
     :rule => model.sources[rule].features.has(feature)
     :character(name) => model.characters[name].kept.has(feature)
