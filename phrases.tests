@@ -522,6 +522,41 @@ test "a capital in a slot capitalizes the first word that fills it" {
     == ["a {capitalized} b {capitalized} c {word}"]
 }
 
+fn with_capital(text: Str) -> Text {
+  var rng = random.new(1)
+  parse("words word\n  {escape(text)}\nrule start\n  \{Word}").expand("start", edit rng).text
+}
+
+test with_capital {
+  "<color=red>witch</color>" => "<color=red>Witch</color>"
+  `[b]"<i>élan</i>"[/b]`     => `[b]"<i>Élan</i>"[/b]`
+  "<size=20>3 witches"       => "<size=20>3 witches"
+  "<br>"                     => "<br>"
+  "<witch"                   => "<Witch"
+  "<[b]witch"                => "<[b]Witch"
+}
+
+test "a capital passes over a tag just if all of it is within the slot's text" {
+  declarations = `
+    words hue
+      red
+    rule name
+      <color={hue}>witch</color>
+    rule opened
+      <{hue}
+    `
+
+  expect texts_of(declarations, `{Name}`) == ["<color=red>Witch</color>"]
+  expect texts_of(declarations, `<{Hue}>`) == ["<Red>"]
+  expect texts_of(declarations, `{Opened}>`) == ["<Red>"]
+}
+
+test "choices that were saved with a capital in a tag replay with it after the tag" {
+  grammar = parse("words name\n  <b>witch</b>\nrule start\n  \{Name}")
+  saved = `[{"source":"start","line":"{Name}"},{"source":"name","line":"<b>witch</b>"}]`
+  expect grammar.replay(json.decode<List<Choice>>(saved)).text == "<b>Witch</b>"
+}
+
 test "a capital doesn't change a character" {
   expect texts_of(court, `{new Hero feminine}! {The_hero}? {hero}.`) == ["Queen! The queen? queen."]
 }
