@@ -83,11 +83,13 @@ pub spec fn as_asked(fills: [Fill], at: Int, text: [u8]) -> [u8] {
   if fills.get(at) is some(fill) and fill.slot.is_capitalized { capitalized(text) } else { text }
 }
 
-// The first letter or digit is put in title case, and all else is left as it is.
+// The first letter or digit that's outside markup is put in title case, and all else is left as it
+// is.
 pub spec fn capitalized(text: [u8]) -> [u8] {
   decreases text.size
 
   if text.size == 0 or not utf8_whole(text, 0) { return text }
+  if markup_size(text) is some(skipped) { return text[..skipped] + capitalized(text[skipped..]) }
   size = utf8_width(text[0])
   first = Char.of(u32(utf8_point(text, 0))) else return text
   if unicode.is_letter(first) or unicode.is_digit(first) {
@@ -95,6 +97,27 @@ pub spec fn capitalized(text: [u8]) -> [u8] {
   } else {
     text[..size] + capitalized(text[size..])
   }
+}
+
+// Markup runs from a "<" to the next ">", or from a "[" to the next "]". This is the size of any that
+// the text starts with.
+pub spec fn markup_size(text: [u8]) -> Int? {
+  match text.first() {
+    some('<') => (try text.find('>')) + 1
+    some('[') => (try text.find(']')) + 1
+    else => none
+  }
+}
+
+// The texts are the same, but for one character that may have become another.
+pub spec fn differ_by_one_at_most(before: [u8], after: [u8]) -> Bool {
+  after == before or any at in 0..before.size { any c: Char { is_replaced(before, after, at, c) } }
+}
+
+pub spec fn is_replaced(before: [u8], after: [u8], at: Int, c: Char) -> Bool {
+  0 <= at < before.size
+    and utf8_whole(before, at)
+    and after == before[..at] + utf8_of(Int(c)) + before[at + utf8_width(before[at])..]
 }
 
 pub spec fn suits(choice: Choice, tags: Tags) -> Bool {

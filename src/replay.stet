@@ -324,6 +324,7 @@ spec fn is_finished(fills: [Fill], text: [u8], next: Int) -> Bool {
 fn capitalize(edit text: Text, start: Size) {
   proved require start <= text.size
   claim text.bytes == (old text).bytes[..start] + promises.capitalized((old text).bytes[start..])
+  claim promises.differ_by_one_at_most((old text).bytes, text.bytes)
 
   var at = start
   while text.decode_char(at) is some((c, size)) {

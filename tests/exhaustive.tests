@@ -127,10 +127,22 @@ fn Explorer.after_slots(edit self, slots: [Slot], rule: Task, start: State) -> S
 
 // Finishes a slot whose text began at `start`.
 fn close_slot(edit text: Text, start: Size, slot: Slot) {
-  first = text.bytes[start..].find_where(byte => byte.is_letter() or byte.is_digit())
-  if slot.is_capitalized and first is some(offset) {
-    at = start + offset
-    text = "{text[..at]}{text[at..at + 1].upper_ascii()}{text[at + 1..]}"
+  var awaited: u8? = none
+  for at in start..text.size {
+    byte = text[at]
+    if awaited is some(closer) {
+      if byte == closer { awaited = none }
+    } else if byte == '<' and text[at..].has('>') {
+      awaited = '>'
+    } else if byte == '[' and text[at..].has(']') {
+      awaited = ']'
+    } else if byte.is_letter() or byte.is_digit() {
+      if slot.is_capitalized {
+        text = "{text[..at]}{text[at..at + 1].upper_ascii()}{text[at + 1..]}"
+      }
+
+      break
+    }
   }
 
   text.add(slot.suffix)
@@ -561,4 +573,13 @@ test "choices that were tampered with are replayed just if the rules allow them"
       }
     }
   }
+}
+
+test "a capital goes where the rules say, in each short run of brackets and letters" {
+  set_time_limit(120s)
+  text = List.filled_by(each(1..=5), _ => each("<", ">", "[", "]", "a", "1")).join("") + "z"
+  var expected = copy text, rng = random.new(1)
+  close_slot(edit expected, 0, Slot { source: 0, is_capitalized: true, suffix: ">]" })
+  grammar = phrases.parse("words word\n  {phrases.escape(text)}\nrule start\n  <\\[\{Word}>\\]")
+  expect grammar.expand("start", edit rng).text == "<[{expected}"
 }

@@ -203,7 +203,8 @@ fn random_template(edit rng: Rng, style: Style, sketch: Sketch, rule: Int) -> En
   drawn = List.filled_by(rng.between(least, most), _ => random_slot(edit rng, style, sketch, rule))
   slots = without_loose_links(sketch, rule, drawn)
   tags = random_tags(edit rng, sketch.sources[rule].features, 0.2)
-  Entry { tags, forms: [Form { text: ["", "(", "t", "2"][rng.below(4)], tags: [], slots }] }
+  text = ["", "", "(", "t", "2", "<", "[", "<i>"][rng.below(8)]
+  Entry { tags, forms: [Form { text, tags: [], slots }] }
 }
 
 // The reader refuses a link that links nothing.
@@ -226,7 +227,7 @@ fn random_slot(edit rng: Rng, style: Style, sketch: Sketch, rule: Int) -> Slot {
   var slot = Slot {
     source: rng.below(source_count),
     is_capitalized: rng.chance(0.2),
-    suffix: ["", ",", "a", "1"][rng.below(4)],
+    suffix: ["", "", ",", "a", "1", ">", "]", "[b]"][rng.below(8)],
   }
 
   if style.is_layered and list_count <= slot.source <= rule { slot.source = rng.below(list_count) }
@@ -274,6 +275,7 @@ fn Slot.written(self) -> Text {
 
 fn Form.written(self) -> Text {
   var text = @text + @slots.map(slot => slot.written()).join("")
+  text = text.replace("[", `\[`).replace("]", `\]`)
   if text.is_empty() { text = `{}` }
   if @tags.is_empty() { text } else { "{text} [{written_tags(@tags)}]" }
 }
