@@ -8,7 +8,6 @@
 - Should two characters differ in every form? Only first forms are compared, so with the words "person | people" and "people" you can get "people robbed people". Comparing every form would also keep apart words that only share a form that isn't printed.
 - If a group's name is one slip from two characters, as `~hero` is from `hero1` and `hero2`, is it enough that one of them has the link? It's refused unless both do, since the writer may have meant the other.
 - Should `//` start a comment in the middle of a line? It doesn't, so that a word can be a URL. But a remark after a word is printed, and one after a feature's values becomes more values.
-- Should a capital know about markup, fractions or the language? It goes on the first letter, so `<b>x` becomes `<B>x`, "½ cup" becomes "½ Cup", and a Turkish "i" becomes "I".
 
 ## Rules that must always hold
 1. Slots that I linked carry identical values for the features that link them.
@@ -18,6 +17,7 @@
 5. I never get a form whose tags don't suit its slot. If a word has no suitable form, the expansion backs up.
 6. I'm told that nothing fits, or nothing within my depth, only if that's true. If a limit got in the way, I'm told that instead.
 7. No call goes past my limits.
+8. A capital changes one letter at most, and never one inside a tag that it passes over.
 
 ## Other rules
 - A list, rule or character can't be named `new`, `known` or `self`, or start with a capital. No name can contain a space or any of `\ { } [ ] | ~ . : ,`.
@@ -26,7 +26,6 @@
 - A feature that no form settles, such as the number of "sheep", is recorded with a random value from those still possible.
 - A word goes by its first form. That's a character's `word`, and two lines with the same first form count as one word when characters have to differ.
 - Characters from different lists may have the same word.
-- A capital goes on the first letter of the slot's text, after any punctuation. If a digit comes first, nothing changes.
 - `expand` starts from a rule or a word list, and not from a character.
 - Two values of one feature mean either in a slot and in the `tags` passed to `expand`, as they do on a word.
 - A seed gives the same expansion only while the grammar and this package are unchanged. To keep a text, save its choices.

@@ -99,8 +99,8 @@ pub spec fn capitalized(text: [u8]) -> [u8] {
   }
 }
 
-// Markup runs from a "<" to the next ">", or from a "[" to the next "]". This is the size of any that
-// the text starts with.
+// Markup runs from a "<" to the next ">", or from a "[" to the next "]". This is the size of any
+// that the text starts with.
 pub spec fn markup_size(text: [u8]) -> Int? {
   match text.first() {
     some('<') => (try text.find('>')) + 1
@@ -111,7 +111,9 @@ pub spec fn markup_size(text: [u8]) -> Int? {
 
 // The texts are the same, but for one character that may have become another.
 pub spec fn differ_by_one_at_most(before: [u8], after: [u8]) -> Bool {
-  after == before or any at in 0..before.size { any c: Char { is_replaced(before, after, at, c) } }
+  after == before or any at in 0..before.size {
+    any c: Char { is_replaced(before, after, at, c) }
+  }
 }
 
 pub spec fn is_replaced(before: [u8], after: [u8], at: Int, c: Char) -> Bool {

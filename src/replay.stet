@@ -320,16 +320,18 @@ spec fn is_finished(fills: [Fill], text: [u8], next: Int) -> Bool {
   next == fills.size and text == promises.text_of(fills, 0)
 }
 
-// Capitalizes the first word from `start` on, which may come after a quotation mark or a "¿".
+// Capitalizes the first word from `start` on, which may come after markup or punctuation.
 fn capitalize(edit text: Text, start: Size) {
   proved require start <= text.size
   claim text.bytes == (old text).bytes[..start] + promises.capitalized((old text).bytes[start..])
   claim promises.differ_by_one_at_most((old text).bytes, text.bytes)
 
-  var at = start
+  // A closer that's missing is only looked for once, however many openers there are.
+  var at = start, missing_closers = List<u8>()
   while text.decode_char(at) is some((c, size)) {
     invariant promises.capitalized(text.bytes[start..])
       == text.bytes[start..at] + promises.capitalized(text.bytes[at..])
+    invariant every closer in missing_closers { not text.bytes[at..].has(closer) }
     decreases text.size - at
 
     spec rest = text.bytes[at..]
@@ -342,6 +344,21 @@ fn capitalize(edit text: Text, start: Size) {
       return
     }
 
+    if closer_of(text[at]) is some(closer) and not missing_closers.has(closer) {
+      if text.bytes[at..].find(closer) is some(offset) {
+        at += offset + 1
+        continue
+      }
+
+      missing_closers.push(closer)
+    }
+
     at += size
   }
+}
+
+table closer_of(opener: u8) -> u8? {
+  '<'  => '>'
+  '['  => ']'
+  else => none
 }

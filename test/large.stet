@@ -96,6 +96,12 @@ fn hopeless_recursion_in_a_long_story() -> Bool {
   outcome("100,000 chances to get lost", written) == "nothing".repeat(100_000)
 }
 
+fn capital_after_many_brackets() -> Bool {
+  brackets = "[b]".repeat(500_000) + "<[".repeat(500_000)
+  written = "words noun\n  {phrases.escape(brackets)}witch\nrule start\n  \{Noun}"
+  outcome("a million openers with no closer", written) == "{brackets}Witch"
+}
+
 fn main() -> u8 {
   results = [
     only_one_word_fits(),
@@ -107,6 +113,7 @@ fn main() -> u8 {
     runaway_growth(),
     recursion_in_a_long_story(),
     hopeless_recursion_in_a_long_story(),
+    capital_after_many_brackets(),
   ]
 
   failed = results.find(false) else return 0
