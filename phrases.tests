@@ -587,3 +587,15 @@ test "choices can be saved as JSON, and replayed after the grammar is read again
   saved = json.encode(expansion.choices)
   expect parse(written).replay(json.decode<List<Choice>>(saved)) == expansion
 }
+
+test "a remark on a heading is a comment, and one on a word is printed" (seed: Int) {
+  remark = each("", " // beasts")
+  grammar = parse(
+    "feature number: singular plural // how many\nwords start: number{remark}\n  sheep // rare"
+  )
+
+  var rng = random.new(seed)
+  expansion = grammar.expand("start", edit rng)
+  expect expansion.text == "sheep // rare"
+  expect expansion.choices[0].features["number"] is "singular" | "plural"
+}
