@@ -282,3 +282,21 @@ test "a group is refused just if it's one slip from self, or from a long enough 
     }
   }
 }
+
+test "no remark on a heading changes what a grammar says" (remark: Text) {
+  written =
+    "{features}{lists}character pet: noun except number\nrule line\n  \{pet}\nrule other:\n x"
+  comment = each(" //", "\t//", " \t///")
+    + each("", " see: \{a}, [b] // c\t// d")
+    + remark.replace("\n", " ")
+  remarked =
+    written.lines().map(line => if line[0].is_space() { copy line } else { line + comment })
+  expect read_grammar(remarked.join("\n")) == read_grammar(written)
+}
+
+test "other slashes are part of a name, a word or a template" {
+  model = read_grammar("feature f://a b//c / // d\nwords w\n  http://x // y\nrule r\n\t\{w}\t// z")
+  expect model.features["f"] == ["//a", "b//c", "/"]
+  expect model.sources["w"].entries[0].headword() == "http://x // y"
+  expect model.sources["r"].entries[0].forms[0].texts == ["", "\t// z"]
+}
