@@ -7,7 +7,6 @@
 - Should there be a limit on memory or on the text's size? Only steps and depth are limited, so a runaway grammar can take gigabytes.
 - Should two characters differ in every form? Only first forms are compared, so with the words "person | people" and "people" you can get "people robbed people". Comparing every form would also keep apart words that only share a form that isn't printed.
 - If a group's name is one slip from two characters, as `~hero` is from `hero1` and `hero2`, is it enough that one of them has the link? It's refused unless both do, since the writer may have meant the other.
-- Should `//` start a comment in the middle of a line? It doesn't, so that a word can be a URL. But a remark after a word is printed, and one after a feature's values becomes more values.
 
 ## Rules that must always hold
 1. Slots that I linked carry identical values for the features that link them.

@@ -62,13 +62,15 @@ fn split_sections(text: Str) -> List<Section> fails GrammarError {
 }
 
 fn heading(line: Line) -> Section {
-  (start, items) = line.text.cut(':')
+  (start, items) = without_comment(line.text).cut(':')
   keyword = Keyword.from_name(start.words().first() else "")
     else fail mistake("expected 'feature', 'words', 'rule', 'character' or an indented line")
   [name] = syntax.names(start.trim_prefix(keyword.name))
     else fail mistake("expected one name after '{keyword.name}'")
   Section { line: line.number, keyword, name, items: syntax.names(items else "") }
 }
+
+fn without_comment(text: Str) -> Str { text.cut_text(" //").0.cut_text("\t//").0 }
 
 fn declare(edit model: Model, section: Section) {
   match section.keyword {
