@@ -1,11 +1,6 @@
 # Notes
 
 ## Open questions
-- Should a character carry over from one expansion to the next? The spec says "throughout one expansion", so each expansion starts with nobody.
-- May two characters turn out to be the same word? The spec is silent. "The baker robbed the baker" reads as one person, so two characters from one list always get different words.
-- May a pronoun come before its character? The spec speaks of "a later pronoun" and "an earlier noun", so a slot that refers to a character who hasn't appeared doesn't fit, and the expansion backs up.
-- Should there be a limit on memory or on the text's size? Only steps and depth are limited, so a runaway grammar can take gigabytes.
-- Should two characters differ in every form? Only first forms are compared, so with the words "person | people" and "people" you can get "people robbed people". Comparing every form would also keep apart words that only share a form that isn't printed.
 - If a group's name is one slip from two characters, as `~hero` is from `hero1` and `hero2`, is it enough that one of them has the link? It's refused unless both do, since the writer may have meant the other.
 
 ## Rules that must always hold
@@ -23,7 +18,10 @@
 - A link that shares no feature with anything is refused when the grammar is read, since it's probably a misspelling.
 - So is a group that leaves out what it seems to be named after: `~Self`, `~Hero` for the character `hero`, or `~noun` in a template that has a `{noun}`. The last two are accepted if a slot of that name has the link too.
 - A feature that no form settles, such as the number of "sheep", is recorded with a random value from those still possible.
-- A word goes by its first form. That's a character's `word`, and two lines with the same first form count as one word when characters have to differ.
+- Each expansion starts with nobody.
+- A word goes by its first form, which is a character's `word`. Two characters from one list differ by their first forms alone, so with the words "person | people" and "people" you can get "people robbed people".
+- A link to a character only fits after it has appeared. Before that, the expansion backs up.
+- There's no limit on memory or on a text's size.
 - Characters from different lists may have the same word.
 - `expand` starts from a rule or a word list, and not from a character.
 - Two values of one feature mean either in a slot and in the `tags` passed to `expand`, as they do on a word.
