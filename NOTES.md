@@ -1,26 +1,34 @@
 # Notes
 
 ## Open questions
-- If a group's name is one slip from two characters, as `~hero` is from `hero1` and `hero2`, is it enough that one of them has the link? It's refused unless both do, since the writer may have meant the other.
+- Should a listed member that I add by hand, and save before any expansion has seen it, be tied to its line? It isn't, since a cast is made without a grammar. It goes by its first form until it comes back from an expansion, so until then it survives an edit to its line, and is refused if a second line comes to match it.
 
 ## Rules that must always hold
 1. Slots that I linked carry identical values for the features that link them.
 2. A character is the same word, with the same features, wherever it appears in one expansion.
-3. An attempt that was abandoned leaves nothing behind: no character, no feature value and no text.
-4. However a text was found, replaying its choices gives exactly the same text.
+3. An attempt that was abandoned leaves nothing behind: no character, no feature value and no text. It adds nobody to the cast, and makes nobody known.
+4. However a text was found, replaying its choices alone gives exactly the same text and the same returned cast.
 5. I never get a form whose tags don't suit its slot. If a word has no suitable form, the expansion backs up.
 6. I'm told that nothing fits, or nothing within my depth, only if that's true. If a limit got in the way, I'm told that instead.
 7. No call goes past my limits.
 8. A capital changes one letter at most, and never one inside a tag that it passes over.
+9. A member of my cast keeps its word and values, in the text and in the cast that comes back, through any number of calls.
+10. A word of my own only ever fills its character's slots.
+11. A character that an expansion chooses never gets the first form of another character, or of a member, from the same list.
+12. A bad cast is refused before any search, with the character's name and the reason. That's never a panic or "nothing fits".
 
 ## Other rules
 - A list, rule or character can't be named `new`, `known` or `self`, or start with a capital. No name can contain a space or any of `\ { } [ ] | ~ . : ,`.
 - A link that shares no feature with anything is refused when the grammar is read, since it's probably a misspelling.
 - So is a group that leaves out what it seems to be named after: `~Self`, `~Hero` for the character `hero`, or `~noun` in a template that has a `{noun}`. The last two are accepted if a slot of that name has the link too.
 - A feature that no form settles, such as the number of "sheep", is recorded with a random value from those still possible.
-- Each expansion starts with nobody.
+- A group that's one slip from two characters, as `~hero` is from `hero1` and `hero2`, is refused unless both have the link.
+- An expansion starts with the cast that I give it, or else with nobody.
+- A member comes back with the values that I gave, and then those that I left out. A value or a tag that I give twice counts once.
+- Two forms of my own word needn't be told apart if they have the same text, as in a grammar.
+- If a cast has several bad members, I'm told of the first.
 - A word goes by its first form, which is a character's `word`. Two characters from one list differ by their first forms alone, so with the words "person | people" and "people" you can get "people robbed people".
-- A link to a character only fits after it has appeared. Before that, the expansion backs up.
+- A link to a character only fits after it has appeared, or if it's a known member. Otherwise the expansion backs up. A link isn't a mention.
 - There's no limit on memory or on a text's size.
 - Characters from different lists may have the same word.
 - `expand` starts from a rule or a word list, and not from a character.
