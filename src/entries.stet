@@ -12,20 +12,29 @@ pub fn word_forms(model: Model, source: Str, line: Str) -> List<Form> {
     tags = both(shared_tags, read_tags(model, source, written.tags))
       else fail mistake("the tags of '{written.text}' contradict those of its word")
 
-    // Otherwise a character who is "Ann | Bea" could change her name between two sentences.
-    for other in forms {
-      if other.texts[0] != written.text and both(other.tags, tags) is not none {
-        fail mistake(
-          "'{other.texts[0]}' and '{written.text}' need tags that tell them apart, "
-            + "or lines of their own"
-        )
-      }
+    form = Form { tags, texts: [written.text] }
+    if look_alike(forms, form) is some(other) {
+      fail mistake(
+        "'{other}' and '{written.text}' need tags that tell them apart, or lines of their own"
+      )
     }
 
-    forms.push(Form { tags, texts: [written.text] })
+    forms.push(form)
   }
 
   forms
+}
+
+// Returns the text of a different form that tags can't tell from this one. With such a pair, a
+// character who is "Ann | Bea" could change her name between two sentences.
+pub fn look_alike(others: [Form], form: Form) -> Text? {
+  for other in others {
+    if other.texts[0] != form.texts[0] and both(other.tags, form.tags) is not none {
+      return other.texts[0]
+    }
+  }
+
+  none
 }
 
 pub fn template_form(model: Model, rule: Str, line: Str) -> Form {
