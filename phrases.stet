@@ -3,6 +3,7 @@
 pub module
 
 import random { Rng }
+import ./src/casting
 import ./src/model { Model, Slot, Tags }
 import ./src/promises
 import ./src/reader
@@ -16,6 +17,13 @@ pub type GrammarError = reader.GrammarError
 pub type Expansion = replay.Expansion
 pub type Choice = replay.Choice
 pub type Character = replay.Character
+pub type Cast = casting.Cast
+pub type Member = casting.Member
+pub type Status = casting.Status
+pub type Word = casting.Word
+pub type OwnForm = casting.OwnForm
+pub type CastError = casting.CastError
+pub type Flaw = casting.Flaw
 pub type Limits = search.Limits
 pub type ExpandError = search.ExpandError
 pub type DeadEnd = search.DeadEnd

@@ -87,6 +87,24 @@ pub fn check(model: Model, cast: Cast) -> Actors fails CastError {
   actors
 }
 
+// Returns a cast that says all that's been worked out about its members.
+pub fn members(actors: Actors) -> Cast {
+  var cast = Cast()
+  for character, actor in actors { cast[character] = actor.member }
+  cast
+}
+
+pub fn is_known(actors: Actors, character: Str) -> Bool {
+  actors.get(character) is some(actor) and actor.member.status is :known
+}
+
+// Returns each member's list and first form, which a character that's chosen can't have.
+pub fn taken_words(actors: Actors) -> Set<(Str, Str)> {
+  var words = Set<(Str, Str)>()
+  for _, actor in actors { words.add((actor.source, actor.entry.headword())) }
+  words
+}
+
 fn check_member(model: Model, character: Str, member: Member) -> Actor fails Flaw {
   role = model.characters.get(character) else fail :unknown_character
   list = model.sources[role.source]

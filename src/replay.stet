@@ -1,6 +1,7 @@
 // Builds the text from a list of choices, and refuses any list that the grammar doesn't allow.
 import json { Json }
 import unicode
+import ./casting { Actors, Cast, CastError, Member }
 import ./order
 import ./promises
 import ./model { Entry, Form, Link, Model, Slot, Source, Tags }
@@ -12,10 +13,13 @@ pub data Choice {
   source: Text,
   // The character that was mentioned, if one was.
   character: Text? = none,
-  // The word or template that was chosen, as it's written in the grammar.
+  // The word or template that was chosen, as it's written in the grammar. For a word of the
+  // caller's own, this is its first form.
   line: Text,
   // The value of each of the source's features.
   features: Map<Text, Text> = Map(),
+  // On the first choice alone: the cast that the expansion began with, unless that was empty.
+  cast: Cast? = none,
 }
 
 pub Choice is Json
@@ -30,28 +34,39 @@ pub data Character {
 }
 
 // `choices` are in reading order, with each template before the slots in it. `characters` has
-// those who appear in the text, by name, in the order that they appear.
-pub data Expansion { text: Text, choices: List<Choice>, characters: Map<Text, Character> }
+// those who appear in the text, by name, in the order that they appear. `cast` is for the next
+// call. It has the members that were given and the characters that were chosen.
+pub data Expansion {
+  text: Text,
+  choices: List<Choice>,
+  characters: Map<Text, Character>,
+  cast: Cast,
+}
 
-pub table Reason    | message: Str {
-  missing           | "is missing"
-  left_over         | "has no slot to fill"
-  wrong_source      | "isn't the list, rule or character that its slot asks for"
-  unknown_line      | "isn't in the grammar"
-  bad_features      | "doesn't have one valid value for each of its features"
-  no_form           | "has no form with those features"
-  against_tags      | "doesn't have the features that its slot asks for"
-  disagrees         | "disagrees with a slot that it's linked to"
-  bad_timing        | "needs its character to be new, or to be known, and it isn't"
-  changed_character | "doesn't match the character that was introduced earlier"
-  word_taken        | "is already another character's word"
+pub table Reason      | message: Str {
+  missing             | "is missing"
+  left_over           | "has no slot to fill"
+  wrong_source        | "isn't the list, rule or character that its slot asks for"
+  unknown_line        | "isn't in the grammar"
+  bad_features        | "doesn't have one valid value for each of its features"
+  no_form             | "has no form with those features"
+  against_tags        | "doesn't have the features that its slot asks for"
+  disagrees           | "disagrees with a slot that it's linked to"
+  bad_timing          | "needs its character to be new, or to be known, and it isn't"
+  changed_character   | "doesn't match the character that was introduced earlier"
+  word_taken          | "is already another character's word"
+  bad_cast(CastError) | "has a cast that the grammar doesn't allow"
+  misplaced_cast      | "has a cast, and isn't the first"
 }
 
 // `at` is the position of a choice that's wrong, counted from 0.
 pub data ReplayError { at: Int, reason: Reason }
 
 pub ReplayError is Shown {
-  fn text(self) -> Text { "choice {@at} {@reason.message}" }
+  fn text(self) -> Text {
+    summary = "choice {@at} {@reason.message}"
+    if @reason is :bad_cast(detail) { "{summary}: {detail}" } else { summary }
+  }
 }
 
 // A choice, with the slot that it fills and the form that it stands for. `parent` is the position
@@ -71,7 +86,8 @@ const no_parent = -1
 pub fn replay(model: Model, choices: [Choice]) -> Expansion fails ReplayError {
   claim if succeeds { identical(result.choices, choices) }
   claim if succeeds {
-    spec fills = match_slots(model, choices)
+    spec actors = recorded_actors(model, choices)
+    spec fills = match_slots(model, actors, choices)
     promises.describe(fills, model, choices)
       and promises.slots_are_filled_in_order(fills)
       and result.text.bytes == promises.text_of(fills, 0)
@@ -87,15 +103,25 @@ pub fn replay(model: Model, choices: [Choice]) -> Expansion fails ReplayError {
   claim if succeeds { promises.all_are_mentioned(choices, result.characters) }
   claim if succeeds { promises.characters_differ(choices, result.characters) }
 
-  fills = match_slots(model, choices)
-  characters = gather_characters(model, choices, fills)
-  check_partners(fills, characters)
+  actors = recorded_actors(model, choices)
+  fills = match_slots(model, actors, choices)
+  characters = gather_characters(model, actors, choices, fills)
+  check_partners(actors, fills, characters)
   check_groups(fills)
-  Expansion { text: join_text(fills), choices: copy choices, characters }
+  cast = next_cast(actors, fills, characters)
+  Expansion { text: join_text(fills), choices: copy choices, characters, cast }
+}
+
+// Checks the cast that the choices began with, since it may have been saved for another grammar.
+pub fn recorded_actors(model: Model, choices: [Choice]) -> Actors fails ReplayError {
+  first = choices.first() else fail ReplayError { at: 0, reason: :missing }
+  cast = first.cast else return Actors()
+  casting.check(model, cast) catch e { fail ReplayError { at: 0, reason: :bad_cast(e) } }
 }
 
 // Works out which slot each choice fills.
-pub fn match_slots(model: Model, choices: [Choice]) -> List<Fill> fails ReplayError {
+pub fn match_slots(model: Model, actors: Actors, choices: [Choice]) -> List<Fill>
+    fails ReplayError {
   claim if succeeds { promises.describe(result, model, choices) }
   claim if succeeds { promises.slots_are_filled_in_order(result) }
   claim if succeeds { promises.tags_are_met(result) }
@@ -124,7 +150,8 @@ pub fn match_slots(model: Model, choices: [Choice]) -> List<Fill> fails ReplayEr
       fail ReplayError { at, reason: :wrong_source }
     }
 
-    (entry, form) = look_up(model, choice) catch reason { fail ReplayError { at, reason } }
+    if at > 0 and choice.cast is not none { fail ReplayError { at, reason: :misplaced_cast } }
+    (entry, form) = look_up(model, actors, choice) catch reason { fail ReplayError { at, reason } }
     if not allows(slot.tags, choice.features) { fail ReplayError { at, reason: :against_tags } }
 
     fills.push(Fill { choice, slot, entry, form, parent })
@@ -136,16 +163,29 @@ pub fn match_slots(model: Model, choices: [Choice]) -> List<Fill> fails ReplayEr
   fills
 }
 
-fn look_up(model: Model, choice: Choice) -> (read Entry, read Form) fails Reason {
-  from model
+fn look_up(model: Model, actors: Actors, choice: Choice) -> (read Entry, read Form) fails Reason {
+  from model, actors
 
   source = model.sources.get(choice.source) else fail :unknown_line
-  position = source.position_of.get(choice.line) else fail :unknown_line
+  entry = find_entry(source, actors, choice)
   if not has_valid_features(model, source, choice) { fail :bad_features }
 
-  // If several forms suit, the reader has made sure that they have the same text.
-  entry = source.entries[position]
+  // If several forms suit, they've been checked to have the same text.
   (entry, entry.forms.first_where(form => allows(form.tags, choice.features)) else fail :no_form)
+}
+
+fn find_entry(source: Source, actors: Actors, choice: Choice) -> read Entry fails Reason {
+  from source, actors
+
+  if choice.character is some(name) and actors.get(name) is some(actor) {
+    is_same = choice.source == actor.source
+      and choice.line == actor.entry.line
+      and actor.features.all((feature, value) => choice.features.get(feature) == value)
+    if not is_same { fail :changed_character }
+    return actor.entry
+  }
+
+  source.entries[source.position_of.get(choice.line) else fail :unknown_line]
 }
 
 fn has_valid_features(model: Model, source: Source, choice: Choice) -> Bool {
@@ -159,8 +199,12 @@ fn allows(tags: Tags, features: Map<Text, Text>) -> Bool {
 }
 
 // Remembers each character at its first mention, and checks its later ones against that.
-fn gather_characters(model: Model, choices: [Choice], fills: [Fill]) -> Map<Text, Character>
-    fails ReplayError {
+fn gather_characters(
+  model: Model,
+  actors: Actors,
+  choices: [Choice],
+  fills: [Fill],
+) -> Map<Text, Character> fails ReplayError {
   proved require promises.describe(fills, model, choices)
   claim if succeeds { promises.characters_stay(model, choices, result) }
   claim if succeeds { promises.all_are_mentioned(choices, result) }
@@ -168,7 +212,7 @@ fn gather_characters(model: Model, choices: [Choice], fills: [Fill]) -> Map<Text
   claim if succeeds { promises.characters_differ(choices, result) }
   claim if succeeds { promises.timings_are_met(fills, result) }
 
-  var characters = Map<Text, Character>(), taken_words = Set<(Str, Str)>()
+  var characters = Map<Text, Character>(), taken_words = casting.taken_words(actors)
   for at, choice in choices {
     invariant promises.characters_stay(model, choices[..at], characters)
     invariant promises.all_are_mentioned(choices[..at], characters)
@@ -181,7 +225,7 @@ fn gather_characters(model: Model, choices: [Choice], fills: [Fill]) -> Map<Text
 
     fill = fills[at]
     name = choice.character else continue
-    if not fill.slot.timing.allows(characters.has(name)) {
+    if not fill.slot.timing.allows(characters.has(name) or casting.is_known(actors, name)) {
       fail ReplayError { at, reason: :bad_timing }
     }
 
@@ -194,7 +238,10 @@ fn gather_characters(model: Model, choices: [Choice], fills: [Fill]) -> Map<Text
       if not is_same { fail ReplayError { at, reason: :changed_character } }
     } else {
       word = fill.entry.headword()
-      if taken_words.has((choice.source, word)) { fail ReplayError { at, reason: :word_taken } }
+      if not actors.has(name) and taken_words.has((choice.source, word)) {
+        fail ReplayError { at, reason: :word_taken }
+      }
+
       taken_words.add((choice.source, word))
       characters[name] = Character {
         word,
@@ -217,24 +264,51 @@ fn kept_features(choice: Choice, kept: [Text]) -> Map<Text, Text> {
   features
 }
 
+// Returns the members, and then the characters that were chosen. All who were mentioned are known.
+fn next_cast(actors: Actors, fills: [Fill], characters: Map<Text, Character>) -> Cast {
+  var cast = casting.members(actors)
+  for name, character in characters {
+    cast[name] = match actors.get(name) {
+      some(actor) => Member { ..actor.member, status: :known }
+      none => Member {
+        word: casting.pinned(fills[character.introduced_at].entry),
+        values: character.features.values(),
+        status: :known,
+      }
+    }
+  }
+
+  cast
+}
+
 // Checks the links to a rule or to a character.
-fn check_partners(fills: [Fill], characters: Map<Text, Character>) fails ReplayError {
+fn check_partners(actors: Actors, fills: [Fill], characters: Map<Text, Character>)
+    fails ReplayError {
   claim succeeds == promises.partners_agree(fills, characters)
 
   for at, fill in fills {
     for link in fill.slot.links {
-      if objection(fills, characters, at, link) is some(reason) { fail ReplayError { at, reason } }
+      if objection(actors, fills, characters, at, link) is some(reason) {
+        fail ReplayError { at, reason }
+      }
     }
   }
 }
 
-fn objection(fills: [Fill], characters: Map<Text, Character>, at: Int, link: Link) -> Reason? {
+fn objection(
+  actors: Actors,
+  fills: [Fill],
+  characters: Map<Text, Character>,
+  at: Int,
+  link: Link,
+) -> Reason? {
   claim (result is none) == promises.partner_agrees(fills, characters, at, link)
 
   fill = fills[at]
   expected = match link.partner {
     :group(_) => return none
     :rule => fills[fill.parent].choice.features[link.feature]
+    :character(name) if casting.is_known(actors, name) => actors[name].features[link.feature]
     :character(name) => match characters.get(name) {
       some(character) if character.introduced_at < at => character.features[link.feature]
       else => return :bad_timing

@@ -77,10 +77,14 @@ test refusal {
 
 // Replays one template, with a noun for each of its slots.
 fn with_characters(template: Str, choices: [Choice]) -> Text {
+  with_cast(none, template, choices).text
+}
+
+fn with_cast(take cast: Cast?, template: Str, choices: [Choice]) -> Expansion {
   model = reader.read_grammar(
     "{shop}\ncharacter pet: noun\ncharacter prey: noun\nrule tale\n  {template}"
   )
-  replay(model, [Choice { source: "tale", line: template }] + choices).text
+  replay(model, [Choice { source: "tale", line: template, cast }] + choices)
 }
 
 fn mention(name: Str, choice: Choice) -> Choice { Choice { ..choice, character: name } }
@@ -105,4 +109,64 @@ test "choices that break a character's rules are refused" {
   )
 
   expect with_characters(template, [pet, second]) fails ReplayError { at: 2, reason }
+}
+
+// A cast whose pet is the cats.
+fn cats(status: casting.Status) -> Cast {
+  Map.of_pairs([
+    ("pet", Member { word: :pinned("cat", cat("plural").line), values: ["plural"], status }),
+  ])
+}
+
+test "a character that's mentioned comes back known, whether or not it was in the cast" {
+  cast = each<Cast?>(none, cats(:waiting), cats(:known))
+  expect with_cast(cast, `{pet}`, [mention("pet", cat("plural"))]).cast == cats(:known)
+}
+
+test "a member that isn't mentioned comes back as it was, and isn't among the characters" {
+  (cast, template) = each((cats(:waiting), `{noun}`), (cats(:known), `{noun ~pet}`))
+  expansion = with_cast(cast, template, [cat("plural")])
+  expect expansion.cast == cast and expansion.characters.is_empty()
+}
+
+test "choices that break a member's rules are refused" {
+  pet = mention("pet", cat("plural"))
+  kittens = numbered("noun", "cat [singular] | kittens [plural]", "plural")
+  (status, template, choice, reason) = each<(casting.Status, Str, Choice, Reason)>(
+    (:waiting, `{pet}`, mention("pet", kittens), :changed_character),
+    (:waiting, `{pet}`, mention("pet", cat("singular")), :changed_character),
+    (:waiting, `{prey}`, mention("prey", kittens), :word_taken),
+    (:waiting, `{known pet}`, pet, :bad_timing),
+    (:waiting, `{noun ~pet}`, cat("plural"), :bad_timing),
+    (:known, `{new pet}`, pet, :bad_timing),
+    (:known, `{noun ~pet}`, cat("singular"), :disagrees),
+  )
+
+  expect with_cast(cats(status), template, [choice]) fails ReplayError { at: 1, reason }
+}
+
+test "a word of the caller's own fills no slot but its character's" {
+  rex = Member {
+    word: :own([casting.OwnForm { text: "Rex" }]),
+    values: ["singular"],
+    status: :known,
+  }
+
+  cast: Cast = Map.of_pairs([("pet", rex)])
+  choice = numbered("noun", "Rex", "singular")
+  expect with_cast(cast, `{pet}`, [mention("pet", choice)]).text == "Rex"
+  (template, other) = each((`{noun}`, choice), (`{prey}`, mention("prey", choice)))
+  expect with_cast(cast, template, [other]) fails ReplayError { at: 1, reason: :unknown_line }
+}
+
+test "a recorded cast is refused if it's bad, or isn't on the first choice" {
+  var cast = cats(:known)
+  late = Choice { ..cat("plural"), cast }
+  expect with_cast(none, `{noun}`, [late]) fails ReplayError { at: 1, reason: :misplaced_cast }
+
+  cast["pet"].values.clear()
+  expect with_cast(cast, `{noun}`, [cat("plural")]) fails ReplayError {
+    at: 0,
+    reason: :bad_cast(CastError { character: "pet", reason: :unsettled("number") }),
+  }
 }

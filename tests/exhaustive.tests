@@ -1,7 +1,7 @@
 // Compares the package with an exhaustive search, on small random grammars. The search here is
 // written from README.md's rules. It tries every value of every feature, and shares no code with
 // the package.
-import phrases { Character, Choice, ExpandError, Expansion, Grammar, Limits }
+import phrases { Cast, Character, Choice, ExpandError, Expansion, Grammar, Limits, Member }
 import random { Rng }
 import /src/model
 import /src/reader
@@ -240,15 +240,24 @@ fn choice_of(grammar: Sketch, pick: Pick) -> Choice {
 }
 
 fn expansion_of(grammar: Sketch, state: State) -> Expansion {
-  var characters = Map<Text, Character>()
+  var characters = Map<Text, Character>(), cast = Cast()
   for at, pick in state.picks {
     character = pick.character else continue
     memory = state.characters[character] else panic("a mention is remembered")
     if memory.introduced_at != at { continue }
+    entry = grammar.sources[pick.source].entries[memory.entry]
     characters["c{character}"] = Character {
-      word: grammar.sources[pick.source].entries[memory.entry].forms[0].text,
+      word: entry.forms[0].text,
       features: named(memory.kept_values),
       introduced_at: at,
+    }
+
+    cast["c{character}"] = Member {
+      word: :pinned(entry.forms[0].text, entry.line()),
+      values: grammar.roles[character].kept.map(feature => {
+        copy named(memory.kept_values)["f{feature}"]
+      }),
+      status: :known,
     }
   }
 
@@ -256,6 +265,7 @@ fn expansion_of(grammar: Sketch, state: State) -> Expansion {
     text: state.text,
     choices: state.picks.map(pick => choice_of(grammar, pick)),
     characters,
+    cast,
   }
 }
 
