@@ -41,12 +41,14 @@ pub fn parse(text: Str) -> Grammar fails GrammarError {
 pub fn escape(text: Str) -> Text { syntax.escape(text) }
 
 // Expands the rule or word list with this name. `tags` asks for features, as in `["plural"]`.
+// `cast` says who some of the characters are, and may be the one from an earlier expansion.
 pub fn Grammar.expand(
   self,
   name: Str,
   edit rng: Rng,
   tags: [Str] = [],
   limits: Limits = Limits {},
+  cast: Cast = Cast(),
 ) -> Expansion fails ExpandError {
   // So whatever is claimed of a replay holds of every expansion too.
   claim if succeeds { identical(@replay(result.choices), result) }
@@ -54,7 +56,9 @@ pub fn Grammar.expand(
     promises.is_what_was_asked(@model, result.choices, name, tags)
   }
 
-  choices = search.find_choices(@model, @first_slot(name, tags), limits, edit rng)
+  actors = casting.check(@model, cast) catch e { fail :bad_cast(e) }
+  var choices = search.find_choices(@model, actors, @first_slot(name, tags), limits, edit rng)
+  if not actors.is_empty() { choices[0].cast = casting.members(actors) }
 
   // A replay doesn't know what was asked for, so it can't check this.
   if not @is_answer(choices[0], name, tags) { panic("the search didn't give what was asked for") }

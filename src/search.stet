@@ -5,8 +5,9 @@
 // a bad choice and the slot that it spoils. So each slot collects the causes of its failures, and
 // the search jumps to the latest choice among them ("conflict-directed backjumping").
 import random { Rng }
+import ./casting { Actor, Actors, CastError }
 import ./cells { Cells, Culprit, Mark }
-import ./model { Form, Link, Model, Slot, Source, Timing }
+import ./model { Entry, Form, Link, Model, Slot, Source, Timing }
 import ./replay { Choice }
 import ./shuffle { Shuffle }
 
@@ -24,6 +25,7 @@ pub data DeadEnd { source: Text, template: Text? }
 pub type ExpandError =
   | unknown_name(Text)
   | unknown_tag(Text)
+  | bad_cast(CastError)
   | nothing_fits(DeadEnd)
   | too_deep
   | too_many_steps
@@ -33,6 +35,7 @@ pub ExpandError is Shown {
     match self {
       :unknown_name(name) => "there's no rule or word list named '{name}'"
       :unknown_tag(tag) => "'{tag}' isn't a value of any feature of what was asked for"
+      :bad_cast(refusal) => "{refusal}"
       :nothing_fits(end) => match end.template {
         some(template) => "nothing in '{end.source}' fits its slot in: {template}"
         none => "nothing in '{end.source}' fits"
@@ -100,6 +103,8 @@ type Frame {
   before_choice: Mark,
   // If the slot mentions a character again, this is the frame that introduced it.
   first_mention: Int?,
+  // The member of the cast that the slot mentions, if it does. Its word is the only one to try.
+  actor: read Actor?,
   untried_entries: Shuffle = Shuffle.new(0),
   untried_forms: Shuffle = Shuffle.new(0),
   entry: Int = 0,
@@ -118,6 +123,9 @@ type Frame {
 
 type Search {
   model: read Model,
+  actors: read Actors,
+  // Each member's list and first form.
+  taken_words: read Set<(Str, Str)>,
   start: read Slot,
   limits: Limits,
   // A place with any more recursion doesn't fit. If that leaves nothing, the search raises it.
@@ -167,13 +175,23 @@ const modest_recursion = 4
 // dropped, since the only text may be a long or a deep one.
 pub fn find_choices(
   model: Model,
+  actors: Actors,
   start: Slot,
   limits: Limits,
   edit rng: Rng,
   steps_per_turn: Size = 10_000,
 ) -> List<Choice> {
-  var full = Search { model, start, limits, max_recursion: limits.max_depth }
-  var shallow = Search { model, start, limits, max_recursion: modest_recursion }
+  taken_words = casting.taken_words(actors)
+  var full = Search { model, actors, taken_words, start, limits, max_recursion: limits.max_depth }
+  var shallow = Search {
+    model,
+    actors,
+    taken_words,
+    start,
+    limits,
+    max_recursion: modest_recursion,
+  }
+
   var steps = 0
   loop {
     before = full.progress
@@ -201,6 +219,8 @@ fn Search.take_turn(edit self, length: Size, edit steps: Int, edit rng: Rng) -> 
 fn Search.start_again(edit self, min_recursion: Int) {
   self = Search {
     model: @model,
+    actors: @actors,
+    taken_words: @taken_words,
     start: @start,
     limits: @limits,
     max_recursion: min_recursion,
@@ -223,9 +243,15 @@ fn Frame.cell(self, feature: Str) -> Int {
   @first_cell + (@source.features.find(feature) else panic("the reader checks each feature"))
 }
 
-fn Frame.line(self) -> Str { @source.entries[@entry].line }
+fn entry_of(source: Source, actor: read Actor?, position: Int) -> read Entry {
+  if actor is some(member) { member.entry } else { source.entries[position] }
+}
 
-fn Frame.headword(self) -> Str { @source.entries[@entry].headword() }
+fn Frame.current_entry(self) -> read Entry { entry_of(@source, @actor, @entry) }
+
+fn Frame.line(self) -> Str { @current_entry().line }
+
+fn Frame.headword(self) -> Str { @current_entry().headword() }
 
 // Returns the character that this frame is the first to mention.
 fn Frame.introduces(self) -> Str? {
@@ -246,6 +272,7 @@ fn Frame.open_entry(edit self, entry: Int) {
 // Adds a frame for a slot. If the slot's own demands can't be met, the frame has nothing to try.
 fn Search.enter(edit self, take place: Place) {
   model = @model
+  actors = @actors
   source = model.sources[place.slot.source]
   mark = @cells.mark()
   var frame = Frame {
@@ -255,6 +282,7 @@ fn Search.enter(edit self, take place: Place) {
     before_slot: mark,
     before_choice: mark,
     first_mention: if place.slot.character is some(name) { @introductions.get(name) } else { none },
+    actor: if place.slot.character is some(name) { actors.get(name) } else { none },
   }
 
   for feature in source.features { @cells.add(model.features[feature].map(value => value[..])) }
@@ -266,7 +294,9 @@ fn Search.enter(edit self, take place: Place) {
     frame.causes = failure.causes
     frame.furthest = failure.furthest
   } else if @constrain(edit frame) {
-    if frame.first_mention is some(first) {
+    if frame.actor is some(actor) {
+      frame.untried_forms = Shuffle.new(actor.entry.forms.size)
+    } else if frame.first_mention is some(first) {
       frame.open_entry(@frames[first].entry)
       frame.causes.add(:word(first))
     } else {
@@ -303,23 +333,21 @@ fn Search.constrain(edit self, edit frame: Frame) -> Bool {
 
   if slot.character is some(name) {
     if not @has_timing(edit frame, name, slot.timing) { return false }
-    if frame.first_mention is some(first) {
+    if frame.actor is not none or frame.first_mention is not none {
       kept = model.characters[name].kept
-      if not kept.all(feature => @join(edit frame, first, feature)) { return false }
+      if not kept.all(feature => @join_character(edit frame, name, feature)) { return false }
     }
   }
 
   for link in slot.links {
-    partner = match link.partner {
-      :rule => frame.place.author()
-      :group(_) => @last_in_group(frame.place, link) else continue
-      :character(name) => {
-        if not @has_timing(edit frame, name, :known) { return false }
-        @introductions[name]
-      }
+    agrees = match link.partner {
+      :rule => @join(edit frame, frame.place.author(), link.feature)
+      :group(_) => @join(edit frame, @last_in_group(frame.place, link) else continue, link.feature)
+      :character(name) =>
+        @has_timing(edit frame, name, :known) and @join_character(edit frame, name, link.feature)
     }
 
-    if not @join(edit frame, partner, link.feature) { return false }
+    if not agrees { return false }
   }
 
   true
@@ -327,6 +355,8 @@ fn Search.constrain(edit self, edit frame: Frame) -> Bool {
 
 // Returns whether a character is new or known, as a frame needs. If not, it records the cause.
 fn Search.has_timing(self, edit frame: Frame, name: Str, timing: Timing) -> Bool {
+  // No choice can make a known member new, so there's none to blame.
+  if casting.is_known(@actors, name) { return timing.allows(true) }
   introduction = @introductions.get(name)
   if timing.allows(introduction is not none) { return true }
   frame.causes.add(match introduction {
@@ -343,6 +373,14 @@ fn Search.join(edit self, edit frame: Frame, partner: Int, feature: Str) -> Bool
   if @cells.join(frame.cell(feature), other_cell, frame.place.culprit()) { return true }
   for culprit in @cells.culprits(other_cell) { frame.causes.add(:choice(culprit)) }
   false
+}
+
+// The same, for a character that's a member of the cast or has been introduced. No choice can
+// change a member's values, so they count as the slot's own tags do.
+fn Search.join_character(edit self, edit frame: Frame, name: Str, feature: Str) -> Bool {
+  actors = @actors
+  actor = actors.get(name) else return @join(edit frame, @introductions[name], feature)
+  @cells.narrow(frame.cell(feature), [actor.features[feature]], frame.place.culprit())
 }
 
 // Returns the frame of the template's nearest earlier slot that has the same link.
@@ -364,7 +402,7 @@ fn Search.choose(edit self, edit steps: Int, edit rng: Rng) -> Bool {
     @cells.undo_to(frame.before_choice)
     culprit = Culprit { choice: last }
     fits = form.tags.all((feature, allowed) => @cells.narrow(frame.cell(feature), allowed, culprit))
-    if not fits { continue }
+    if not fits or @takes_members_word(@frames[last]) { continue }
 
     // This comes last, since a rival is only at fault if its word would otherwise have fitted.
     if @rival_of(@frames[last]) is some(at) {
@@ -380,9 +418,17 @@ fn Search.choose(edit self, edit steps: Int, edit rng: Rng) -> Bool {
   false
 }
 
+// Returns whether a frame would choose a member's word for another character from the same list.
+fn Search.takes_members_word(self, frame: Frame) -> Bool {
+  frame.actor is none
+    and frame.introduces() is not none
+    and @taken_words.has((frame.place.slot.source, frame.headword()))
+}
+
 // If a frame would give its character the word of another from the same list, returns the frame
-// that introduced that one.
+// that introduced that one. Members of the cast may share a word.
 fn Search.rival_of(self, frame: Frame) -> Int? {
+  if frame.actor is not none { return none }
   name = try frame.introduces()
   for other_name, at in @introductions {
     other = @frames[at]
@@ -396,8 +442,12 @@ fn Search.rival_of(self, frame: Frame) -> Int? {
 // Picks an entry first and then one of its forms, so a word with many forms is no likelier.
 fn Frame.next_form(edit self, edit rng: Rng) -> read Form? {
   source = @source
+  actor = @actor
   loop {
-    if @untried_forms.deal(edit rng) is some(at) { return source.entries[@entry].forms[at] }
+    if @untried_forms.deal(edit rng) is some(at) {
+      return entry_of(source, actor, @entry).forms[at]
+    }
+
     @open_entry(try @untried_entries.deal(edit rng))
   }
 }

@@ -368,7 +368,14 @@ fn compare_in_short_turns(edit rng: Rng) {
   grammar = reader.read_grammar(drawn.written())
   start = model.Slot { source: "s{drawn.start}" }
   turn = rng.between(1, 4)
-  choices = search.find_choices(grammar, start, Limits { max_depth }, edit rng, turn) catch e {
+  choices = search.find_choices(
+    grammar,
+    Map(),
+    start,
+    Limits { max_depth },
+    edit rng,
+    turn,
+  ) catch e {
     expect_true_failure(drawn, [], e)
     return
   }
