@@ -1,19 +1,22 @@
 // Compares the package with an exhaustive search, on small random grammars. The search here is
 // written from README.md's rules. It tries every value of every feature, and shares no code with
 // the package.
-import phrases { Cast, Character, Choice, ExpandError, Expansion, Grammar, Limits, Member }
+import phrases { Cast, Character, Choice, ExpandError, Expansion, Grammar, Limits, Member, OwnForm }
 import random { Rng }
+import /src/casting as checker
 import /src/model
 import /src/reader
 import /src/search
 import ./sketch {
-  Sketch, Slot, Tag, Values, random_sketch, sketch_with_shared_slots, suits, value_counts,
+  Entry, Form, Player, Sketch, Slot, Tag, Values, random_sketch, random_tags, sketch_with_cast,
+  sketch_with_shared_slots, suits, value_counts,
 }
 
 const max_depth = 3
 
-// What's known part of the way through an expansion.
-data Memory { entry: Int, kept_values: Values, introduced_at: Int }
+// What's known part of the way through an expansion. A known member has a memory from the start,
+// but no `introduced_at` until it's mentioned.
+data Memory { entry: Int, kept_values: Values, introduced_at: Int? }
 data Pick { source: Int, character: Int?, entry: Int, form: Int = 0, values: Values }
 
 data State {
@@ -55,12 +58,14 @@ fn Explorer.outcomes(edit self, task: Task) -> Set<State> {
 
   grammar = @sketch
   var found = Set<State>()
-  entries = grammar.sources[task.source].entries
+  entries = grammar.entries_for(task.source, task.character)
   for at, entry in entries {
     if task.only_entry is some(only) and at != only { continue }
     pick = Pick { source: task.source, character: task.character, entry: at, values: task.values }
     if @goal is :follow(choices) {
-      if choices.get(task.state.picks.size) != choice_of(grammar, pick) { continue }
+      if choices.get(task.state.picks.size) != choice_of(grammar, pick, task.state.picks.size) {
+        continue
+      }
 
       // A line that's repeated gives the same expansion, and so do two forms that both suit. To
       // follow them all would double the work at each choice.
@@ -177,21 +182,26 @@ fn agree(
 // Returns each word that a slot's character could have, with the state that remembers it.
 fn casting(grammar: Sketch, slot: Slot, values: Values, state: State) -> List<(Int?, State)> {
   character = slot.character else return [(none, state)]
-  var kept_values = no_values
-  for feature in grammar.roles[character].kept { kept_values[feature] = values[feature] }
+  kept_values = grammar.roles[character].kept_of(values)
   if state.characters[character] is some(memory) {
-    is_same = memory.kept_values == kept_values
-    return if is_same and slot.prefix != "new " { [(memory.entry, state)] } else { [] }
+    if memory.kept_values != kept_values or slot.prefix == "new " { return [] }
+    var after = copy state
+    after.characters[character] = Memory {
+      ..memory,
+      introduced_at: memory.introduced_at else state.picks.size,
+    }
+
+    return [(memory.entry, after)]
   }
 
   if slot.prefix == "known " { return [] }
-  words = grammar.sources[slot.source].entries.map(entry => entry.forms[0].text)
+  if grammar.cast[character] is some(player) and player.kept_values != kept_values { return [] }
   var options = List<(Int?, State)>()
-  for entry, word in words {
-    is_taken = [0, 1, 2].any(other => {
+  for entry, word in grammar.entries_for(slot.source, character) {
+    is_taken = grammar.cast[character] is none and [0, 1, 2].any(other => {
       grammar.roles[other].source == slot.source
-        and state.characters[other] is some(memory)
-        and words[memory.entry] == word
+        and player_of(grammar, state, other) is some(rival)
+        and rival.word.forms[0].text == word.forms[0].text
     })
 
     if is_taken { continue }
@@ -201,6 +211,29 @@ fn casting(grammar: Sketch, slot: Slot, values: Values, state: State) -> List<(I
   }
 
   options
+}
+
+// Returns who a character is by now, if it's anyone.
+fn player_of(grammar: Sketch, state: State, character: Int) -> Player? {
+  memory = state.characters[character] else return grammar.cast[character]
+  if grammar.cast[character] is some(player) { return Player { ..player, is_known: true } }
+  word = grammar.sources[grammar.roles[character].source].entries[memory.entry]
+  Player { word, is_own: false, kept_values: memory.kept_values, is_known: true }
+}
+
+fn first_state(grammar: Sketch) -> State {
+  var state = State {}
+  for character, member in grammar.cast {
+    if member is some(player) and player.is_known {
+      state.characters[character] = Memory {
+        entry: 0,
+        kept_values: player.kept_values,
+        introduced_at: none,
+      }
+    }
+  }
+
+  state
 }
 
 // Returns the states that an expansion can end in, or none if there are too many to list.
@@ -213,7 +246,7 @@ fn endings(grammar: Sketch, tags: [Tag], take goal: Goal, depth: Int) -> List<St
       character: none,
       only_entry: none,
       values,
-      state: State {},
+      state: first_state(grammar),
       depth: 0,
     }).keys()
   })
@@ -230,42 +263,60 @@ fn named(values: Values) -> Map<Text, Text> {
   features
 }
 
-fn choice_of(grammar: Sketch, pick: Pick) -> Choice {
+fn own_word(word: Entry) -> phrases.Word {
+  :own(word.forms.map(form => OwnForm { text: form.text, tags: form.tags.map(tag => tag.name()) }))
+}
+
+fn cast_of(grammar: Sketch, state: State = State {}) -> Cast {
+  var cast = Cast()
+  for character, role in grammar.roles {
+    player = player_of(grammar, state, character) else continue
+    word = player.word
+    features = named(player.kept_values)
+    cast["c{character}"] = Member {
+      word: if player.is_own { own_word(word) } else { :pinned(word.forms[0].text, word.line()) },
+      values: role.kept.map(feature => copy features["f{feature}"]),
+      status: if player.is_known { :known } else { :waiting },
+    }
+  }
+
+  cast
+}
+
+fn choice_of(grammar: Sketch, pick: Pick, at: Int) -> Choice {
+  entry = grammar.entries_for(pick.source, pick.character)[pick.entry]
+  is_own = pick.character is some(character) and grammar.cast[character]?.is_own == true
   Choice {
     source: "s{pick.source}",
     character: pick.character.map(character => "c{character}"),
-    line: grammar.sources[pick.source].entries[pick.entry].line(),
+    line: if is_own { entry.forms[0].text } else { entry.line() },
     features: named(pick.values),
+    cast: if at == 0 and grammar.cast.any(each => each is not none) {
+      cast_of(grammar)
+    } else {
+      none
+    },
   }
 }
 
 fn expansion_of(grammar: Sketch, state: State) -> Expansion {
-  var characters = Map<Text, Character>(), cast = Cast()
+  var characters = Map<Text, Character>()
   for at, pick in state.picks {
     character = pick.character else continue
     memory = state.characters[character] else panic("a mention is remembered")
     if memory.introduced_at != at { continue }
-    entry = grammar.sources[pick.source].entries[memory.entry]
     characters["c{character}"] = Character {
-      word: entry.forms[0].text,
+      word: grammar.entries_for(pick.source, character)[memory.entry].forms[0].text,
       features: named(memory.kept_values),
       introduced_at: at,
-    }
-
-    cast["c{character}"] = Member {
-      word: :pinned(entry.forms[0].text, entry.line()),
-      values: grammar.roles[character].kept.map(feature => {
-        copy named(memory.kept_values)["f{feature}"]
-      }),
-      status: :known,
     }
   }
 
   Expansion {
     text: state.text,
-    choices: state.picks.map(pick => choice_of(grammar, pick)),
+    choices: List.filled_by(state.picks.size, at => choice_of(grammar, state.picks[at], at)),
     characters,
-    cast,
+    cast: cast_of(grammar, state),
   }
 }
 
@@ -282,7 +333,7 @@ fn expand(
   limits: Limits = Limits { max_depth },
 ) -> Expansion {
   tags = drawn.start_tags.map(tag => tag.name())
-  grammar.expand("s{drawn.start}", edit rng, tags.map(tag => tag[..]), limits)
+  grammar.expand("s{drawn.start}", edit rng, tags.map(tag => tag[..]), limits, cast_of(drawn))
 }
 
 fn expect_true_failure(drawn: Sketch, tags: [Tag], failure: ExpandError) {
@@ -363,35 +414,35 @@ test "a grammar that has a shallow expansion gives one at the usual max_depth to
 
 // These grammars are too small to fill a turn of 10,000 steps, so this gives the full search and
 // the shallow one turns of just a few.
-fn compare_in_short_turns(edit rng: Rng) {
-  drawn = sketch_with_shared_slots(edit rng)
+fn compare_in_short_turns(drawn: Sketch, edit rng: Rng) {
   grammar = reader.read_grammar(drawn.written())
   start = model.Slot { source: "s{drawn.start}" }
   turn = rng.between(1, 4)
-  choices = search.find_choices(
-    grammar,
-    Map(),
-    start,
-    Limits { max_depth },
-    edit rng,
-    turn,
-  ) catch e {
+  cast = cast_of(drawn)
+  actors = checker.check(grammar, cast)
+  limits = Limits { max_depth }
+  var choices = search.find_choices(grammar, actors, start, limits, edit rng, turn) catch e {
     expect_true_failure(drawn, [], e)
     return
   }
 
+  if not cast.is_empty() { choices[0].cast = cast }
   expect judge(drawn, [], choices, max_depth) is not none
 }
 
 test "searches that take turns give an allowed expansion, or a true failure" (seed: Int) {
   var rng = random.new(seed)
-  for _ in 0..10 { compare_in_short_turns(edit rng) }
+  for _ in 0..10 {
+    compare_in_short_turns(sketch_with_shared_slots(edit rng), edit rng)
+  }
 }
 
 test "so they do in a fixed sample" {
   set_time_limit(120s)
   var rng = random.new(7)
-  for _ in 0..2000 { compare_in_short_turns(edit rng) }
+  for _ in 0..2000 {
+    compare_in_short_turns(sketch_with_shared_slots(edit rng), edit rng)
+  }
 }
 
 // Writes a grammar's lists, rules and characters under other names, so that it can go beside
@@ -509,8 +560,7 @@ test "so it can in a fixed sample, where plenty of grammars have several" {
   expect varied > 400
 }
 
-fn expect_nothing_lost(edit rng: Rng) {
-  drawn = sketch_with_shared_slots(edit rng)
+fn expect_nothing_lost(drawn: Sketch, edit rng: Rng) {
   _ = compare(drawn, edit rng)
   expect_same_outcome(drawn, edit rng)
   _ = draw_all(drawn, edit rng)
@@ -518,13 +568,17 @@ fn expect_nothing_lost(edit rng: Rng) {
 
 test "no expansion is lost where templates share slots" (seed: Int) {
   var rng = random.new(seed)
-  for _ in 0..3 { expect_nothing_lost(edit rng) }
+  for _ in 0..3 {
+    expect_nothing_lost(sketch_with_shared_slots(edit rng), edit rng)
+  }
 }
 
 test "nor is any in a fixed sample" {
   set_time_limit(120s)
   var rng = random.new(5)
-  for _ in 0..800 { expect_nothing_lost(edit rng) }
+  for _ in 0..800 {
+    expect_nothing_lost(sketch_with_shared_slots(edit rng), edit rng)
+  }
 }
 
 test "each line that fits is equally likely, however the search backs up" {
@@ -575,21 +629,22 @@ fn tamper(edit choices: List<Choice>, drawn: Sketch, edit rng: Rng) {
   }
 }
 
-test "choices that were tampered with are replayed just if the rules allow them" (seed: Int) {
-  var rng = random.new(seed)
-  for _ in 0..10 {
-    drawn = random_sketch(edit rng)
-    grammar = phrases.parse(drawn.written())
-    expansion = expand(grammar, drawn, edit rng) catch _ { continue }
-    for _ in 0..4 {
-      var choices = copy expansion.choices
-      for _ in 0..=rng.below(3) { tamper(edit choices, drawn, edit rng) }
-      match judge(drawn, [], choices, choices.size) {
-        some(allowed) => expect grammar.replay(choices) == allowed
-        none => expect grammar.replay(choices) fails _
-      }
+fn compare_tampered(drawn: Sketch, edit rng: Rng) {
+  grammar = phrases.parse(drawn.written())
+  expansion = expand(grammar, drawn, edit rng) catch _ { return }
+  for _ in 0..4 {
+    var choices = copy expansion.choices
+    for _ in 0..=rng.below(3) { tamper(edit choices, drawn, edit rng) }
+    match judge(drawn, [], choices, choices.size) {
+      some(allowed) => expect grammar.replay(choices) == allowed
+      none => expect grammar.replay(choices) fails _
     }
   }
+}
+
+test "choices that were tampered with are replayed just if the rules allow them" (seed: Int) {
+  var rng = random.new(seed)
+  for _ in 0..10 { compare_tampered(random_sketch(edit rng), edit rng) }
 }
 
 test "a capital goes where the rules say, in each short run of brackets and letters" {
@@ -599,4 +654,128 @@ test "a capital goes where the rules say, in each short run of brackets and lett
   close_slot(edit expected, 0, Slot { source: 0, is_capitalized: true, suffix: ">]" })
   grammar = phrases.parse("words word\n  {phrases.escape(text)}\nrule start\n  <\\[\{Word}>\\]")
   expect grammar.expand("start", edit rng).text == "<[{expected}"
+}
+
+fn compare_with_cast(edit rng: Rng) {
+  drawn = sketch_with_cast(edit rng)
+  expect_nothing_lost(drawn, edit rng)
+  compare_in_short_turns(drawn, edit rng)
+  compare_tampered(drawn, edit rng)
+}
+
+test "with a cast, it gives and replays just the expansions that the rules allow" (seed: Int) {
+  var rng = random.new(seed)
+  for _ in 0..3 { compare_with_cast(edit rng) }
+}
+
+test "so it does for a fixed sample of casts" {
+  set_time_limit(180s)
+  var rng = random.new(8)
+  for _ in 0..1500 { compare_with_cast(edit rng) }
+}
+
+test "each cast that comes back is accepted, and its members never change" (seed: Int) {
+  var rng = random.new(seed)
+  drawn = sketch_with_cast(edit rng)
+  grammar = phrases.parse(drawn.written())
+  var cast = cast_of(drawn)
+  for _ in 0..10 {
+    name = "s{rng.below(drawn.sources.size)}"
+    expansion = grammar.expand(name, edit rng, [], Limits { max_depth }, cast) catch e {
+      expect e is :nothing_fits(_) | :too_deep
+      continue
+    }
+
+    for character, member in cast {
+      status = if expansion.characters.has(character) {
+        phrases.Status.known
+      } else {
+        member.status
+      }
+
+      expect expansion.cast[character] == Member { ..member, status }
+    }
+
+    cast = expansion.cast
+  }
+}
+
+// Returns the word and the kept values of a member for c0, or none if the rules refuse it.
+fn settle(drawn: Sketch, word: Entry, is_own: Bool, given: [Tag]) -> (Entry, Values)? {
+  role = drawn.roles[0]
+  list = drawn.sources[role.source]
+  possible = list.all_values().filter(values => {
+    given.all(tag => role.kept_of(values)[tag.feature] == tag.value)
+  })
+
+  var found = copy word
+  if is_own {
+    if word.forms.any(form => form.tags.any(tag => not list.features.has(tag.feature))) {
+      return none
+    }
+
+    for values in list.all_values() {
+      suited = word.forms.filter(form => suits(form.tags, values))
+      if Set.of(suited.map(form => form.text)).size > 1 { return none }
+    }
+  } else {
+    matches = list.entries.filter(entry => {
+      entry.forms[0].text == word.forms[0].text and possible.any(each => entry.has_form_for(each))
+    })
+
+    if Set.of(matches.map(entry => entry.line())).size != 1 { return none }
+    found = matches[0]
+  }
+
+  kept = possible.filter(values => found.has_form_for(values)).map(values => role.kept_of(values))
+  if Set.of(kept).size == 1 { (found, kept[0]) } else { none }
+}
+
+// Returns whether a random member was accepted.
+fn compare_member(drawn: Sketch, grammar: Grammar, edit rng: Rng) -> Bool {
+  is_own = rng.chance(0.5)
+  all_features: List<Int> = [0, 1, 2]
+  features = if rng.chance(0.9) {
+    drawn.sources[drawn.roles[0].source].features
+  } else {
+    all_features
+  }
+
+  forms = List.filled_by(if is_own { rng.below(4) } else { 1 }, _ => {
+    Form { text: "w{rng.below(3)};", tags: random_tags(edit rng, features, 0.7) }
+  })
+
+  word = Entry { tags: [], forms }
+  given = random_tags(edit rng, if rng.chance(0.9) { drawn.roles[0].kept } else { features }, 0.5)
+  member = Member {
+    word: if is_own { own_word(word) } else { :listed(forms[0].text) },
+    values: given.map(tag => tag.name()),
+    status: :waiting,
+  }
+
+  expected = settle(drawn, word, is_own, given)
+  expansion = grammar.expand("s0", edit rng, cast: Map.of_pairs([("c0", member)])) catch e {
+    expect expected is none and e is :bad_cast(refusal) and refusal.character == "c0"
+    return false
+  }
+
+  (entry, values) = expected else panic("a bad member was accepted")
+  returned = expansion.cast["c0"]
+  expect returned.word == if is_own { own_word(word) } else { :pinned(forms[0].text, entry.line()) }
+  expect Set.of(returned.values) == Set.of(named(values).values())
+  true
+}
+
+test "a member is accepted just if the rules allow it, with the word and values that they give" {
+  set_time_limit(120s)
+  var rng = random.new(9), accepted = 0
+  for _ in 0..1000 {
+    drawn = random_sketch(edit rng)
+    grammar = phrases.parse(drawn.written())
+    for _ in 0..20 {
+      if compare_member(drawn, grammar, edit rng) { accepted += 1 }
+    }
+  }
+
+  expect 2000 < accepted < 18_000
 }

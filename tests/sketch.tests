@@ -36,12 +36,34 @@ pub data Entry { tags: List<Tag>, forms: List<Form> }
 pub data Source { features: List<Int>, entries: List<Entry> = [] }
 pub data Role { source: Int, kept: List<Int> }
 
-// `start` and `start_tags` are what the caller asks for.
+// A member of a cast. Some form of its word suits its values.
+pub data Player { word: Entry, is_own: Bool, kept_values: Values, is_known: Bool }
+
+// `start`, `start_tags` and `cast` are what the caller asks for.
 pub data Sketch {
   sources: List<Source>,
   roles: List<Role> = [],
   start: Int = list_count,
   start_tags: List<Tag> = [],
+  cast: [Player?; 3] = [none, none, none],
+}
+
+// Returns the words or templates that a slot may take.
+pub fn Sketch.entries_for(self, source: Int, character: Int?) -> List<read Entry> {
+  if character is some(number) and @cast[number] is some(player) { return [player.word] }
+  var entries = List<read Entry>()
+  for entry in @sources[source].entries { entries.push(entry) }
+  entries
+}
+
+pub fn Role.kept_of(self, values: Values) -> Values {
+  var kept_values: Values = [none, none, none]
+  for feature in @kept { kept_values[feature] = values[feature] }
+  kept_values
+}
+
+pub fn Entry.has_form_for(self, values: Values) -> Bool {
+  suits(@tags, values) and @forms.any(form => suits(form.tags, values))
 }
 
 // Returns every way to give values to a source's features.
@@ -153,7 +175,34 @@ pub fn sketch_with_shared_slots(edit rng: Rng) -> Sketch {
   sketch
 }
 
-fn random_tags(edit rng: Rng, features: [Int], chance: F64) -> List<Tag> {
+// Makes about half of the characters members of a cast. Words of the caller's own are spelled like
+// those of the lists, so they often share a first form.
+pub fn sketch_with_cast(edit rng: Rng) -> Sketch {
+  var sketch = if rng.chance(0.5) {
+    random_sketch(edit rng)
+  } else {
+    sketch_with_shared_slots(edit rng)
+  }
+
+  for character, role in copy sketch.roles {
+    if rng.chance(0.5) { continue }
+    list = sketch.sources[role.source]
+    is_own = rng.chance(0.5)
+    word = if is_own {
+      random_word(edit rng, random_style(edit rng), list, shared_tag_chance: 0.0)
+    } else {
+      copy list.entries[rng.below(list.entries.size)]
+    }
+
+    suited = list.all_values().filter(values => word.has_form_for(values))
+    kept_values = role.kept_of(suited[rng.below(suited.size)])
+    sketch.cast[character] = Player { word, is_own, kept_values, is_known: rng.chance(0.5) }
+  }
+
+  sketch
+}
+
+pub fn random_tags(edit rng: Rng, features: [Int], chance: F64) -> List<Tag> {
   var tags = List<Tag>()
   for feature in features {
     if not rng.chance(chance) { continue }
@@ -167,8 +216,8 @@ fn random_tags(edit rng: Rng, features: [Int], chance: F64) -> List<Tag> {
 }
 
 // There are few spellings, so words often share a form, within a list or between two.
-fn random_word(edit rng: Rng, style: Style, list: Source) -> Entry {
-  var word = Entry { tags: random_tags(edit rng, list.features, 0.3), forms: [] }
+fn random_word(edit rng: Rng, style: Style, list: Source, shared_tag_chance: F64 = 0.3) -> Entry {
+  var word = Entry { tags: random_tags(edit rng, list.features, shared_tag_chance), forms: [] }
   values = list.all_values().filter(each => suits(word.tags, each))
   form_count = 1 + rng.below(3)
   for _ in 0..12 {
