@@ -430,10 +430,11 @@ fn Search.takes_members_word(self, frame: Frame) -> Bool {
 fn Search.rival_of(self, frame: Frame) -> Int? {
   if frame.actor is not none { return none }
   name = try frame.introduces()
+  word = frame.headword()
   for other_name, at in @introductions {
     other = @frames[at]
     is_rival = other_name != name and other.place.slot.source == frame.place.slot.source
-    if is_rival and other.headword() == frame.headword() { return at }
+    if is_rival and other.headword() == word { return at }
   }
 
   none

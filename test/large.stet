@@ -1,5 +1,5 @@
 // Runs the package on large and awkward grammars, and prints how long each takes.
-import phrases { ExpandError, Limits }
+import phrases { Cast, ExpandError, Limits, Member, OwnForm }
 import random
 
 const number = "feature number: singular plural\n"
@@ -9,11 +9,11 @@ fn numbered_lines(count: Size, line: fn(Int) -> Text) -> Text {
 }
 
 // Expands the rule named "start", and returns its text or the reason that there's none.
-fn outcome(title: Str, written: Str, limits: Limits = Limits {}) -> Text {
+fn outcome(title: Str, written: Str, limits: Limits = Limits {}, cast: Cast = Cast()) -> Text {
   began = Clock.monotonic()
   grammar = phrases.parse(written)
   var rng = random.new(1)
-  text = grammar.expand("start", edit rng, limits: limits).text catch e { "{e}" }
+  text = grammar.expand("start", edit rng, [], limits, cast).text catch e { "{e}" }
   Console.print("{title}: {(Clock.monotonic() - began).ms()} ms")
   text
 }
@@ -102,6 +102,19 @@ fn capital_after_many_brackets() -> Bool {
   outcome("a million openers with no closer", written) == "{brackets}Witch"
 }
 
+// The members have taken every word but the last.
+fn large_cast(title: Str, count: Size, word: fn(Text) -> phrases.Word) -> Bool {
+  roles = List.filled_by(count + 1, n => "character c{n}: noun\n").join("")
+  mentions = List.filled_by(count + 1, n => "\{c{n}}").join(" ")
+  written = "words noun\n{numbered_lines(count + 1, n => "w{n}")}{roles}rule start\n  {mentions}"
+  var cast = Cast()
+  for n in 0..count {
+    cast["c{n}"] = Member { word: word("w{n}"), status: :waiting }
+  }
+
+  outcome(title, written, cast: cast) == List.filled_by(count + 1, n => "w{n}").join(" ")
+}
+
 fn main() -> u8 {
   results = [
     only_one_word_fits(),
@@ -114,6 +127,8 @@ fn main() -> u8 {
     recursion_in_a_long_story(),
     hopeless_recursion_in_a_long_story(),
     capital_after_many_brackets(),
+    large_cast("5,000 listed members", 5000, text => :listed(text)),
+    large_cast("100,000 words of my own", 100_000, text => :own([OwnForm { text }])),
   ]
 
   failed = results.find(false) else return 0

@@ -1,7 +1,7 @@
 // The grammars of exhaustive.tests are too small to show a search that does needless work. Those
 // here begin with a choice that's wrong half of the time, and put many innocent ones between it and
 // the slot that it spoils. A search that tried their combinations would run out of steps.
-import phrases { Limits }
+import phrases { Cast, Limits, Member }
 import random
 
 const declarations = `
@@ -13,11 +13,11 @@ const declarations = `
   `
 
 // Checks that every seed gets a text that starts with the right choice, within some steps.
-fn expect_to_find(start: Str, written: Str, max_steps: Size, seed: Int) {
+fn expect_to_find(start: Str, written: Str, max_steps: Size, seed: Int, cast: Cast = Cast()) {
   grammar = phrases.parse("{declarations}\n{written}")
   var rng = random.new(seed)
   for _ in 0..8 {
-    expect grammar.expand("start", edit rng, limits: Limits { max_steps }).text.starts_with(start)
+    expect grammar.expand("start", edit rng, [], Limits { max_steps }, cast).text.starts_with(start)
   }
 }
 
@@ -102,6 +102,27 @@ test "nor does a rule that uses itself, if it only mentions the character as kno
     `
 
   expect_to_find("A ", "{story}\n{rules}", 200, seed)
+}
+
+test "earlier mentions of a member aren't blamed for what it lacks" (count: Many, seed: Int) {
+  (status, last) = each<(phrases.Status, Str)>(
+    (:known, `{new hero}`),
+    (:known, `{is plural ~hero}`),
+    (:waiting, `{hero plural}`),
+    (:waiting, `{rival}`),
+  )
+
+  rules = """
+    rule aside
+      \{hero}.
+      \{hero}!
+    rule start
+      {`{aside}`.repeat(count)}{last}
+      Nothing.
+    """
+
+  cast: Cast = Map.of_pairs([("hero", Member { word: :listed("witch"), status })])
+  expect_to_find("Nothing.", "{story}\n{rules}", 2 * count + 3, seed, cast)
 }
 
 type Depth = Int where 4 <= it <= 32
