@@ -1,24 +1,41 @@
 // The terms that the package's claims are written in. None of this is ever compiled.
 import unicode
+import ./casting { Actor, Actors }
 import ./model { Link, Model, Slot, Tags }
 import ./replay { Character, Choice, Fill }
 
 // The fills are the choices, in order. Each has a form of the entry that it names, and each but
 // the first is in a slot of an earlier choice's template. Nothing asks the first for a capital.
-pub spec fn describe(fills: [Fill], model: Model, choices: [Choice]) -> Bool {
+pub spec fn describe(fills: [Fill], model: Model, actors: Actors, choices: [Choice]) -> Bool {
   fills.size == choices.size and every at, fill in fills {
     identical(fill.choice, choices[at])
-      and is_from(fill, model)
+      and is_from(fill, model, actors)
       and if at == 0 { not fill.slot.is_capitalized } else { is_placed(fill, fills[..at]) }
   }
 }
 
-pub spec fn is_from(fill: Fill, model: Model) -> Bool {
+// A mention of a member has that member's word, and every other choice has a line of the grammar.
+pub spec fn is_from(fill: Fill, model: Model, actors: Actors) -> Bool {
+  has_entry = if fill.choice.character is some(name) and actors.get(name) is some(actor) {
+    is_played_by(fill, actor)
+  } else {
+    is_in_grammar(fill, model)
+  }
+
+  has_entry and any form in fill.entry.forms { identical(form, fill.form) }
+}
+
+pub spec fn is_played_by(fill: Fill, actor: Actor) -> Bool {
+  fill.choice.source == actor.source
+    and identical(fill.entry, actor.entry)
+    and every feature, value in actor.features { fill.choice.features.get(feature) == value }
+}
+
+pub spec fn is_in_grammar(fill: Fill, model: Model) -> Bool {
   model.sources.get(fill.choice.source) is some(source)
     and source.position_of.get(fill.choice.line) is some(position)
     and 0 <= position < source.entries.size
     and identical(source.entries[position], fill.entry)
-    and any form in fill.entry.forms { identical(form, fill.form) }
 }
 
 pub spec fn is_placed(fill: Fill, earlier: [Fill]) -> Bool {
@@ -186,14 +203,24 @@ pub spec fn is_recorded(agreed: Map<(Int, Link), Text>, fill: Fill, links: [Link
   }
 }
 
-// A slot agrees with the rule or the character that it's linked to, which comes before it.
-pub spec fn partners_agree(fills: [Fill], characters: Map<Text, Character>) -> Bool {
+pub spec fn starts_known(actors: Actors, name: Text) -> Bool {
+  actors.get(name)?.member.status == some(:known)
+}
+
+// A slot agrees with the rule or the character that it's linked to, which comes before it or is a
+// known member.
+pub spec fn partners_agree(
+  actors: Actors,
+  fills: [Fill],
+  characters: Map<Text, Character>,
+) -> Bool {
   every at, fill in fills {
-    every link in fill.slot.links { partner_agrees(fills, characters, at, link) }
+    every link in fill.slot.links { partner_agrees(actors, fills, characters, at, link) }
   }
 }
 
 pub spec fn partner_agrees(
+  actors: Actors,
   fills: [Fill],
   characters: Map<Text, Character>,
   at: Int,
@@ -203,6 +230,8 @@ pub spec fn partner_agrees(
   match link.partner {
     :rule => fills.get(fill.parent) is some(rule)
       and agree(fill.choice.features, rule.choice.features, link.feature)
+    :character(name) if starts_known(actors, name) =>
+      agree(fill.choice.features, actors[name].features, link.feature)
     :character(name) => characters.get(name) is some(character)
       and character.introduced_at < at
       and agree(fill.choice.features, character.features, link.feature)
@@ -251,25 +280,56 @@ pub spec fn characters_are_described(
   }
 }
 
-// Two characters from one list never have the same word.
-pub spec fn characters_differ(choices: [Choice], characters: Map<Text, Character>) -> Bool {
+// Two characters from one list never have the same word, unless both are members.
+pub spec fn characters_differ(
+  actors: Actors,
+  choices: [Choice],
+  characters: Map<Text, Character>,
+) -> Bool {
   every name, character in characters {
     every other_name, other in characters {
       name == other_name
+        or (actors.has(name) and actors.has(other_name))
         or character.word != other.word
         or choices.get(character.introduced_at)?.source != choices.get(other.introduced_at)?.source
     }
   }
 }
 
-// A `new` slot is its character's first mention, and a `known` slot is a later one.
-pub spec fn timings_are_met(fills: [Fill], characters: Map<Text, Character>) -> Bool {
+// A character that's chosen never has the word of a member from its list, mentioned or not.
+pub spec fn members_are_avoided(
+  actors: Actors,
+  choices: [Choice],
+  characters: Map<Text, Character>,
+) -> Bool {
+  every name, character in characters {
+    every _, actor in actors {
+      actors.has(name)
+        or actor.entry.forms.first()?.texts[0] != character.word
+        or choices.get(character.introduced_at)?.source != actor.source
+    }
+  }
+}
+
+pub spec fn has_members_words(words: Set<(Str, Str)>, actors: Actors) -> Bool {
+  every _, actor in actors {
+    actor.entry.forms.first() is some(first) and words.has((actor.source, first.texts[0]))
+  }
+}
+
+// A `new` slot is its character's first mention, and a `known` slot is a later one. A known member
+// had its first mention before the expansion began.
+pub spec fn timings_are_met(
+  actors: Actors,
+  fills: [Fill],
+  characters: Map<Text, Character>,
+) -> Bool {
   every at, fill in fills {
     if fill.choice.character is some(name) {
       characters.get(name) is some(character) and match fill.slot.timing {
         :whenever => true
-        :new => character.introduced_at == at
-        :known => character.introduced_at < at
+        :new => character.introduced_at == at and not starts_known(actors, name)
+        :known => character.introduced_at < at or starts_known(actors, name)
       }
     }
   }

@@ -88,20 +88,21 @@ pub fn replay(model: Model, choices: [Choice]) -> Expansion fails ReplayError {
   claim if succeeds {
     spec actors = recorded_actors(model, choices)
     spec fills = match_slots(model, actors, choices)
-    promises.describe(fills, model, choices)
+    promises.describe(fills, model, actors, choices)
       and promises.slots_are_filled_in_order(fills)
       and result.text.bytes == promises.text_of(fills, 0)
       and promises.tags_are_met(fills)
       and promises.groups_agree(fills)
-      and promises.partners_agree(fills, result.characters)
+      and promises.partners_agree(actors, fills, result.characters)
       and promises.characters_are_described(model, fills, result.characters)
-      and promises.timings_are_met(fills, result.characters)
+      and promises.characters_differ(actors, choices, result.characters)
+      and promises.members_are_avoided(actors, choices, result.characters)
+      and promises.timings_are_met(actors, fills, result.characters)
   }
 
   claim if succeeds { promises.features_are_valid(model, choices) }
   claim if succeeds { promises.characters_stay(model, choices, result.characters) }
   claim if succeeds { promises.all_are_mentioned(choices, result.characters) }
-  claim if succeeds { promises.characters_differ(choices, result.characters) }
 
   actors = recorded_actors(model, choices)
   fills = match_slots(model, actors, choices)
@@ -122,7 +123,7 @@ pub fn recorded_actors(model: Model, choices: [Choice]) -> Actors fails ReplayEr
 // Works out which slot each choice fills.
 pub fn match_slots(model: Model, actors: Actors, choices: [Choice]) -> List<Fill>
     fails ReplayError {
-  claim if succeeds { promises.describe(result, model, choices) }
+  claim if succeeds { promises.describe(result, model, actors, choices) }
   claim if succeeds { promises.slots_are_filled_in_order(result) }
   claim if succeeds { promises.tags_are_met(result) }
   claim if succeeds { promises.features_are_valid(model, choices) }
@@ -131,7 +132,7 @@ pub fn match_slots(model: Model, actors: Actors, choices: [Choice]) -> List<Fill
   var empty_slots: List<(read Slot, Int)> = [(first_slot, no_parent)]
   var fills = List<Fill>()
   for at, choice in choices {
-    invariant promises.describe(fills, model, choices[..at])
+    invariant promises.describe(fills, model, actors, choices[..at])
     invariant promises.tags_are_met(fills)
     invariant promises.features_are_valid(model, choices[..at])
     invariant if at == 0 {
@@ -205,20 +206,23 @@ fn gather_characters(
   choices: [Choice],
   fills: [Fill],
 ) -> Map<Text, Character> fails ReplayError {
-  proved require promises.describe(fills, model, choices)
+  proved require promises.describe(fills, model, actors, choices)
   claim if succeeds { promises.characters_stay(model, choices, result) }
   claim if succeeds { promises.all_are_mentioned(choices, result) }
   claim if succeeds { promises.characters_are_described(model, fills, result) }
-  claim if succeeds { promises.characters_differ(choices, result) }
-  claim if succeeds { promises.timings_are_met(fills, result) }
+  claim if succeeds { promises.characters_differ(actors, choices, result) }
+  claim if succeeds { promises.members_are_avoided(actors, choices, result) }
+  claim if succeeds { promises.timings_are_met(actors, fills, result) }
 
   var characters = Map<Text, Character>(), taken_words = casting.taken_words(actors)
   for at, choice in choices {
     invariant promises.characters_stay(model, choices[..at], characters)
     invariant promises.all_are_mentioned(choices[..at], characters)
     invariant promises.characters_are_described(model, fills, characters)
-    invariant promises.characters_differ(choices, characters)
-    invariant promises.timings_are_met(fills[..at], characters)
+    invariant promises.characters_differ(actors, choices, characters)
+    invariant promises.members_are_avoided(actors, choices, characters)
+    invariant promises.timings_are_met(actors, fills[..at], characters)
+    invariant promises.has_members_words(taken_words, actors)
     invariant every _, character in characters {
       taken_words.has((choices[character.introduced_at].source, character.word))
     }
@@ -284,7 +288,7 @@ fn next_cast(actors: Actors, fills: [Fill], characters: Map<Text, Character>) ->
 // Checks the links to a rule or to a character.
 fn check_partners(actors: Actors, fills: [Fill], characters: Map<Text, Character>)
     fails ReplayError {
-  claim succeeds == promises.partners_agree(fills, characters)
+  claim succeeds == promises.partners_agree(actors, fills, characters)
 
   for at, fill in fills {
     for link in fill.slot.links {
@@ -302,7 +306,7 @@ fn objection(
   at: Int,
   link: Link,
 ) -> Reason? {
-  claim (result is none) == promises.partner_agrees(fills, characters, at, link)
+  claim (result is none) == promises.partner_agrees(actors, fills, characters, at, link)
 
   fill = fills[at]
   expected = match link.partner {
