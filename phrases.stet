@@ -56,9 +56,22 @@ pub fn Grammar.expand(
     promises.is_what_was_asked(@model, result.choices, name, tags)
   }
 
+  claim if succeeds {
+    promises.members_come_back(cast, result.cast, result.characters)
+  }
+
+  claim if succeeds {
+    promises.nobody_else_joins(cast, result.cast, result.characters)
+  }
+
+  // The claims of a replay are about the cast that's recorded, and that's the caller's.
+  claim if succeeds {
+    promises.stand_for(replay.recorded_actors(@model, result.choices), cast)
+  }
+
   actors = casting.check(@model, cast) catch e { fail :bad_cast(e) }
   var choices = search.find_choices(@model, actors, @first_slot(name, tags), limits, edit rng)
-  if not actors.is_empty() { choices[0].cast = casting.members(actors) }
+  choices[0].cast = if actors.is_empty() { none } else { casting.members(actors) }
 
   // A replay doesn't know what was asked for, so it can't check this.
   if not @is_answer(choices[0], name, tags) { panic("the search didn't give what was asked for") }

@@ -78,6 +78,9 @@ pub data Actor {
 pub type Actors = Map<Text, Actor>
 
 pub fn check(model: Model, cast: Cast) -> Actors fails CastError {
+  claim if succeeds { promises.stand_for(result, cast) }
+  claim if succeeds { promises.are_of_their_lists(model, result) }
+
   var actors = Actors()
   for character, member in cast {
     actors[character] = check_member(model, character, member) catch reason {
@@ -90,9 +93,19 @@ pub fn check(model: Model, cast: Cast) -> Actors fails CastError {
 
 // Returns a cast that says all that's been worked out about its members.
 pub fn members(actors: Actors) -> Cast {
+  claim every character, actor in actors { identical(result.get(character), some(actor.member)) }
+  claim every character, _ in result { actors.has(character) }
+
   var cast = Cast()
   for character, actor in actors { cast[character] = actor.member }
   cast
+}
+
+// Returns the member that a character becomes, once an expansion has chosen its word and features.
+pub fn newcomer(entry: Entry, features: Map<Text, Text>) -> Member {
+  claim promises.is_word(result.word, entry) and promises.has_values(features, result.values)
+
+  Member { word: pinned(entry), values: features.values(), status: :known }
 }
 
 pub fn is_known(actors: Actors, character: Str) -> Bool {
@@ -109,6 +122,9 @@ pub fn taken_words(actors: Actors) -> Set<(Str, Str)> {
 }
 
 fn check_member(model: Model, character: Str, member: Member) -> Actor fails Flaw {
+  claim if succeeds { promises.stands_for(result, member) }
+  claim if succeeds { promises.is_of_its_list(model, character, result) }
+
   role = model.characters.get(character) else fail :unknown_character
   list = model.sources[role.source]
   given = read_values(model, role, member.values)
@@ -128,10 +144,12 @@ fn check_member(model: Model, character: Str, member: Member) -> Actor fails Fla
   }
 }
 
-pub fn pinned(entry: Entry) -> Word { :pinned(entry.headword(), entry.line) }
+fn pinned(entry: Entry) -> Word { :pinned(entry.headword(), entry.line) }
 
 // Returns a member's values by their features.
 fn read_values(model: Model, role: Role, values: [Text]) -> Map<Text, Text> fails Flaw {
+  claim if succeeds { promises.has_values(result, values) }
+
   var features = Map<Text, Text>()
   for value in values {
     feature = model.feature_of.get(value) else fail :not_kept(value)
@@ -154,11 +172,13 @@ fn listed_entry(list: Source, first_form: Str, given: Map<Text, Text>) -> Entry 
 
 fn pinned_entry(list: Source, first_form: Str, line: Str) -> Entry fails Flaw {
   entry = list.entries[list.position_of.get(line) else fail :no_line]
-  if entry.headword() != first_form { fail :no_line }
+  if entry.headword() != first_form or entry.line != line { fail :no_line }
   entry
 }
 
 fn own_entry(model: Model, list: Source, own_forms: [OwnForm]) -> Entry fails Flaw {
+  claim if succeeds { promises.are_printed_as_given(own_forms, result.forms) }
+
   first = own_forms.first() else fail :no_forms
   var forms = List<Form>()
   for own in own_forms {

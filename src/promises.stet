@@ -1,7 +1,7 @@
 // The terms that the package's claims are written in. None of this is ever compiled.
 import unicode
-import ./casting { Actor, Actors }
-import ./model { Link, Model, Slot, Tags }
+import ./casting { Actor, Actors, Cast, Member, OwnForm, Word }
+import ./model { Entry, Form, Link, Model, Slot, Tags }
 import ./replay { Character, Choice, Fill }
 
 // The fills are the choices, in order. Each has a form of the entry that it names, and each but
@@ -333,4 +333,161 @@ pub spec fn timings_are_met(
       }
     }
   }
+}
+
+// A member has the same word as before, and all of the values that it had. A listed word may have
+// gained its line.
+pub spec fn is_kept(before: Member, after: Member) -> Bool {
+  has_same_word = match before.word {
+    :listed(first_form) => after.word is :pinned(pinned_form, _) and pinned_form == first_form
+    :pinned(_, _) | :own(_) => identical(after.word, before.word)
+  }
+
+  has_same_word and every value in before.values { after.values.has(value) }
+}
+
+// The entry is what a member's word stands for.
+pub spec fn is_word(word: Word, entry: Entry) -> Bool {
+  match word {
+    :listed(_) => false
+    :pinned(first_form, line) => entry.line == line and entry.forms.first()?.texts[0] == first_form
+    :own(own_forms) => are_printed_as_given(own_forms, entry.forms)
+  }
+}
+
+pub spec fn are_printed_as_given(own_forms: [OwnForm], forms: [Form]) -> Bool {
+  forms.size == own_forms.size
+    and every at, form in forms { form.slots.size == 0 and form.texts[0] == own_forms[at].text }
+}
+
+pub spec fn has_values(features: Map<Text, Text>, values: [Text]) -> Bool {
+  every value in values {
+    any _, own in features { own == value }
+  }
+}
+
+// The actor has the word, the values and the status that the caller gave.
+pub spec fn stands_for(actor: Actor, member: Member) -> Bool {
+  is_kept(member, actor.member) and actor.member.status == member.status and is_sound(actor)
+}
+
+// What an actor puts in the text is what it puts in the cast.
+pub spec fn is_sound(actor: Actor) -> Bool {
+  is_word(actor.member.word, actor.entry) and has_values(actor.features, actor.member.values)
+}
+
+pub spec fn stand_for(actors: Actors, cast: Cast) -> Bool {
+  (every name, _ in cast { actors.has(name) })
+    and every name, actor in actors { cast.get(name) is some(member) and stands_for(actor, member) }
+}
+
+// An actor belongs to its character's list, and has one of its lines unless its word is the
+// caller's own.
+pub spec fn is_of_its_list(model: Model, name: Str, actor: Actor) -> Bool {
+  model.characters.get(name)?.source == actor.source
+    and model.sources.get(actor.source) is some(list)
+    and (actor.member.word is :own(_)
+      or any entry in list.entries { identical(entry, actor.entry) })
+}
+
+pub spec fn are_of_their_lists(model: Model, actors: Actors) -> Bool {
+  every name, actor in actors { is_of_its_list(model, name, actor) }
+}
+
+// Each member comes back with its word and values. It's known if it's among the characters, and
+// otherwise it's as it was.
+pub spec fn members_come_back(before: Cast, after: Cast, characters: Map<Text, Character>) -> Bool {
+  every name, member in before {
+    after.get(name) is some(returned)
+      and is_kept(member, returned)
+      and if characters.has(name) {
+        returned.status is :known
+      } else {
+        returned.status == member.status
+      }
+  }
+}
+
+// Nobody joins the cast but the characters, who are those that the text mentions.
+pub spec fn nobody_else_joins(before: Cast, after: Cast, characters: Map<Text, Character>) -> Bool {
+  every name, _ in after { before.has(name) or characters.has(name) }
+}
+
+// Whoever is mentioned is known in the cast that comes back, and each mention has the word and the
+// values that it has there.
+pub spec fn mentions_match_cast(fills: [Fill], cast: Cast) -> Bool {
+  every fill in fills {
+    if fill.choice.character is some(name) {
+      cast.get(name) is some(member)
+        and member.status is :known
+        and is_word(member.word, fill.entry)
+        and has_values(fill.choice.features, member.values)
+    }
+  }
+}
+
+// The cast is made of the actors and the characters that were chosen.
+pub spec fn carries_on(
+  actors: Actors,
+  fills: [Fill],
+  characters: Map<Text, Character>,
+  cast: Cast,
+) -> Bool {
+  has_everyone = (every name, _ in actors { cast.has(name) })
+    and every name, _ in characters { cast.has(name) }
+  has_everyone and every name, member in cast {
+    is_carried_on(actors, fills, characters, name, member, characters.has(name))
+  }
+}
+
+pub spec fn is_carried_on(
+  actors: Actors,
+  fills: [Fill],
+  characters: Map<Text, Character>,
+  name: Text,
+  member: Member,
+  is_mentioned: Bool,
+) -> Bool {
+  match actors.get(name) {
+    some(actor) => identical(member.word, actor.member.word)
+      and identical(member.values, actor.member.values)
+      and if is_mentioned { member.status is :known } else { member.status == actor.member.status }
+    none => characters.get(name) is some(character)
+      and fills.get(character.introduced_at) is some(fill)
+      and is_word(member.word, fill.entry)
+      and has_values(character.features, member.values)
+      and member.status is :known
+  }
+}
+
+pub proof fn cast_matches_text(
+  model: Model,
+  actors: Actors,
+  choices: [Choice],
+  fills: [Fill],
+  characters: Map<Text, Character>,
+  cast: Cast,
+) {
+  require every _, actor in actors { is_sound(actor) }
+  require describe(fills, model, actors, choices)
+  require characters_stay(model, choices, characters), all_are_mentioned(choices, characters)
+  require characters_are_described(model, fills, characters)
+  require carries_on(actors, fills, characters, cast)
+  claim mentions_match_cast(fills, cast)
+
+  prove every fill in fills {
+    if fill.choice.character is some(name) {
+      cast.get(name) is some(member) and has_values(fill.choice.features, member.values)
+    }
+  } by {
+    if fill.choice.character is some(name) {
+      spec kept = if actors.has(name) { actors[name].features } else { characters[name].features }
+      values_carry_over(kept, fill.choice.features, cast[name].values)
+    }
+  }
+}
+
+proof fn values_carry_over(kept: Map<Text, Text>, features: Map<Text, Text>, values: [Text]) {
+  require has_values(kept, values), every feature, value in kept { features.get(feature) == value }
+  claim has_values(features, values)
 }

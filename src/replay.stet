@@ -98,11 +98,17 @@ pub fn replay(model: Model, choices: [Choice]) -> Expansion fails ReplayError {
       and promises.characters_differ(actors, choices, result.characters)
       and promises.members_are_avoided(actors, choices, result.characters)
       and promises.timings_are_met(actors, fills, result.characters)
+      and promises.mentions_match_cast(fills, result.cast)
   }
 
   claim if succeeds { promises.features_are_valid(model, choices) }
   claim if succeeds { promises.characters_stay(model, choices, result.characters) }
   claim if succeeds { promises.all_are_mentioned(choices, result.characters) }
+  claim if succeeds {
+    spec given = choices[0].cast else Cast()
+    promises.members_come_back(given, result.cast, result.characters)
+      and promises.nobody_else_joins(given, result.cast, result.characters)
+  }
 
   actors = recorded_actors(model, choices)
   fills = match_slots(model, actors, choices)
@@ -110,11 +116,15 @@ pub fn replay(model: Model, choices: [Choice]) -> Expansion fails ReplayError {
   check_partners(actors, fills, characters)
   check_groups(fills)
   cast = next_cast(actors, fills, characters)
+  proof promises.cast_matches_text(model, actors, choices, fills, characters, cast)
   Expansion { text: join_text(fills), choices: copy choices, characters, cast }
 }
 
 // Checks the cast that the choices began with, since it may have been saved for another grammar.
 pub fn recorded_actors(model: Model, choices: [Choice]) -> Actors fails ReplayError {
+  claim if succeeds { promises.stand_for(result, choices[0].cast else Cast()) }
+  claim if succeeds { promises.are_of_their_lists(model, result) }
+
   first = choices.first() else fail ReplayError { at: 0, reason: :missing }
   cast = first.cast else return Actors()
   casting.check(model, cast) catch e { fail ReplayError { at: 0, reason: :bad_cast(e) } }
@@ -270,15 +280,24 @@ fn kept_features(choice: Choice, kept: [Text]) -> Map<Text, Text> {
 
 // Returns the members, and then the characters that were chosen. All who were mentioned are known.
 fn next_cast(actors: Actors, fills: [Fill], characters: Map<Text, Character>) -> Cast {
+  claim promises.carries_on(actors, fills, characters, result)
+
   var cast = casting.members(actors)
   for name, character in characters {
+    invariant every each, member in cast {
+      promises.is_carried_on(
+        actors,
+        fills,
+        characters,
+        each,
+        member,
+        characters.has(each) and not _rest.has(each),
+      )
+    }
+
     cast[name] = match actors.get(name) {
       some(actor) => Member { ..actor.member, status: :known }
-      none => Member {
-        word: casting.pinned(fills[character.introduced_at].entry),
-        values: character.features.values(),
-        status: :known,
-      }
+      none => casting.newcomer(fills[character.introduced_at].entry, character.features)
     }
   }
 
