@@ -277,6 +277,13 @@ test "so is one that has the character in it, or a slot with its own name" {
   expect texts_of(royals, `{foe ~heor} {p ~heor}`) fails GrammarError { .. }
 }
 
+test "a group that's one slip from two characters is refused unless both have the link" {
+  two = "{royals}\ncharacter twin1: royal\ncharacter twin2: elf"
+  linked = each("twin1", "twin2")
+  expect texts_of(two, "\{{linked} ~twin} \{p ~twin}") fails GrammarError { .. }
+  expect texts_of(two, `{twin1 ~twin} {twin2 ~twin} {p ~twin}`) == ["queen Arwen she"]
+}
+
 test "a character is the same word in every rule, and is only new once" {
   expect texts_of(court, `{the_hero}, {the_hero}`)
     == ["a ghost, the ghost", "a king, the king", "a queen, the queen"]
