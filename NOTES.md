@@ -1,7 +1,7 @@
 # Notes
 
 ## Open questions
-- Should a listed member that I add by hand, and save before any expansion has seen it, be tied to its line? It isn't, since a cast is made without a grammar. It goes by its first form until it comes back from an expansion, so until then it survives an edit to its line, and is refused if a second line comes to match it.
+- Should a member of my cast use up its word in a unique list, though the expansion didn't choose it? It does if the text mentions it, even if the word is my own, so `{hero} and {person}` never gives "queen and queen". A member that isn't mentioned uses up nothing, since each call starts afresh, and two members may still share a word.
 
 ## Rules that must always hold
 1. Slots that I linked carry identical values for the features that link them.
@@ -16,6 +16,8 @@
 10. A word of my own only ever fills its character's slots.
 11. A character that an expansion chooses never gets the first form of another character, or of a member, from the same list.
 12. A bad cast is refused before any search, with the character's name and the reason. That's never a panic or "nothing fits".
+13. No expansion chooses the same word twice from a unique list. Mentioning a character again isn't choosing again, so rules 2 and 9 hold there too.
+14. A grammar with no unique list works as it did before lists could be unique.
 
 ## Other rules
 - A list, rule or character can't be named `new`, `known` or `self`, or start with a capital. No name can contain a space or any of `\ { } [ ] | ~ . : ,`.
@@ -26,11 +28,13 @@
 - An expansion starts with the cast that I give it, or else with nobody.
 - A member comes back with the values that I gave, and then those that I left out. A value or a tag that I give twice counts once.
 - Two forms of my own word needn't be told apart if they have the same text, as in a grammar.
+- A listed member that no expansion has seen goes by its first form alone. So until it comes back from one, it survives an edit to its line, and is refused if a second line comes to match it.
 - If a cast has several bad members, I'm told of the first.
 - A word goes by its first form, which is a character's `word`. Two characters from one list differ by their first forms alone, so with the words "person | people" and "people" you can get "people robbed people".
 - A link to a character only fits after it has appeared, or if it's a known member. Otherwise the expansion backs up. A link isn't a mention.
 - There's no limit on memory or on a text's size.
 - Characters from different lists may have the same word.
+- If saved choices give two characters one word of a unique list, the reason is `chosen_twice`, and not `word_taken`.
 - `expand` starts from a rule or a word list, and not from a character.
 - Two values of one feature mean either in a slot and in the `tags` passed to `expand`, as they do on a word.
 - A seed gives the same expansion only while the grammar and this package are unchanged. To keep a text, save its choices.
