@@ -19,6 +19,8 @@ pub data Role { source: Text, kept: List<Text> }
 // A word list or a rule.
 pub data Source {
   is_word_list: Bool,
+  // Whether it's a word list from which an expansion never chooses the same word twice.
+  is_unique: Bool,
   features: List<Text>,
   entries: List<Entry> = [],
   // Finds an entry by its line. Entries with the same line are interchangeable.

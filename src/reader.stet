@@ -17,7 +17,15 @@ type Keyword = feature | words | rule | character
 const reserved_names: List<Text> = ["new", "known", "self"]
 
 // A heading such as "words noun: number gender", and the indented lines below it.
-data Section { line: Int, keyword: Keyword, name: Str, items: List<Str>, body: List<Line> = [] }
+data Section {
+  line: Int,
+  is_unique: Bool,
+  keyword: Keyword,
+  name: Str,
+  items: List<Str>,
+  body: List<Line> = [],
+}
+
 data Line { number: Int, text: Str }
 
 pub fn read_grammar(text: Str) -> Model fails GrammarError {
@@ -62,12 +70,18 @@ fn split_sections(text: Str) -> List<Section> fails GrammarError {
 }
 
 fn heading(line: Line) -> Section {
-  (start, items) = without_comment(line.text).cut(':')
+  (title, items) = without_comment(line.text).cut(':')
+  is_unique = title.words().first() == "unique"
+  start = if is_unique { title.trim_prefix("unique").trim_start() } else { title }
+  if is_unique and start.words().first() != "words" {
+    fail mistake("expected 'words' after 'unique', since only a word list can be unique")
+  }
+
   keyword = Keyword.from_name(start.words().first() else "")
     else fail mistake("expected 'feature', 'words', 'rule', 'character' or an indented line")
   [name] = syntax.names(start.trim_prefix(keyword.name))
     else fail mistake("expected one name after '{keyword.name}'")
-  Section { line: line.number, keyword, name, items: syntax.names(items else "") }
+  Section { line: line.number, is_unique, keyword, name, items: syntax.names(items else "") }
 }
 
 fn without_comment(text: Str) -> Str { text.cut_text(" //").0.cut_text("\t//").0 }
@@ -107,6 +121,7 @@ fn declare_source(edit model: Model, section: Section) {
 
   model.sources[section.name] = Source {
     is_word_list: section.keyword == :words,
+    is_unique: section.is_unique,
     features: section.items.map(feature => copy feature),
   }
 }

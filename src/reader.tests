@@ -300,3 +300,38 @@ test "other slashes are part of a name, a word or a template" {
   expect model.sources["w"].entries[0].headword() == "http://x // y"
   expect model.sources["r"].entries[0].forms[0].texts == ["", "\t// z"]
 }
+
+test "a word list is unique just if its heading starts with that" {
+  name = each("mood", "unique", "words")
+  prefix = each("", "unique ", "unique \t ")
+  source = read_grammar("{features}{prefix}words {name}: number // unique\n  grim").sources[name]
+  expect source.is_unique == (prefix != "")
+  expect source.is_word_list and source.features == ["number"]
+}
+
+test "nothing but a word list can be unique" {
+  rest = each(
+    " feature size: big",
+    " rule night\n  x",
+    " rule words\n  x",
+    " character hero: pet",
+    " unique words mood\n  x",
+    " mood\n  x",
+    " // words mood\n  x",
+    ": words",
+    "",
+  )
+
+  expect complaint("words pet\n  cat\nunique{rest}")
+    == "line 3: expected 'words' after 'unique', since only a word list can be unique"
+}
+
+test "a unique list's heading needs its space and its name" {
+  expect complaint("unique words\n x") == "line 1: expected one name after 'words'"
+  expect complaint("uniquewords mood\n x") == complaint("cat")
+}
+
+test "anything can still be named unique" {
+  named = each("rule unique\n  x", "character unique: pet", "feature unique: unique common")
+  expect complaint("words pet\n  unique words\n{named}") == "nothing"
+}
