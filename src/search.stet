@@ -61,7 +61,7 @@ data Place {
 // Something that would have to change for a failed attempt to succeed.
 type Cause =
   | choice(Culprit)  // A frame's template or one of its slots, or the tags of its word's form.
-  | word(Int)        // The word of the character that this frame introduced.
+  | word(Int)        // This frame's word, which is a character's or is from a unique list.
   | absence(Text)    // That this character hasn't been introduced.
   | depth_limit
   | recursion_limit
@@ -136,6 +136,9 @@ type Search {
   frames: List<Frame> = [],
   // The frame that introduced each character. A character is forgotten along with that frame.
   introductions: Map<Text, Int> = Map(),
+  // The first frame to have each word of a unique list, by the list's name and the word's first
+  // form.
+  holders: Map<(Text, Text), Int> = Map(),
   // The slots that failed for want of a character, by their parents and positions. That's blamed on
   // every rule that may introduce it, though most of their choices won't. Without this, each such
   // choice would have all that follows it searched again.
@@ -252,6 +255,11 @@ fn Frame.current_entry(self) -> read Entry { entry_of(@source, @actor, @entry) }
 fn Frame.line(self) -> Str { @current_entry().line }
 
 fn Frame.headword(self) -> Str { @current_entry().headword() }
+
+// Returns this frame's key in `holders`, if its list is unique.
+fn Frame.unique_word(self) -> (Text, Text)? {
+  if @source.is_unique { (copy @place.slot.source, copy @headword()) } else { none }
+}
 
 // Returns the character that this frame is the first to mention.
 fn Frame.introduces(self) -> Str? {
@@ -394,6 +402,7 @@ fn Search.last_in_group(self, place: Place, link: Link) -> Int? {
 // if there are no more.
 fn Search.choose(edit self, edit steps: Int, edit rng: Rng) -> Bool {
   last = @frames.size - 1
+  @release_word(last)
   while @frames[last].next_form(edit rng) is some(form) {
     if steps >= @limits.max_steps { fail ExpandError.too_many_steps }
     steps += 1
@@ -412,10 +421,21 @@ fn Search.choose(edit self, edit steps: Int, edit rng: Rng) -> Bool {
 
     @frames[last].form = form
     @frames[last].filled_at_step = steps
+    @hold_word(last)
     return true
   }
 
   false
+}
+
+fn Search.hold_word(edit self, at: Int) {
+  word = @frames[at].unique_word() else return
+  if not @holders.has(word) { @holders[word] = at }
+}
+
+fn Search.release_word(edit self, at: Int) {
+  word = @frames[at].unique_word() else return
+  if @holders.get(word) == at { _ = @holders.swap_remove(word) }
 }
 
 // Returns whether a frame would choose a member's word for another character from the same list.
@@ -425,9 +445,16 @@ fn Search.takes_members_word(self, frame: Frame) -> Bool {
     and @taken_words.has((frame.place.slot.source, frame.headword()))
 }
 
-// If a frame would give its character the word of another from the same list, returns the frame
-// that introduced that one. Members of the cast may share a word.
+// Returns an earlier frame that has this one's word, and can't share it. In a unique list that may
+// be any frame, and in others both have to be characters. A character may be mentioned again, and
+// members of the cast may share a word.
 fn Search.rival_of(self, frame: Frame) -> Int? {
+  if frame.unique_word() is some(held) {
+    holder = try @holders.get(held)
+    are_members = frame.actor is not none and @frames[holder].actor is not none
+    return if are_members or frame.first_mention is not none { none } else { holder }
+  }
+
   if frame.actor is not none { return none }
   name = try frame.introduces()
   word = frame.headword()
@@ -542,6 +569,7 @@ fn Frame.rule_out_forms_like(edit self, model: Model, culprit: Culprit) {
 
 // Forgets all that came of the last frame.
 fn Search.abandon_last(edit self) {
+  @release_word(@frames.size - 1)
   frame = @frames.pop() else panic("there's a frame to abandon")
   @cells.undo_to(frame.before_slot)
   @progress.abandon(frame.place)

@@ -1,0 +1,177 @@
+// Unique word lists, as a caller uses them.
+import json
+import phrases { Cast, Choice, DeadEnd, Member, OwnForm }
+import random
+
+const moor = `
+  feature number: singular plural
+  unique words mood
+    grim
+    cold
+    dark
+  unique words beast: number
+    wolf [singular] | wolves [plural]
+    crow [singular] | crows [plural]
+  words sky
+    dark
+    clear
+  rule night
+    {Mood} and {mood}
+  rule scene
+    {night}, so {mood}
+  rule gloom
+    {night}, {night}
+  rule hunt
+    a {beast singular} among {beast plural}
+  rule weather
+    {mood} {sky} {sky}
+  `
+
+// Returns the different texts that 300 seeds give, in order, and checks that each replays from its
+// saved choices.
+fn texts(name: Str, written: Str = moor, cast: Cast = Cast()) -> List<Text> {
+  grammar = phrases.parse(written)
+  var found = Set<Text>()
+  for seed in 0..300 {
+    var rng = random.new(seed)
+    expansion = grammar.expand(name, edit rng, cast: cast)
+    expect grammar.replay(json.decode<List<Choice>>(json.encode(expansion.choices))) == expansion
+    found.add(expansion.text)
+  }
+
+  found.keys().sorted()
+}
+
+const nights: List<Text> = [
+  "Cold and dark",
+  "Cold and grim",
+  "Dark and cold",
+  "Dark and grim",
+  "Grim and cold",
+  "Grim and dark",
+]
+
+test "two slots never get the same word" { expect texts("night") == nights }
+
+test "it counts across templates" {
+  expect texts("scene") == [
+    "Cold and dark, so grim",
+    "Cold and grim, so dark",
+    "Dark and cold, so grim",
+    "Dark and grim, so cold",
+    "Grim and cold, so dark",
+    "Grim and dark, so cold",
+  ]
+}
+
+test "each call starts afresh" {
+  grammar = phrases.parse(moor)
+  var rng = random.new(1), cast = Cast()
+  for _ in 0..100 {
+    scene = grammar.expand("scene", edit rng, cast: cast)
+    expect ["grim", "cold", "dark"].all(mood => scene.text.lower_ascii().contains(mood))
+    cast = scene.cast
+  }
+}
+
+test "nothing fits a text that wants more words than its list has" (seed: Int) {
+  var rng = random.new(seed)
+  expect phrases.parse(moor).expand("gloom", edit rng) fails :nothing_fits(DeadEnd {
+    source: "mood",
+    template: `{Mood} and {mood}`,
+  })
+}
+
+test "a word goes by its first form" {
+  expect texts("hunt") == ["a crow among wolves", "a wolf among crows"]
+  with_kin = moor.replace("words sky", "  wolf [singular] | wolfkin [plural]\nwords sky")
+  expect texts("hunt", with_kin)
+    == ["a crow among wolfkin", "a crow among wolves", "a wolf among crows"]
+}
+
+test "each list counts by itself" {
+  plain = texts("weather")
+  expect plain.size == 12 and plain.has("dark dark dark")
+  both = texts("weather", moor.replace("words sky", "unique words sky"))
+  expect both.size == 6 and both.has("dark dark clear")
+}
+
+test "a repeated line is likelier, and still one word" {
+  written = moor.replace("  grim\n", "  grim\n".repeat(3))
+  expect texts("night", written) == nights
+  grammar = phrases.parse(written)
+  var rng = random.new(1)
+  drawn = List.filled_by(3000, _ => grammar.expand("night", edit rng).text)
+  expect 1650 <= drawn.count(text => text.starts_with("Grim")) <= 1950
+}
+
+test "another heading that's unique is refused at its line" {
+  (heading, line) = each(("feature number", 1), ("rule night", 12))
+  expect phrases.parse(moor.replace(heading, "unique {heading}")) fails phrases.GrammarError {
+    line,
+    message: "expected 'words' after 'unique', since only a word list can be unique",
+  }
+}
+
+test "a list that's named unique is like any other" {
+  expect texts("weather", moor.replace("sky", "unique")) == texts("weather")
+}
+
+// Adds two characters, and a rule named "start".
+fn tale(templates: [Str]) -> Text {
+  "{moor}\ncharacter hero: beast\ncharacter foe: beast\nrule start\n  {templates.join("\n  ")}"
+}
+
+test "an abandoned attempt uses up no word" {
+  expect texts("start", tale([`{gloom}`, `{scene}`])) == texts("scene")
+}
+
+test "an earlier slot gives up the only word that a later one can have" {
+  written = tale([`{hunt}`]).replace(" | crows [plural]", "")
+  expect texts("start", written) == ["a crow among wolves"]
+}
+
+test "a character can be mentioned again, and no other slot gets its word" {
+  expect texts("start", tale([`{hero singular} {beast plural} {hero}`]))
+    == ["crow wolves crow", "wolf crows wolf"]
+  expect texts("start", tale([`{beast plural} {hero singular} {hero}`]))
+    == ["crows wolf wolf", "wolves crow crow"]
+}
+
+// A test that calls this runs with each kind of member.
+fn wolves(characters: [Str]) -> Cast {
+  member = Member {
+    word: each<phrases.Word>(:listed("wolf"), :own([OwnForm { text: "wolf" }])),
+    values: ["singular"],
+    status: each(phrases.Status.all),
+  }
+
+  Map.of(characters, character => (copy character, copy member))
+}
+
+test "no other slot gets the word of a member that the text mentions" {
+  written = tale([`{hero} {beast plural} {hero}`, `{beast plural} {hero}`])
+  expect texts("start", written, wolves(["hero"])) == ["crows wolf", "wolf crows wolf"]
+}
+
+test "a member that isn't mentioned uses up no word" {
+  expect texts("start", tale([`{hunt}`]), wolves(["hero"])) == texts("hunt")
+}
+
+test "members may still share a word" {
+  written = tale([`{hero} {foe} {beast plural} {foe}`])
+  expect texts("start", written, wolves(["hero", "foe"])) == ["wolf wolf crows wolf"]
+}
+
+fn numbered_words(count: Size) -> List<Text> { List.filled_by(count, n => "w{n}") }
+
+fn long_list(count: Size) -> Text {
+  "unique words word\n  {numbered_words(count).join("\n  ")}\n"
+}
+
+test "1,000 slots get each of 1,000 words, within the default limits" {
+  grammar = phrases.parse("{long_list(1000)}rule start\n  {`{word} `.repeat(1000)}")
+  var rng = random.new(each(0..5))
+  text = grammar.expand("start", edit rng).text
+  expect text.words().map(word => copy word).sorted() == numbered_words(1000).sorted()
+}
