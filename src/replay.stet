@@ -57,6 +57,7 @@ pub table Reason      | message: Str {
   word_taken          | "is already another character's word"
   bad_cast(CastError) | "has a cast that the grammar doesn't allow"
   misplaced_cast      | "has a cast, and isn't the first"
+  chosen_twice        | "is a word that was already chosen from its unique list"
 }
 
 // `at` is the position of a choice that's wrong, counted from 0.
@@ -112,6 +113,7 @@ pub fn replay(model: Model, choices: [Choice]) -> Expansion fails ReplayError {
 
   actors = recorded_actors(model, choices)
   fills = match_slots(model, actors, choices)
+  check_unique_lists(model, actors, fills)
   characters = gather_characters(model, actors, choices, fills)
   check_partners(actors, fills, characters)
   check_groups(fills)
@@ -207,6 +209,26 @@ fn has_valid_features(model: Model, source: Source, choice: Choice) -> Bool {
 
 fn allows(tags: Tags, features: Map<Text, Text>) -> Bool {
   tags.all((feature, allowed) => features.get(feature) is some(value) and allowed.has(value))
+}
+
+// Checks that no word of a unique list is chosen twice.
+fn check_unique_lists(model: Model, actors: Actors, fills: [Fill]) fails ReplayError {
+  // The first fill to have each word, by its list and its first form.
+  var holders = Map<(Str, Str), Int>()
+  for at, fill in fills {
+    if not model.sources[fill.choice.source].is_unique { continue }
+    holder = holders.get_or_insert((fill.choice.source, fill.entry.headword()), at)
+    if holder != at and not may_share_word(actors, fills[holder].choice, fill.choice) {
+      fail ReplayError { at, reason: :chosen_twice }
+    }
+  }
+}
+
+// A character's word is only chosen once, and the caller may give two members the same one.
+fn may_share_word(actors: Actors, first: Choice, second: Choice) -> Bool {
+  name = first.character else return false
+  other_name = second.character else return false
+  name == other_name or (actors.has(name) and actors.has(other_name))
 }
 
 // Remembers each character at its first mention, and checks its later ones against that.

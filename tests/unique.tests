@@ -1,6 +1,6 @@
 // Unique word lists, as a caller uses them.
 import json
-import phrases { Cast, Choice, DeadEnd, Member, OwnForm }
+import phrases { Cast, Choice, DeadEnd, Member, OwnForm, ReplayError }
 import random
 
 const moor = `
@@ -161,6 +161,46 @@ test "a member that isn't mentioned uses up no word" {
 test "members may still share a word" {
   written = tale([`{hero} {foe} {beast plural} {foe}`])
   expect texts("start", written, wolves(["hero", "foe"])) == ["wolf wolf crows wolf"]
+}
+
+test "a replay refuses a word that's chosen twice" {
+  choices = json.decode<List<Choice>>(`
+    [{"source":"night","line":"{Mood} and {mood}","features":{}},
+    {"source":"mood","line":"grim","features":{}},
+    {"source":"mood","line":"grim","features":{}}]
+    `)
+
+  expect phrases.parse(moor).replay(choices) fails ReplayError { at: 2, reason: :chosen_twice }
+  expect "{ReplayError { at: 2, reason: :chosen_twice }}"
+    == "choice 2 is a word that was already chosen from its unique list"
+  lax = phrases.parse(moor.replace("unique words mood", "words mood"))
+  expect lax.replay(choices).text == "Grim and grim"
+}
+
+// A choice for a slot such as {beast} or {hero}.
+fn one_beast(slot: Str, line: Str) -> Choice {
+  Choice {
+    source: "beast",
+    character: if slot == "beast" { none } else { copy slot },
+    line,
+    features: Map.of_pairs([("number", "singular")]),
+  }
+}
+
+test "so it does from another line with that first form, whoever has either" {
+  wolf = "wolf [singular] | wolves [plural]"
+  kin = "wolf [singular] | wolfkin [plural]"
+  (first, second) = (each("beast", "hero"), each("beast", "foe"))
+  template = "\{{first}} \{mood} \{{second}}"
+  grammar = phrases.parse(tale([template]).replace(wolf, "{wolf}\n  {kin}"))
+  choices = [
+    Choice { source: "start", line: template },
+    one_beast(first, wolf),
+    Choice { source: "mood", line: "grim" },
+    one_beast(second, each(wolf, kin)),
+  ]
+
+  expect grammar.replay(choices) fails ReplayError { at: 3, reason: :chosen_twice }
 }
 
 fn numbered_words(count: Size) -> List<Text> { List.filled_by(count, n => "w{n}") }
