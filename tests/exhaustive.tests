@@ -1,7 +1,9 @@
 // Compares the package with an exhaustive search, on small random grammars. The search here is
 // written from README.md's rules. It tries every value of every feature, and shares no code with
 // the package.
-import phrases { Cast, Character, Choice, ExpandError, Expansion, Grammar, Limits, Member, OwnForm }
+import phrases {
+  Cast, Character, Choice, ExpandError, Expansion, Grammar, Limits, Member, OwnForm, ReplayError,
+}
 import random { Rng }
 import /src/casting as checker
 import /src/model
@@ -9,7 +11,7 @@ import /src/reader
 import /src/search
 import ./sketch {
   Entry, Form, Player, Sketch, Slot, Tag, Values, random_sketch, random_tags, sketch_with_cast,
-  sketch_with_shared_slots, suits, value_counts,
+  sketch_with_shared_slots, sketch_with_unique_lists, suits, value_counts,
 }
 
 const max_depth = 3
@@ -19,8 +21,13 @@ const max_depth = 3
 data Memory { entry: Int, kept_values: Values, introduced_at: Int? }
 data Pick { source: Int, character: Int?, entry: Int, form: Int = 0, values: Values }
 
+// A word of a unique list that's in the text, and the character whose word it is, if any.
+data Use { source: Int, first_form: Text, character: Int? }
+
 data State {
   characters: [Memory?; 3] = [none, none, none],
+  // These are sorted, so that the order in which they were chosen makes no new states.
+  uses: List<Use> = [],
   picks: List<Pick> = [],
   text: Text = "",
 }
@@ -72,9 +79,10 @@ fn Explorer.outcomes(edit self, task: Task) -> Set<State> {
       if entries[..at].any(earlier => earlier.line() == entry.line()) { continue }
     }
 
+    uses = uses_after(grammar, task, entry) else continue
     for position, form in entry.forms {
       if not suits(entry.tags, task.values) or not suits(form.tags, task.values) { continue }
-      var state = copy task.state
+      var state = State { ..task.state, uses }
       if @goal is not :any_expansion {
         state.picks.push(Pick { ..pick, form: position })
         state.text.add(form.text)
@@ -87,6 +95,27 @@ fn Explorer.outcomes(edit self, task: Task) -> Set<State> {
 
   @known[task] = found
   found
+}
+
+// Returns the words that are used up once a slot has this entry, or none if it can't have it.
+fn uses_after(grammar: Sketch, task: Task, entry: Entry) -> List<Use>? {
+  var uses = copy task.state.uses
+  if not grammar.sources[task.source].is_unique { return uses }
+  use = Use { source: task.source, first_form: entry.forms[0].text, character: task.character }
+  if use.character is not none and uses.has(use) { return uses }
+
+  for earlier in uses {
+    are_members = [earlier, use].all(each => {
+      each.character is some(character) and grammar.cast[character] is not none
+    })
+
+    if earlier.source == use.source and earlier.first_form == use.first_form and not are_members {
+      return none
+    }
+  }
+
+  uses.push(use)
+  uses.sorted_by(each => (each.source, each.first_form[..], each.character else -1))
 }
 
 // The values that a template's two groups have been given so far.
@@ -584,9 +613,15 @@ test "nor is any in a fixed sample" {
 test "each line that fits is equally likely, however the search backs up" {
   set_time_limit(120s)
   draws = 500
+  has_unique_lists = each(false, true)
   var rng = random.new(3), varied = 0
   while varied < 150 {
-    drawn = random_sketch(edit rng)
+    drawn = if has_unique_lists {
+      sketch_with_unique_lists(edit rng)
+    } else {
+      random_sketch(edit rng)
+    }
+
     allowed = routes(drawn) else continue
     var chances = Map<Text, F64>(), counts = Map<Text, Int>()
     for route in allowed {
@@ -656,8 +691,7 @@ test "a capital goes where the rules say, in each short run of brackets and lett
   expect grammar.expand("start", edit rng).text == "<[{expected}"
 }
 
-fn compare_with_cast(edit rng: Rng) {
-  drawn = sketch_with_cast(edit rng)
+fn compare_every_way(drawn: Sketch, edit rng: Rng) {
   expect_nothing_lost(drawn, edit rng)
   compare_in_short_turns(drawn, edit rng)
   compare_tampered(drawn, edit rng)
@@ -665,13 +699,52 @@ fn compare_with_cast(edit rng: Rng) {
 
 test "with a cast, it gives and replays just the expansions that the rules allow" (seed: Int) {
   var rng = random.new(seed)
-  for _ in 0..3 { compare_with_cast(edit rng) }
+  for _ in 0..3 { compare_every_way(sketch_with_cast(edit rng), edit rng) }
 }
 
 test "so it does for a fixed sample of casts" {
   set_time_limit(180s)
   var rng = random.new(8)
-  for _ in 0..1500 { compare_with_cast(edit rng) }
+  for _ in 0..1500 { compare_every_way(sketch_with_cast(edit rng), edit rng) }
+}
+
+test "with unique lists, it gives and replays just the expansions that the rules allow" (
+  seed: Int,
+) {
+  var rng = random.new(seed)
+  for _ in 0..3 {
+    compare_every_way(sketch_with_unique_lists(edit rng), edit rng)
+  }
+}
+
+test "so it does for a fixed sample of unique lists" {
+  set_time_limit(180s)
+  var rng = random.new(10)
+  for _ in 0..1500 {
+    compare_every_way(sketch_with_unique_lists(edit rng), edit rng)
+  }
+}
+
+// Tampering seldom repeats a word and breaks nothing else, but the same grammar with no unique list
+// often does.
+test "choices from before a list was unique are refused just if they repeat a word of it" {
+  set_time_limit(120s)
+  var rng = random.new(11), accepted = 0, refused = 0
+  for _ in 0..2000 {
+    drawn = sketch_with_unique_lists(edit rng)
+    lax = phrases.parse(drawn.written().replace("unique ", ""))
+    expansion = expand(lax, drawn, edit rng) catch _ { continue }
+    grammar = phrases.parse(drawn.written())
+    if judge(drawn, [], expansion.choices, max_depth) is none {
+      expect grammar.replay(expansion.choices) fails ReplayError { reason: :chosen_twice, .. }
+      refused += 1
+    } else {
+      expect grammar.replay(expansion.choices) == expansion
+      accepted += 1
+    }
+  }
+
+  expect accepted > 100 and refused > 100
 }
 
 test "each cast that comes back is accepted, and its members never change" (seed: Int) {

@@ -33,7 +33,7 @@ pub data Form { text: Text, tags: List<Tag>, slots: List<Slot> = [] }
 // `tags` are those at the start of the line.
 pub data Entry { tags: List<Tag>, forms: List<Form> }
 
-pub data Source { features: List<Int>, entries: List<Entry> = [] }
+pub data Source { features: List<Int>, entries: List<Entry> = [], is_unique: Bool = false }
 pub data Role { source: Int, kept: List<Int> }
 
 // A member of a cast. Some form of its word suits its values.
@@ -202,6 +202,18 @@ pub fn sketch_with_cast(edit rng: Rng) -> Sketch {
   sketch
 }
 
+// Makes one list unique, or both. Half of these grammars have a cast.
+pub fn sketch_with_unique_lists(edit rng: Rng) -> Sketch {
+  var sketch = match rng.below(4) {
+    0 => random_sketch(edit rng)
+    1 => sketch_with_shared_slots(edit rng)
+    else => sketch_with_cast(edit rng)
+  }
+
+  for list in rng.sample([0, 1], rng.between(1, 2)) { sketch.sources[list].is_unique = true }
+  sketch
+}
+
 pub fn random_tags(edit rng: Rng, features: [Int], chance: F64) -> List<Tag> {
   var tags = List<Tag>()
   for feature in features {
@@ -348,6 +360,7 @@ pub fn Sketch.written(self) -> Text {
   }
 
   for at, source in @sources {
+    if source.is_unique { text.add("unique ") }
     text.add("{if at < list_count { "words" } else { "rule" }} s{at}:")
     text.add("{written_features(source.features)}\n")
     for entry in source.entries { text.add("  {entry.line()}\n") }
