@@ -61,7 +61,8 @@ data Place {
 // Something that would have to change for a failed attempt to succeed.
 type Cause =
   | choice(Culprit)  // A frame's template or one of its slots, or the tags of its word's form.
-  | word(Int)        // This frame's word, which is a character's or is from a unique list.
+  | word(Int)        // The word of the character that this frame introduced.
+  | headword(Int)    // The first form of this frame's word, which is from a unique list.
   | absence(Text)    // That this character hasn't been introduced.
   | depth_limit
   | recursion_limit
@@ -69,7 +70,7 @@ type Cause =
 fn Cause.frame(self) -> Int? {
   match self {
     :choice(culprit) => culprit.choice
-    :word(at) => at
+    :word(at) | :headword(at) => at
     :absence(_) | :depth_limit | :recursion_limit => none
   }
 }
@@ -116,6 +117,8 @@ type Frame {
   furthest: Frozen<Obstacle>? = none,
   // The tags of forms that led to a failure which any word with those tags would lead to.
   failed_tags: Set<List<Text>> = Set(),
+  // The words of a unique list that a later slot needed, whichever line or form this one had.
+  failed_headwords: Set<Text> = Set(),
   // The slots that led to a failure which any template with such a slot would lead to. Without
   // this, a rule that uses itself in two templates would double the work at each level.
   failed_demands: Set<Demand> = Set(),
@@ -268,6 +271,7 @@ fn Frame.introduces(self) -> Str? {
 
 // Returns whether a form would lead to the same failure as one that this frame has tried.
 fn Frame.has_ruled_out(self, form: Form) -> Bool {
+  if @source.is_unique and @failed_headwords.has(@headword()) { return true }
   if not @failed_tags.is_empty() { return @failed_tags.has(form.tag_list()) }
   not @failed_demands.is_empty() and form.slots.any(slot => @failed_demands.has(demand_of(slot)))
 }
@@ -415,7 +419,7 @@ fn Search.choose(edit self, edit steps: Int, edit rng: Rng) -> Bool {
 
     // This comes last, since a rival is only at fault if its word would otherwise have fitted.
     if @rival_of(@frames[last]) is some(at) {
-      @frames[last].causes.add(:word(at))
+      @frames[last].causes.add(if @frames[at].source.is_unique { :headword(at) } else { :word(at) })
       continue
     }
 
@@ -551,6 +555,7 @@ fn Frame.take_blame(edit self, model: Model, at: Int, failure: Failure) -> Bool 
   }
 
   if not may_introduce and own is [:choice(culprit)] { @rule_out_forms_like(model, culprit) }
+  if own is [:headword(_)] { @failed_headwords.add(copy @headword()) }
   if failure.furthest.at > (@furthest?.at else at) { @furthest = failure.furthest }
   true
 }

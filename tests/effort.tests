@@ -173,3 +173,23 @@ test "templates that share the slot at fault add little work" (max_depth: Depth,
     expect grammar.expand("start", edit rng, [], limits).text == "Nothing."
   }
 }
+
+// The first template wants a word too many. There are 720 ways to hand out the six that there are.
+fn expect_to_run_short(lines: [Text], sentences: [Text], max_steps: Size, seed: Int) {
+  written = """
+    unique words beast: number gender
+      {lines.join("\n  ")}
+    rule sentence
+      {sentences.join("\n  ")}
+    rule start
+      {`{sentence}`.repeat(7)}
+      Nothing.
+    """
+
+  expect_to_find("Nothing.", written, max_steps, seed)
+}
+
+test "a unique word is handed out once, however many lines and forms it has" {
+  lines = List.filled_by(12, n => "b{n % 6} [singular] | b{n}s [plural]")
+  expect_to_run_short(lines, [`{beast}`], 60_000, each(0..3))
+}
