@@ -75,9 +75,9 @@ fn Cause.frame(self) -> Int? {
   }
 }
 
-// A dead end, and the position that its frame had. `template` is a rule's name and one of its
-// entries, since a line could be long to copy.
-data Obstacle { at: Int, source: Text, template: (Text, Int)? }
+// A dead end, and the positions that its frame and its parent had. `template` is a rule's name and
+// one of its entries, since a line could be long to copy.
+data Obstacle { at: Int, parent: Int?, source: Text, template: (Text, Int)? }
 
 // Why an attempt failed, and the furthest dead end that had a part in that. `latest` is the last
 // frame that the causes name.
@@ -86,11 +86,16 @@ data Failure { causes: Set<Cause>, latest: Int, furthest: Frozen<Obstacle> }
 // How a slot failed, and how many steps had been taken by then.
 data Setback { failure: Failure, step: Int }
 
-// What a slot asks of a rule, whichever template it's in.
-data Demand { rule: Text, tags: List<List<Text>>, links: List<Link> }
+// What a slot asks of a rule or a list, whichever template it's in.
+data Demand { source: Text, is_mention: Bool, tags: List<List<Text>>, links: List<Link> }
 
 fn demand_of(slot: Slot) -> Demand {
-  Demand { rule: slot.source, tags: slot.tags.values(), links: slot.links }
+  Demand {
+    source: slot.source,
+    is_mention: slot.character is not none,
+    tags: slot.tags.values(),
+    links: slot.links,
+  }
 }
 
 // A slot that has been reached, with what's in it and what's left to try.
@@ -540,7 +545,7 @@ fn Search.take_failure(edit self) -> Failure {
 fn Search.obstacle_at(self, at: Int) -> Obstacle {
   place = @frames[at].place
   template = place.parent.map(rule => (copy @frames[rule].place.slot.source, @frames[rule].entry))
-  Obstacle { at, source: place.slot.source, template }
+  Obstacle { at, parent: place.parent, source: place.slot.source, template }
 }
 
 // Returns whether another choice in this frame, which is at `at`, could avoid a later failure. If
@@ -554,21 +559,27 @@ fn Frame.take_blame(edit self, model: Model, at: Int, failure: Failure) -> Bool 
     if cause.frame() == at { own.push(cause) } else { @causes.add(cause) }
   }
 
-  if not may_introduce and own is [:choice(culprit)] { @rule_out_forms_like(model, culprit) }
+  if not may_introduce and own is [:choice(culprit)] {
+    @rule_out_forms_like(model, culprit, is_dead_end: failure.furthest.parent == at)
+  }
+
   if own is [:headword(_)] { @failed_headwords.add(copy @headword()) }
   if failure.furthest.at > (@furthest?.at else at) { @furthest = failure.furthest }
   true
 }
 
 // Just one part of this frame's form was at fault, so no other form with that part need be tried.
-fn Frame.rule_out_forms_like(edit self, model: Model, culprit: Culprit) {
+fn Frame.rule_out_forms_like(edit self, model: Model, culprit: Culprit, is_dead_end: Bool) {
   form = @form else panic("a frame that's at fault has been filled")
   if @source.is_word_list {
     @failed_tags.add(form.tag_list())
   } else if culprit.slot is some(position) {
-    // A slot for a word is quick to try again, and may get further, as a dead end to report.
+    // A slot for a word is quick to try again, and may get further, as a dead end to report. But
+    // one that used up a word would have all that follows it searched again.
     slot = form.slots[position]
-    if not model.sources[slot.source].is_word_list { @failed_demands.add(demand_of(slot)) }
+    source = model.sources[slot.source]
+    used_up_word = source.is_unique and slot.character is none and not is_dead_end
+    if used_up_word or not source.is_word_list { @failed_demands.add(demand_of(slot)) }
   }
 }
 

@@ -193,3 +193,11 @@ test "a unique word is handed out once, however many lines and forms it has" {
   lines = List.filled_by(12, n => "b{n % 6} [singular] | b{n}s [plural]")
   expect_to_run_short(lines, [`{beast}`], 60_000, each(0..3))
 }
+
+test "so it is however many templates have a slot for it" {
+  sentences = List.filled_by(8, n => "\{is} \{beast} {n}.")
+
+  // Each template is tried at the 720 dead ends, and just one at the 1,237 sentences before them.
+  max_steps = 720 * 8 * (2 + 6) + 1237 * (8 + 1 + 6) + 2
+  expect_to_run_short(List.filled_by(6, n => "b{n}"), sentences, max_steps, each(0..3))
+}

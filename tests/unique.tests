@@ -138,6 +138,20 @@ test "a character can be mentioned again, and no other slot gets its word" {
     == ["crows wolf wolf", "wolves crow crow"]
 }
 
+test "a template that mentions a character again is tried where one that wants a word failed" {
+  written = tale([`{hero singular} {again} {beast plural}`]) + "\nrule again\n  \{beast}\n  \{hero}"
+  expect texts("start", written) == ["crow crow wolves", "wolf wolf crows"]
+}
+
+test "the furthest slot that has no word left is the one that's named" (seed: Int) {
+  written = tale([`{scene} {more}`]) + "\nrule more\n  \{mood}\n  \{sky} \{mood}"
+  var rng = random.new(seed)
+  expect phrases.parse(written).expand("start", edit rng) fails :nothing_fits(DeadEnd {
+    source: "mood",
+    template: `{sky} {mood}`,
+  })
+}
+
 // A test that calls this runs with each kind of member.
 fn wolves(characters: [Str]) -> Cast {
   member = Member {
