@@ -311,6 +311,57 @@ pub spec fn members_are_avoided(
   }
 }
 
+// No word of a unique list is chosen twice.
+pub spec fn unique_words_differ(model: Model, actors: Actors, fills: [Fill]) -> Bool {
+  every at in 0..fills.size {
+    every earlier in 0..at { not repeats(model, actors, fills[earlier], fills[at]) }
+  }
+}
+
+// Both have the same word of a unique list. A character's mentions don't repeat each other, and nor
+// do those of two members, whose words were the caller's choice.
+pub spec fn repeats(model: Model, actors: Actors, first: Fill, second: Fill) -> Bool {
+  is_excused = first.choice.character is some(name)
+    and second.choice.character is some(other_name)
+    and (name == other_name or (actors.has(name) and actors.has(other_name)))
+  has_unique_word(model, second) and have_same_word(first, second) and not is_excused
+}
+
+pub spec fn has_unique_word(model: Model, fill: Fill) -> Bool {
+  model.sources.get(fill.choice.source) is some(list) and list.is_unique
+}
+
+pub spec fn have_same_word(first: Fill, second: Fill) -> Bool {
+  first.choice.source == second.choice.source
+    and first.entry.forms.first()?.texts[0] == second.entry.forms.first()?.texts[0]
+}
+
+// What would read as a mistake, going by the choices alone: "Grim and grim".
+pub spec fn no_unique_line_echoes(model: Model, choices: [Choice]) -> Bool {
+  every at, choice in choices {
+    if choice.character is none and model.sources.get(choice.source)?.is_unique == true {
+      every other in choices[..at] {
+        other.character is not none or other.source != choice.source or other.line != choice.line
+      }
+    }
+  }
+}
+
+// `holders` has a fill for each word of a unique list that's among the fills, and nothing else.
+pub spec fn has_holders(holders: Map<(Str, Str), Int>, model: Model, fills: [Fill]) -> Bool {
+  are_all_held = every fill in fills {
+    if has_unique_word(model, fill) {
+      fill.entry.forms.first() is some(first) and holders.has((fill.choice.source, first.texts[0]))
+    }
+  }
+
+  are_all_held and every word, at in holders {
+    fills.get(at) is some(fill)
+      and fill.choice.source == word.0
+      and fill.entry.forms.first()?.texts[0] == word.1
+  }
+}
+
 pub spec fn has_members_words(words: Set<(Str, Str)>, actors: Actors) -> Bool {
   every _, actor in actors {
     actor.entry.forms.first() is some(first) and words.has((actor.source, first.texts[0]))

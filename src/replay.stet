@@ -98,11 +98,13 @@ pub fn replay(model: Model, choices: [Choice]) -> Expansion fails ReplayError {
       and promises.characters_are_described(model, fills, result.characters)
       and promises.characters_differ(actors, choices, result.characters)
       and promises.members_are_avoided(actors, choices, result.characters)
+      and promises.unique_words_differ(model, actors, fills)
       and promises.timings_are_met(actors, fills, result.characters)
       and promises.mentions_match_cast(fills, result.cast)
   }
 
   claim if succeeds { promises.features_are_valid(model, choices) }
+  claim if succeeds { promises.no_unique_line_echoes(model, choices) }
   claim if succeeds { promises.characters_stay(model, choices, result.characters) }
   claim if succeeds { promises.all_are_mentioned(choices, result.characters) }
   claim if succeeds {
@@ -213,9 +215,14 @@ fn allows(tags: Tags, features: Map<Text, Text>) -> Bool {
 
 // Checks that no word of a unique list is chosen twice.
 fn check_unique_lists(model: Model, actors: Actors, fills: [Fill]) fails ReplayError {
+  claim succeeds == promises.unique_words_differ(model, actors, fills)
+
   // The first fill to have each word, by its list and its first form.
   var holders = Map<(Str, Str), Int>()
   for at, fill in fills {
+    invariant promises.unique_words_differ(model, actors, fills[..at])
+    invariant promises.has_holders(holders, model, fills[..at])
+
     if not model.sources[fill.choice.source].is_unique { continue }
     holder = holders.get_or_insert((fill.choice.source, fill.entry.headword()), at)
     if holder != at and not may_share_word(actors, fills[holder].choice, fill.choice) {
