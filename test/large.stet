@@ -115,6 +115,20 @@ fn large_cast(title: Str, count: Size, word: fn(Text) -> phrases.Word) -> Bool {
   outcome(title, written, cast: cast) == List.filled_by(count + 1, n => "w{n}").join(" ")
 }
 
+// Expands a template with this many slots for a unique list of this many words.
+fn deal_words(count: Size, slots: Size) -> Text {
+  words = numbered_lines(count, n => "w{n}")
+  written = "unique words noun\n{words}rule start\n  {`{noun} `.repeat(slots)}"
+  outcome("{slots.with_commas()} slots for {count.with_commas()} unique words", written)
+}
+
+fn each_word_once(count: Size, allowed: Duration) -> Bool {
+  began = Clock.monotonic()
+  words = deal_words(count, count).words().map(word => copy word)
+  Clock.monotonic() - began <= allowed
+    and words.sorted() == List.filled_by(count, n => "w{n}").sorted()
+}
+
 fn main() -> u8 {
   results = [
     only_one_word_fits(),
@@ -129,6 +143,9 @@ fn main() -> u8 {
     capital_after_many_brackets(),
     large_cast("5,000 listed members", 5000, text => :listed(text)),
     large_cast("100,000 words of my own", 100_000, text => :own([OwnForm { text }])),
+    each_word_once(1000, allowed: 1s),
+    each_word_once(50_000, allowed: 60s),
+    deal_words(1000, slots: 1001) == "{ExpandError.too_many_steps}",
   ]
 
   failed = results.find(false) else return 0
