@@ -98,6 +98,9 @@ fn demand_of(slot: Slot) -> Demand {
   }
 }
 
+// A form's tags, or the first form of its word.
+type WordPart = tags(List<Text>) | headword(Text)
+
 // A slot that has been reached, with what's in it and what's left to try.
 type Frame {
   place: Place,
@@ -120,10 +123,8 @@ type Frame {
   // What's been collected from the forms that were tried, for when there are no more.
   causes: Set<Cause> = Set(),
   furthest: Frozen<Obstacle>? = none,
-  // The tags of forms that led to a failure which any word with those tags would lead to.
-  failed_tags: Set<List<Text>> = Set(),
-  // The words of a unique list that a later slot needed, whichever line or form this one had.
-  failed_headwords: Set<Text> = Set(),
+  // The parts of words that led to a failure which any word with that part would lead to.
+  failed_parts: Set<WordPart> = Set(),
   // The slots that led to a failure which any template with such a slot would lead to. Without
   // this, a rule that uses itself in two templates would double the work at each level.
   failed_demands: Set<Demand> = Set(),
@@ -276,8 +277,11 @@ fn Frame.introduces(self) -> Str? {
 
 // Returns whether a form would lead to the same failure as one that this frame has tried.
 fn Frame.has_ruled_out(self, form: Form) -> Bool {
-  if @source.is_unique and @failed_headwords.has(@headword()) { return true }
-  if not @failed_tags.is_empty() { return @failed_tags.has(form.tag_list()) }
+  if not @failed_parts.is_empty() {
+    return @failed_parts.has(:tags(form.tag_list()))
+      or (@source.is_unique and @failed_parts.has(:headword(@headword())))
+  }
+
   not @failed_demands.is_empty() and form.slots.any(slot => @failed_demands.has(demand_of(slot)))
 }
 
@@ -563,7 +567,7 @@ fn Frame.take_blame(edit self, model: Model, at: Int, failure: Failure) -> Bool 
     @rule_out_forms_like(model, culprit, is_dead_end: failure.furthest.parent == at)
   }
 
-  if own is [:headword(_)] { @failed_headwords.add(copy @headword()) }
+  if own is [:headword(_)] { @failed_parts.add(:headword(@headword())) }
   if failure.furthest.at > (@furthest?.at else at) { @furthest = failure.furthest }
   true
 }
@@ -572,7 +576,7 @@ fn Frame.take_blame(edit self, model: Model, at: Int, failure: Failure) -> Bool 
 fn Frame.rule_out_forms_like(edit self, model: Model, culprit: Culprit, is_dead_end: Bool) {
   form = @form else panic("a frame that's at fault has been filled")
   if @source.is_word_list {
-    @failed_tags.add(form.tag_list())
+    @failed_parts.add(:tags(form.tag_list()))
   } else if culprit.slot is some(position) {
     // A slot for a word is quick to try again, and may get further, as a dead end to report. But
     // one that used up a word would have all that follows it searched again.
