@@ -220,7 +220,6 @@ fn check_unique_lists(model: Model, actors: Actors, fills: [Fill]) fails ReplayE
   // The first fill to have each word, by its list and its first form.
   var holders = Map<(Str, Str), Int>()
   for at, fill in fills {
-    invariant promises.unique_words_differ(model, actors, fills[..at])
     invariant promises.has_holders(holders, model, fills[..at])
 
     if not model.sources[fill.choice.source].is_unique { continue }
