@@ -46,3 +46,59 @@ README.md or NOTES.md names each of these gaps. I tried them, and each could hur
 - A unique list can still read as a repeat, since words go by their exact first forms. `person | people` and `people` gave "people and people". `Grim` and `grim`, in two slots with capitals, gave "Grim Grim". Two members with the same word gave "queen and queen".
 - A runaway grammar with four features took 1.4 GB before it failed, within the default limits. That could end a small server or a game.
 - A capital breaks an HTML entity: `&quot;hi` became `&Quot;hi`.
+
+## 2027-01-07, second review, at c0f7b23
+
+The code is as it was for the review above, so its two bugs are still open. I looked elsewhere, through a caller that isn't committed:
+- About 19,000 random grammars of a writer's size, with up to 200 words a list, ten rules and four characters, and no unique list. Nothing panicked. Seven gave a text on some seeds and `too_many_steps` on others.
+- About 139,000 turns of conversation on them, with the cast passed on as JSON. No member changed, and each turn replayed to the same text and cast.
+- 30,000 tampered lists of choices and 30,000 tampered casts, and players' names with odd text. Nothing panicked.
+- 3,000 saved expansions and casts, after their grammars were shuffled, added to, and rewritten with tabs, CR LF and comments. All still worked.
+- How likely each line is after backing up, over 48,000 calls, the edges of both limits, 300,000 choices saved as JSON, and README.md's two programs after `stet add`. All were right.
+
+### Bugs
+Both are an honest `too_many_steps`, and not a wrong text. Neither needs a unique list or a rule that uses itself, and neither is among README.md's ways to run out of steps. The limits are the default ones, and seeds are given to `random.new`.
+
+**1. With three characters, a missing form fails the call, though another template fits.** Expand `start`, with the list written out as `n0` to `n99`:
+```
+feature case: plain possessive
+words name: case
+  n0 [plain]
+  …
+character hero: name except case
+character foe: name except case
+character friend: name except case
+rule start
+  {hero} and {foe} met {friend}, and took {friend possessive} hat.
+  Nobody came.
+```
+- Right answer: "Nobody came." on every seed. This is SPEC.md's own case of "backing up when a word has no suitable form", and there are far more words than characters.
+- What it did: `too_many_steps` on 47 of seeds 0 to 99, including seed 2. With `{hero possessive}` in the last slot, all 100 succeed, in about a millisecond at most.
+- Five characters with 20 names fail on the same number of seeds, and so do two with 1,000.
+- With `max_steps` at 10^12, the slowest of seeds 0 to 2 takes 0.6 s for 100 names, 5 s for 200 and 46 s for 400.
+- Without the second template, the failure is `too_many_steps` too, so the writer isn't told which slot lacks its form.
+- The form needn't be missing from the whole list. Add `x [plain] | x's [possessive]` to 20 names, and let the only template mention six characters and then the sixth's possessive. Seeds 13 and 53 fail.
+- It also happens when every name has both cases, if a link is what can't be met. Give the list `case number`, write each name as `[singular] n0 [plain] | n0's [possessive]`, and add `words all: case number` with the line `all [plural]`. With `{hero} and {foe} met {friend}. {friend ~a} {all ~a}` as the first template, 47 of 100 seeds fail.
+
+**2. An ending that needs ten characters to have appeared fails on a third of seeds.** The list is `n0` to `n99`, the characters are `c0` to `c9`, and `scene` has a template for each. `start` is one template, with `{scene}` ten times and then `{known c0}` to `{known c9}`:
+```
+words name
+  n0
+  …
+character c0: name
+…
+rule scene
+  {c0} speaks.
+  …
+  {c9} speaks.
+```
+- Right answer: a text on every seed, in which each character speaks once. README.md says that the expansion backs up when a `known` slot doesn't fit, and the text has only 30 slots.
+- What it did: `too_many_steps` on 32 of seeds 0 to 99, including seed 0. With twelve characters and scenes it was 65 of 100, and with `max_steps` at 10^12 seed 0 took 64 s.
+- Writing `{new c0}` and so on in `scene` allows just the same texts, and then all 100 seeds succeed at once. With eight characters and scenes, or ten characters in 15 scenes, none of 20 seeds failed.
+
+### For the owner to decide
+README.md or NOTES.md gives the rule behind each of these. I tried them, and each could hurt a user.
+- A long list that has nothing for a slot costs a step for every form, each time that it's tried. Take 100,000 singular names, and a `rule subject: number` with the templates `{name ~self}` and `[plural] they`. Twenty `{subject plural}` slots gave `too_many_steps` on 16 of 20 seeds. A higher `max_steps` mends it, but README.md's ways to run out of steps leave this one out.
+- Any edit to a line spoils the saved casts and choices that used it, even one that changes no word. After I added a space before the `|` in `witch [singular] | witches [plural]`, a saved cast was refused with `no_line`, even for a rule that doesn't mention the member. So lining up a grammar's columns can break players' saved games.
+- A template that links to a character before its first mention is accepted, and then skipped with no warning. With no cast, `{Article ~hero} {hero} came.` beside `Nobody came.` never came out in 1,000 calls.
+- A value that no form settles is random, and the cast then keeps it. After `A {hero} came.` gave "A sheep came.", the next call's `{Pronoun ~hero} left.` gave "They left." in 43 of 100 conversations.
