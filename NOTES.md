@@ -18,6 +18,7 @@
 12. A bad cast is refused before any search, with the character's name and the reason. That's never a panic or "nothing fits".
 13. No expansion chooses the same word twice from a unique list. Mentioning a character again isn't choosing again, so rules 2 and 9 hold there too.
 14. A grammar with no unique list works as it did before lists could be unique.
+15. Saved casts and choices never come back with a different word because I changed a line's spacing.
 
 ## Other rules
 - A list, rule or character can't be named `new`, `known` or `self`, or start with a capital. No name can contain a space or any of `\ { } [ ] | ~ . : ,`.
@@ -29,6 +30,7 @@
 - A member comes back with the values that I gave, and then those that I left out. A value or a tag that I give twice counts once.
 - Two forms of my own word needn't be told apart if they have the same text, as in a grammar.
 - A listed member that no expansion has seen goes by its first form alone. So until it comes back from one, it survives an edit to its line, and is refused if a second line comes to match it.
+- A pinned member, and a replayed choice, keep their line as it was saved, though I've lined it up since. A new choice has the line as it's written now.
 - If a cast has several bad members, I'm told of the first.
 - A word goes by its first form, which is a character's `word`. Two characters from one list differ by their first forms alone, so with the words "person | people" and "people" you can get "people robbed people".
 - A link to a character only fits after it has appeared, or if it's a known member. Otherwise the expansion backs up. A link isn't a mention.

@@ -3,6 +3,7 @@ import json { Json }
 import ./entries
 import ./model { Entry, Form, Model, Role, Source, Tags }
 import ./promises
+import ./syntax
 
 // Says who some of a grammar's characters are, by their names.
 pub type Cast = Map<Text, Member>
@@ -75,6 +76,12 @@ pub data Actor {
   features: Map<Text, Text>,
 }
 
+// Returns whether a choice's line is this member's. Every space in a word of the caller's own
+// counts.
+pub fn Actor.has_line(self, line: Str) -> Bool {
+  if @member.word is :own(_) { @entry.line == line } else { syntax.is_same_line(@entry.line, line) }
+}
+
 pub type Actors = Map<Text, Actor>
 
 pub fn check(model: Model, cast: Cast) -> Actors fails CastError {
@@ -102,10 +109,12 @@ pub fn members(actors: Actors) -> Cast {
 }
 
 // Returns the member that a character becomes, once an expansion has chosen its word and features.
-pub fn newcomer(entry: Entry, features: Map<Text, Text>) -> Member {
+// `line` is how the choice spells the entry, so that a replay's cast doesn't change with padding.
+pub fn newcomer(entry: Entry, line: Str, features: Map<Text, Text>) -> Member {
+  proved require syntax.is_same_line(entry.line, line)
   claim promises.is_word(result.word, entry) and promises.has_values(features, result.values)
 
-  Member { word: pinned(entry), values: features.values(), status: :known }
+  Member { word: :pinned(entry.headword(), line), values: features.values(), status: :known }
 }
 
 pub fn is_known(actors: Actors, character: Str) -> Bool {
@@ -135,7 +144,7 @@ fn check_member(model: Model, character: Str, member: Member) -> Actor fails Fla
   }
 
   values = member.values + implied_values(model, role, entry, given)
-  word = if member.word is :own(_) { copy member.word } else { pinned(entry) }
+  word = if member.word is :listed(_) { pinned(entry) } else { copy member.word }
   Actor {
     member: Member { word, values, status: member.status },
     source: role.source,
@@ -166,13 +175,13 @@ fn listed_entry(list: Source, first_form: Str, given: Map<Text, Text>) -> Entry 
   })
 
   found = matches.first() else fail :no_line
-  if matches.any(entry => entry.line != found.line) { fail :several_lines }
+  if matches.any(entry => not syntax.is_same_line(entry.line, found.line)) { fail :several_lines }
   found
 }
 
 fn pinned_entry(list: Source, first_form: Str, line: Str) -> Entry fails Flaw {
-  entry = list.entries[list.position_of.get(line) else fail :no_line]
-  if entry.headword() != first_form or entry.line != line { fail :no_line }
+  entry = list.find(line) else fail :no_line
+  if entry.headword() != first_form { fail :no_line }
   entry
 }
 

@@ -1,5 +1,6 @@
 // What a grammar says, once it has been read. The reader has checked that every name in it is
 // declared.
+import ./syntax
 
 // The values that are allowed for some features. A feature that isn't here may have any value.
 pub type Tags = Map<Text, List<Text>>
@@ -23,10 +24,16 @@ pub data Source {
   is_unique: Bool,
   features: List<Text>,
   entries: List<Entry> = [],
-  // Finds an entry by its line. Entries with the same line are interchangeable.
+  // Finds an entry by its line, less the padding. Entries with the same line are interchangeable.
   position_of: Map<Text, Int> = Map(),
   // The characters that expanding it could introduce, directly or through other rules.
   may_introduce: Set<Text> = Set(),
+}
+
+// Returns the word or template with this line, however either is padded.
+pub fn Source.find(self, line: Str) -> read Entry? {
+  entry = @entries[try @position_of.get(syntax.without_padding(line))]
+  if syntax.is_same_line(entry.line, line) { entry } else { none }
 }
 
 // A word, or a template, which has just one form. `line` is how it was written, without the

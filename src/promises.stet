@@ -3,6 +3,7 @@ import unicode
 import ./casting { Actor, Actors, Cast, Member, OwnForm, Word }
 import ./model { Entry, Form, Link, Model, Slot, Tags }
 import ./replay { Character, Choice, Fill }
+import ./syntax { is_same_line, without_padding }
 
 // The fills are the choices, in order. Each has a form of the entry that it names, and each but
 // the first is in a slot of an earlier choice's template. Nothing asks the first for a capital.
@@ -22,7 +23,9 @@ pub spec fn is_from(fill: Fill, model: Model, actors: Actors) -> Bool {
     is_in_grammar(fill, model)
   }
 
-  has_entry and any form in fill.entry.forms { identical(form, fill.form) }
+  has_entry
+    and is_same_line(fill.entry.line, fill.choice.line)
+    and any form in fill.entry.forms { identical(form, fill.form) }
 }
 
 pub spec fn is_played_by(fill: Fill, actor: Actor) -> Bool {
@@ -33,7 +36,7 @@ pub spec fn is_played_by(fill: Fill, actor: Actor) -> Bool {
 
 pub spec fn is_in_grammar(fill: Fill, model: Model) -> Bool {
   model.sources.get(fill.choice.source) is some(source)
-    and source.position_of.get(fill.choice.line) is some(position)
+    and source.position_of.get(without_padding(fill.choice.line)) is some(position)
     and 0 <= position < source.entries.size
     and identical(source.entries[position], fill.entry)
 }
@@ -250,7 +253,7 @@ pub spec fn characters_stay(
       characters.get(name) is some(character)
         and 0 <= character.introduced_at <= at
         and choice.source == choices[character.introduced_at].source
-        and choice.line == choices[character.introduced_at].line
+        and is_same_line(choice.line, choices[character.introduced_at].line)
         and model.characters.get(name) is some(role)
         and every feature in role.kept { agree(choice.features, character.features, feature) }
     }
@@ -341,7 +344,9 @@ pub spec fn no_unique_line_echoes(model: Model, choices: [Choice]) -> Bool {
   every at, choice in choices {
     if choice.character is none and model.sources.get(choice.source)?.is_unique == true {
       every other in choices[..at] {
-        other.character is not none or other.source != choice.source or other.line != choice.line
+        other.character is not none
+          or other.source != choice.source
+          or not is_same_line(other.line, choice.line)
       }
     }
   }
@@ -401,7 +406,8 @@ pub spec fn is_kept(before: Member, after: Member) -> Bool {
 pub spec fn is_word(word: Word, entry: Entry) -> Bool {
   match word {
     :listed(_) => false
-    :pinned(first_form, line) => entry.line == line and entry.forms.first()?.texts[0] == first_form
+    :pinned(first_form, line) =>
+      is_same_line(entry.line, line) and entry.forms.first()?.texts[0] == first_form
     :own(own_forms) => are_printed_as_given(own_forms, entry.forms)
   }
 }

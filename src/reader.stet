@@ -165,7 +165,7 @@ fn add_entry(edit model: Model, section: Section, line: Line) {
   }
 
   edit source = model.sources[section.name]
-  source.position_of[line.text] = source.entries.size
+  source.position_of[syntax.without_padding(line.text)] = source.entries.size
   source.entries.push(Entry { line: line.text, forms })
 }
 

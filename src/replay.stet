@@ -5,6 +5,7 @@ import ./casting { Actors, Cast, CastError, Member }
 import ./order
 import ./promises
 import ./model { Entry, Form, Link, Model, Slot, Source, Tags }
+import ./syntax
 
 // What filled one slot. It holds names and not positions, so it still means the same after words
 // are added to the grammar or reordered.
@@ -194,13 +195,13 @@ fn find_entry(source: Source, actors: Actors, choice: Choice) -> read Entry fail
 
   if choice.character is some(name) and actors.get(name) is some(actor) {
     is_same = choice.source == actor.source
-      and choice.line == actor.entry.line
+      and actor.has_line(choice.line)
       and actor.features.all((feature, value) => choice.features.get(feature) == value)
     if not is_same { fail :changed_character }
     return actor.entry
   }
 
-  source.entries[source.position_of.get(choice.line) else fail :unknown_line]
+  source.find(choice.line) else fail :unknown_line
 }
 
 fn has_valid_features(model: Model, source: Source, choice: Choice) -> Bool {
@@ -275,7 +276,7 @@ fn gather_characters(
     if characters.get(name) is some(known) {
       first = choices[known.introduced_at]
       is_same = choice.source == first.source
-        and choice.line == first.line
+        and syntax.is_same_line(choice.line, first.line)
         and kept.all(feature => choice.features[feature] == known.features[feature])
       if not is_same { fail ReplayError { at, reason: :changed_character } }
     } else {
@@ -308,6 +309,7 @@ fn kept_features(choice: Choice, kept: [Text]) -> Map<Text, Text> {
 
 // Returns the members, and then the characters that were chosen. All who were mentioned are known.
 fn next_cast(actors: Actors, fills: [Fill], characters: Map<Text, Character>) -> Cast {
+  proved require every fill in fills { syntax.is_same_line(fill.entry.line, fill.choice.line) }
   claim promises.carries_on(actors, fills, characters, result)
 
   var cast = casting.members(actors)
@@ -325,7 +327,10 @@ fn next_cast(actors: Actors, fills: [Fill], characters: Map<Text, Character>) ->
 
     cast[name] = match actors.get(name) {
       some(actor) => Member { ..actor.member, status: :known }
-      none => casting.newcomer(fills[character.introduced_at].entry, character.features)
+      none => {
+        first = fills[character.introduced_at]
+        casting.newcomer(first.entry, first.choice.line, character.features)
+      }
     }
   }
 

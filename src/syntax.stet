@@ -154,6 +154,35 @@ fn escaped(after_backslash: Char?) -> Char {
   }
 }
 
+const separators_and_escapes = ascii_set(`\[]|`)
+
+// Returns a line without the spaces and tabs that only line it up: those beside a bar or a bracket
+// that isn't escaped, and all but one between two tags. None of them is ever printed.
+pub fn without_padding(line: Str) -> Text {
+  var input = scan.new(line), bare = ""
+  loop {
+    run = input.eat_until_one_of(separators_and_escapes)
+    sign = input.next() else return bare + run
+    match sign {
+      '\\' => bare.add(run)
+      ']' => bare.add(run.split_in(blanks).filter(tag => not tag.is_empty()).join(" "))
+      else => bare.add(run.trim_end_chars(blanks))
+    }
+
+    bare.push_char(sign)
+    if sign != '\\' {
+      input.skip_while(blanks)
+    } else if input.next() is some(printed) {
+      bare.push_char(printed)
+    }
+  }
+}
+
+// Returns whether two spellings are the same word or template of a grammar.
+pub fn is_same_line(first: Str, second: Str) -> Bool {
+  first == second or without_padding(first) == without_padding(second)
+}
+
 // Returns what `plain_text` reads as this text, wherever on a line it's put.
 pub fn escape(text: Str) -> Text {
   var written = ""
