@@ -1,7 +1,7 @@
 // Short texts that are hard to find, since few of the ways to begin them can be finished. These are
 // of a size that a writer would use, so the default limits have to be enough on every seed.
 import phrases { DeadEnd, ExpandError }
-import random
+import random { Rng }
 
 fn section(heading: Str, lines: [Text]) -> Text { "{heading}\n  {lines.join("\n  ")}\n" }
 
@@ -78,4 +78,64 @@ test "when no name can meet a link, it backs up to another template" {
     + section("words all: case number", ["all [plural]"])
     + section("rule start", [`{hero} and {foe} met {friend}. {friend ~a} {all ~a}`, "Nobody came."])
   expect texts(written).all(text => text == "Nobody came.")
+}
+
+const features = `
+  feature case: plain possessive
+  feature number: singular plural
+  feature gender: feminine masculine
+  feature sound: vowel consonant
+  feature origin: north south east west
+
+  words all: case number
+    all [plural]
+  words wife: gender
+    wife [feminine]
+  words article: sound
+    a [consonant] | an [vowel]
+
+  `
+
+fn pick(edit rng: Rng, options: [Str]) -> Text { options[rng.below(options.size)] }
+
+// Tags that no slot asks for, and that keep one word from being just like the next.
+fn idle_tags(edit rng: Rng) -> Text {
+  "{pick(edit rng, ["vowel", "consonant"])} {pick(edit rng, ["north", "south", "east", "west"])}"
+}
+
+// The caller knows by counting whether a grammar has a text.
+fn expect_outcome(written: Str, has_text: Bool, edit rng: Rng) {
+  _ = phrases.parse(written).expand("start", edit rng) catch e {
+    expect not has_text and e is :nothing_fits(_)
+    return
+  }
+
+  expect has_text
+}
+
+test "characters get the few words that suit their later mentions, just if there are enough" (
+  seed: Int,
+) {
+  var rng = random.new(seed)
+  (cast, rare) = (rng.between(2, 10), rng.between(0, 4))
+  needy = rng.sample(List.filled_by(cast, n => n), rng.between(1, min(cast, 5)))
+  names = List.filled_by([12, 20, 100][rng.below(3)] + rare, n => if n < rare {
+    "[plural {idle_tags(edit rng)}] x{n} [plain] | x{n}'s [possessive]"
+  } else {
+    "[singular {idle_tags(edit rng)}] n{n} [plain]"
+  })
+
+  needs = needy.map(n => {
+    pick(edit rng, [`{c# possessive}`, `{c# ~g#} {all ~g#}`, `{all ~c#}`, `{hat#}`])
+      .replace("#", "{n}")
+  })
+
+  entrance = pick(edit rng, [`{c#} `, `{article ~e#} {c# ~e#} `, `{enter#} `])
+  written = features
+    + section(pick(edit rng, ["", "unique "]) + "words name: case number sound origin", names)
+    + row("character c#: name except case\n", 0, cast)
+    + row(section("rule enter#", [`{c#} came`, `{article ~a} {c# ~a} ran in`]), 0, cast)
+    + row(section("rule hat#", [`{c# possessive} hat`, `{c# possessive} cap`]), 0, cast)
+    + section("rule start", [row(entrance, 0, cast) + needs.join(" ")])
+  expect_outcome(written, needy.size <= rare, edit rng)
 }
