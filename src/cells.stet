@@ -6,9 +6,9 @@ import random { Rng }
 
 pub type Cells { cells: List<Cell> = [], changes: List<Change> = [] }
 
-// `choice` is the position of the choice that called for a change. If that's a template and just
-// one of its slots is responsible, `slot` is that one's position.
-pub data Culprit { choice: Int, slot: Int? = none }
+// `choice` is the position of the choice that called for a change. If just one part of it is
+// responsible, `part` is the position of that: a template's slot, or the feature of a word's tag.
+pub data Culprit { choice: Int, part: Int? = none }
 
 // `values` is never empty.
 type Cell { values: List<Str>, neighbors: List<Neighbor> = [], losses: List<Loss> = [] }

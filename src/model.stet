@@ -47,7 +47,9 @@ pub fn Entry.headword(self) -> Str { @forms[0].texts[0] }
 pub data Form { tags: Tags, texts: List<Text>, slots: List<Slot> = [] }
   where texts.size == slots.size + 1
 
-pub fn Form.tag_list(self) -> List<Text> { @tags.values().flat_map(values => values) }
+pub fn Form.has_tags_of(self, other: Form, features: [Str]) -> Bool {
+  features.all(feature => @tags.get(feature) == other.tags.get(feature))
+}
 
 // A place in a template, which an entry of `source` fills.
 pub data Slot {

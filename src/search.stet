@@ -60,17 +60,17 @@ data Place {
 
 // Something that would have to change for a failed attempt to succeed.
 type Cause =
-  | choice(Culprit)  // A frame's template or one of its slots, or the tags of its word's form.
-  | word(Int)        // The word of the character that this frame introduced.
-  | headword(Int)    // The first form of this frame's word, which is from a unique list.
-  | absence(Text)    // That this character hasn't been introduced.
+  | choice(Culprit)               // A frame's template, one of its slots, or a tag of its form.
+  | forms(at: Int, feature: Int)  // The values of a feature that a character's word has forms for.
+  | headword(Int)                 // The first form of this frame's word.
+  | absence(Text)                 // That this character hasn't been introduced.
   | depth_limit
   | recursion_limit
 
 fn Cause.frame(self) -> Int? {
   match self {
     :choice(culprit) => culprit.choice
-    :word(at) | :headword(at) => at
+    :forms(at, _) | :headword(at) => at
     :absence(_) | :depth_limit | :recursion_limit => none
   }
 }
@@ -98,8 +98,22 @@ fn demand_of(slot: Slot) -> Demand {
   }
 }
 
-// A form's tags, or the first form of its word.
-type WordPart = tags(List<Text>) | headword(Text)
+// The forms that are like one that led to a failure, in each way that was at fault.
+data Likeness {
+  entry: read Entry,
+  form: read Form,
+  // The features for which they have the same tags.
+  same_tags: List<Str> = [],
+  // The features for which their words have no forms that this one lacks.
+  same_forms: List<Str> = [],
+  is_same_word: Bool = false,
+}
+
+fn Likeness.has(self, entry: Entry, form: Form) -> Bool {
+  form.has_tags_of(@form, @same_tags)
+    and entry.forms.all(each => @entry.forms.any(known => each.has_tags_of(known, @same_forms)))
+    and (not @is_same_word or entry.headword() == @entry.headword())
+}
 
 // A slot that has been reached, with what's in it and what's left to try.
 type Frame {
@@ -123,8 +137,12 @@ type Frame {
   // What's been collected from the forms that were tried, for when there are no more.
   causes: Set<Cause> = Set(),
   furthest: Frozen<Obstacle>? = none,
-  // The parts of words that led to a failure which any word with that part would lead to.
-  failed_parts: Set<WordPart> = Set(),
+  // The cells that were too narrow for a form.
+  tight_cells: List<Int> = [],
+  // The forms that only failed because a rival had their word, each with its entry's position.
+  contested: List<(Int, read Form)> = [],
+  // The forms that would lead to a failure that's already been met.
+  failed_words: List<Likeness> = [],
   // The slots that led to a failure which any template with such a slot would lead to. Without
   // this, a rule that uses itself in two templates would double the work at each level.
   failed_demands: Set<Demand> = Set(),
@@ -145,8 +163,7 @@ type Search {
   frames: List<Frame> = [],
   // The frame that introduced each character. A character is forgotten along with that frame.
   introductions: Map<Text, Int> = Map(),
-  // The first frame to have each word of a unique list, by the list's name and the word's first
-  // form.
+  // The first frame to take each word, by its list's name and its first form.
   holders: Map<(Text, Text), Int> = Map(),
   // The slots that failed for want of a character, by their parents and positions. That's blamed on
   // every rule that may introduce it, though most of their choices won't. Without this, each such
@@ -248,7 +265,7 @@ fn Place.author(self) -> Int { @parent else 0 }
 
 // Blames this slot, and nothing else in its template.
 fn Place.culprit(self) -> Culprit {
-  Culprit { choice: @author(), slot: @parent.map(_ => @position) }
+  Culprit { choice: @author(), part: @parent.map(_ => @position) }
 }
 
 fn Frame.cell(self, feature: Str) -> Int {
@@ -265,9 +282,16 @@ fn Frame.line(self) -> Str { @current_entry().line }
 
 fn Frame.headword(self) -> Str { @current_entry().headword() }
 
-// Returns this frame's key in `holders`, if its list is unique.
-fn Frame.unique_word(self) -> (Text, Text)? {
-  if @source.is_unique { (copy @place.slot.source, copy @headword()) } else { none }
+// Returns whether this frame keeps its word from others: from every slot if its list is unique, and
+// otherwise from the characters that are chosen later.
+fn Frame.takes_word(self) -> Bool {
+  @first_mention is none
+    and (@source.is_unique or (@place.slot.character is not none and @actor is none))
+}
+
+// Returns the earlier frame that chose this one's word, if one did.
+fn Frame.word_chosen_by(self) -> Int? {
+  if @actor is none { @first_mention } else { none }
 }
 
 // Returns the character that this frame is the first to mention.
@@ -276,13 +300,9 @@ fn Frame.introduces(self) -> Str? {
 }
 
 // Returns whether a form would lead to the same failure as one that this frame has tried.
-fn Frame.has_ruled_out(self, form: Form) -> Bool {
-  if not @failed_parts.is_empty() {
-    return @failed_parts.has(:tags(form.tag_list()))
-      or (@source.is_unique and @failed_parts.has(:headword(@headword())))
-  }
-
-  not @failed_demands.is_empty() and form.slots.any(slot => @failed_demands.has(demand_of(slot)))
+fn Frame.has_ruled_out(self, entry: Entry, form: Form) -> Bool {
+  if @failed_demands.is_empty() { return @failed_words.any(failed => failed.has(entry, form)) }
+  form.slots.any(slot => @failed_demands.has(demand_of(slot)))
 }
 
 fn Frame.open_entry(edit self, entry: Int) {
@@ -319,7 +339,6 @@ fn Search.enter(edit self, take place: Place) {
       frame.untried_forms = Shuffle.new(actor.entry.forms.size)
     } else if frame.first_mention is some(first) {
       frame.open_entry(@frames[first].entry)
-      frame.causes.add(:word(first))
     } else {
       frame.untried_entries = Shuffle.new(source.entries.size)
     }
@@ -348,10 +367,7 @@ fn Search.known_failure(self, place: Place) -> Failure? {
 fn Search.constrain(edit self, edit frame: Frame) -> Bool {
   model = @model
   slot = frame.place.slot
-  for feature, allowed in slot.tags {
-    if not @cells.narrow(frame.cell(feature), allowed, frame.place.culprit()) { return false }
-  }
-
+  if not slot.tags.all((feature, allowed) => @narrow(edit frame, feature, allowed)) { return false }
   if slot.character is some(name) {
     if not @has_timing(edit frame, name, slot.timing) { return false }
     if frame.actor is not none or frame.first_mention is not none {
@@ -392,7 +408,8 @@ fn Search.has_timing(self, edit frame: Frame, name: Str, timing: Timing) -> Bool
 fn Search.join(edit self, edit frame: Frame, partner: Int, feature: Str) -> Bool {
   other_cell = @frames[partner].cell(feature)
   if @cells.join(frame.cell(feature), other_cell, frame.place.culprit()) { return true }
-  for culprit in @cells.culprits(other_cell) { frame.causes.add(:choice(culprit)) }
+  @blame_cell(other_cell, edit frame.causes)
+  @blame_cell(frame.cell(feature), edit frame.causes)
   false
 }
 
@@ -401,7 +418,18 @@ fn Search.join(edit self, edit frame: Frame, partner: Int, feature: Str) -> Bool
 fn Search.join_character(edit self, edit frame: Frame, name: Str, feature: Str) -> Bool {
   actors = @actors
   actor = actors.get(name) else return @join(edit frame, @introductions[name], feature)
-  @cells.narrow(frame.cell(feature), [actor.features[feature]], frame.place.culprit())
+  @narrow(edit frame, feature, [actor.features[feature]])
+}
+
+// The same, for values that the slot itself asks for.
+fn Search.narrow(edit self, edit frame: Frame, feature: Str, allowed: [Text]) -> Bool {
+  if @cells.narrow(frame.cell(feature), allowed, frame.place.culprit()) { return true }
+  @blame_cell(frame.cell(feature), edit frame.causes)
+  false
+}
+
+fn Search.blame_cell(self, cell: Int, edit causes: Set<Cause>) {
+  for culprit in @cells.culprits(cell) { causes.add(:choice(culprit)) }
 }
 
 // Returns the frame of the template's nearest earlier slot that has the same link.
@@ -419,16 +447,12 @@ fn Search.choose(edit self, edit steps: Int, edit rng: Rng) -> Bool {
   while @frames[last].next_form(edit rng) is some(form) {
     if steps >= @limits.max_steps { fail ExpandError.too_many_steps }
     steps += 1
-    edit frame = @frames[last]
-    if frame.has_ruled_out(form) { continue }
-    @cells.undo_to(frame.before_choice)
-    culprit = Culprit { choice: last }
-    fits = form.tags.all((feature, allowed) => @cells.narrow(frame.cell(feature), allowed, culprit))
-    if not fits or @takes_members_word(@frames[last]) { continue }
+    if @frames[last].has_ruled_out(@frames[last].current_entry(), form) { continue }
+    if not @apply_tags(last, form) or @takes_members_word(@frames[last]) { continue }
 
     // This comes last, since a rival is only at fault if its word would otherwise have fitted.
-    if @rival_of(@frames[last]) is some(at) {
-      @frames[last].causes.add(if @frames[at].source.is_unique { :headword(at) } else { :word(at) })
+    if @rival_of(@frames[last], @frames[last].headword()) is not none {
+      @frames[last].contested.push((@frames[last].entry, form))
       continue
     }
 
@@ -441,13 +465,32 @@ fn Search.choose(edit self, edit steps: Int, edit rng: Rng) -> Bool {
   false
 }
 
+// Narrows a frame's cells to a form's tags, in place of any other's. Returns false if it can't.
+fn Search.apply_tags(edit self, at: Int, form: Form) -> Bool {
+  edit frame = @frames[at]
+  @cells.undo_to(frame.before_choice)
+  for feature, allowed in form.tags {
+    cell = frame.cell(feature)
+    part = if frame.source.is_word_list { some(cell - frame.first_cell) } else { none }
+    if not @cells.narrow(cell, allowed, Culprit { choice: at, part }) {
+      frame.tight_cells.push_unique(cell)
+      return false
+    }
+  }
+
+  true
+}
+
 fn Search.hold_word(edit self, at: Int) {
-  word = @frames[at].unique_word() else return
-  if not @holders.has(word) { @holders[word] = at }
+  frame = @frames[at]
+  if not frame.takes_word() { return }
+  _ = @holders.get_or_insert((frame.place.slot.source, frame.headword()), at)
 }
 
 fn Search.release_word(edit self, at: Int) {
-  word = @frames[at].unique_word() else return
+  frame = @frames[at]
+  if not frame.takes_word() { return }
+  word = (frame.place.slot.source[..], frame.headword())
   if @holders.get(word) == at { _ = @holders.swap_remove(word) }
 }
 
@@ -458,26 +501,12 @@ fn Search.takes_members_word(self, frame: Frame) -> Bool {
     and @taken_words.has((frame.place.slot.source, frame.headword()))
 }
 
-// Returns an earlier frame that has this one's word, and can't share it. In a unique list that may
-// be any frame, and in others both have to be characters. A character may be mentioned again, and
-// members of the cast may share a word.
-fn Search.rival_of(self, frame: Frame) -> Int? {
-  if frame.unique_word() is some(held) {
-    holder = try @holders.get(held)
-    are_members = frame.actor is not none and @frames[holder].actor is not none
-    return if are_members or frame.first_mention is not none { none } else { holder }
-  }
-
-  if frame.actor is not none { return none }
-  name = try frame.introduces()
-  word = frame.headword()
-  for other_name, at in @introductions {
-    other = @frames[at]
-    is_rival = other_name != name and other.place.slot.source == frame.place.slot.source
-    if is_rival and other.headword() == word { return at }
-  }
-
-  none
+// Returns an earlier frame that has taken a word, if this one can't share it. Members of the cast
+// may share a word.
+fn Search.rival_of(self, frame: Frame, word: Str) -> Int? {
+  if not frame.takes_word() { return none }
+  holder = try @holders.get((frame.place.slot.source[..], word))
+  if frame.actor is not none and @frames[holder].actor is not none { none } else { holder }
 }
 
 // Picks an entry first and then one of its forms, so a word with many forms is no likelier.
@@ -504,9 +533,7 @@ fn Search.back_up(edit self, steps: Int) {
 
   @abandon_last()
   while not @frames.is_empty() {
-    last = @frames.size - 1
-    edit frame = @frames[last]
-    if frame.take_blame(@model, last, failure) { return }
+    if @take_blame(failure) { return }
     @abandon_last()
   }
 
@@ -522,17 +549,19 @@ fn Search.back_up(edit self, steps: Int) {
   fail ExpandError.nothing_fits(DeadEnd { source: end.source, template })
 }
 
-// Returns why nothing fitted the last frame: the causes that it has collected, its own slot,
-// and whatever narrowed its cells before it was filled.
+// Returns why nothing fitted the last frame: the causes that it has collected, its own slot, its
+// rivals, and whatever left no room for a form.
 fn Search.take_failure(edit self) -> Failure {
   last = @frames.size - 1
-  furthest = @frames[last].furthest else Frozen.of(@obstacle_at(last))
-  edit frame = @frames[last]
-  var causes = replace(edit frame.causes, Set())
+  var causes = replace(edit @frames[last].causes, Set())
+  frame = @frames[last]
+  furthest = frame.furthest else Frozen.of(@obstacle_at(last))
   causes.add(:choice(frame.place.culprit()))
+  @blame_rivals(frame, edit causes)
   @cells.undo_to(frame.before_choice)
-  for cell in frame.first_cell..@cells.count() {
-    for culprit in @cells.culprits(cell) { causes.add(:choice(culprit)) }
+  for cell in frame.tight_cells {
+    @blame_cell(cell, edit causes)
+    if frame.word_chosen_by() is some(first) { causes.add(:forms(first, cell - frame.first_cell)) }
   }
 
   // Several slots count as their whole template, so that a long one doesn't pile up causes.
@@ -546,45 +575,76 @@ fn Search.take_failure(edit self) -> Failure {
   Failure { causes, latest, furthest }
 }
 
+// A rival isn't at fault for having a word of a kind that has since turned out to be no use.
+fn Search.blame_rivals(self, frame: Frame, edit causes: Set<Cause>) {
+  for (position, form) in frame.contested {
+    entry = entry_of(frame.source, frame.actor, position)
+    if frame.has_ruled_out(entry, form) { continue }
+    causes.add(:headword(@rival_of(frame, entry.headword()) else panic("a rival keeps its word")))
+  }
+}
+
 fn Search.obstacle_at(self, at: Int) -> Obstacle {
   place = @frames[at].place
   template = place.parent.map(rule => (copy @frames[rule].place.slot.source, @frames[rule].entry))
   Obstacle { at, parent: place.parent, source: place.slot.source, template }
 }
 
-// Returns whether another choice in this frame, which is at `at`, could avoid a later failure. If
-// so, the frame takes on that failure's causes, for when it runs out of choices itself.
-fn Frame.take_blame(edit self, model: Model, at: Int, failure: Failure) -> Bool {
-  may_introduce = @source.may_introduce.any(name => failure.causes.has(:absence(name)))
-  if at != failure.latest and not may_introduce { return false }
+// Returns whether another choice in the last frame could avoid a later failure. If so, the frame
+// takes on that failure's other causes, for when it runs out of choices itself.
+fn Search.take_blame(edit self, failure: Failure) -> Bool {
+  last = @frames.size - 1
+  edit frame = @frames[last]
+  may_introduce = frame.source.may_introduce.any(name => failure.causes.has(:absence(name)))
+  if last != failure.latest and not may_introduce { return false }
 
-  var own = List<Cause>()
+  var own = List<Cause>(), rest = Set<Cause>()
   for cause in failure.causes {
-    if cause.frame() == at { own.push(cause) } else { @causes.add(cause) }
+    if cause.frame() == last { own.push(cause) } else { rest.add(cause) }
   }
 
-  if not may_introduce and own is [:choice(culprit)] {
-    @rule_out_forms_like(model, culprit, is_dead_end: failure.furthest.parent == at)
+  if frame.source.is_word_list {
+    frame.rule_out_words(own, edit rest)
+  } else if not may_introduce and own is [:choice(culprit)] and culprit.part is some(position) {
+    frame.rule_out_slot(@model, position, is_dead_end: failure.furthest.parent == last)
   }
 
-  if own is [:headword(_)] { @failed_parts.add(:headword(@headword())) }
-  if failure.furthest.at > (@furthest?.at else at) { @furthest = failure.furthest }
+  frame.causes.add_all(rest)
+  if failure.furthest.at > (frame.furthest?.at else last) { frame.furthest = failure.furthest }
   true
 }
 
-// Just one part of this frame's form was at fault, so no other form with that part need be tried.
-fn Frame.rule_out_forms_like(edit self, model: Model, culprit: Culprit, is_dead_end: Bool) {
+// Rules out the forms that are like this frame's in the ways that were at fault, which are `own`.
+// If its word was chosen earlier, it adds the word's part in that to `rest`.
+fn Frame.rule_out_words(edit self, own: [Cause], edit rest: Set<Cause>) {
+  source = @source
+  actor = @actor
   form = @form else panic("a frame that's at fault has been filled")
-  if @source.is_word_list {
-    @failed_parts.add(:tags(form.tag_list()))
-  } else if culprit.slot is some(position) {
-    // A slot for a word is quick to try again, and may get further, as a dead end to report. But
-    // one that used up a word would have all that follows it searched again.
-    slot = form.slots[position]
-    source = model.sources[slot.source]
-    used_up_word = source.is_unique and slot.character is none and not is_dead_end
-    if used_up_word or not source.is_word_list { @failed_demands.add(demand_of(slot)) }
+  var like = Likeness { entry: entry_of(source, actor, @entry), form }
+  for cause in own {
+    match cause {
+      :choice(Culprit { part: some(feature), .. }) => {
+        like.same_tags.push(source.features[feature])
+        if @word_chosen_by() is some(first) { rest.add(:forms(first, feature)) }
+      }
+      :forms(_, feature) => like.same_forms.push(source.features[feature])
+      :headword(_) => like.is_same_word = true
+      else => panic("a word is only at fault for its tags, its forms or its first form")
+    }
   }
+
+  @failed_words.push(like)
+}
+
+// Just one slot of this frame's template was at fault, so no other with such a slot need be tried.
+fn Frame.rule_out_slot(edit self, model: Model, position: Int, is_dead_end: Bool) {
+  slot = (@form else panic("a frame that's at fault has been filled")).slots[position]
+
+  // A slot for a word is quick to try again, and may get further, as a dead end to report. But one
+  // that used up a word would have all that follows it searched again.
+  source = model.sources[slot.source]
+  used_up_word = source.is_unique and slot.character is none and not is_dead_end
+  if used_up_word or not source.is_word_list { @failed_demands.add(demand_of(slot)) }
 }
 
 // Forgets all that came of the last frame.
