@@ -83,7 +83,12 @@ data Obstacle { at: Int, parent: Int?, source: Text, template: (Text, Int)? }
 // frame that the causes name.
 data Failure { causes: Set<Cause>, latest: Int, furthest: Frozen<Obstacle> }
 
-// How a slot failed, and how many steps had been taken by then.
+fn Failure.new(take causes: Set<Cause>, take furthest: Frozen<Obstacle>) -> Failure {
+  latest = causes.filter_map(cause => cause.frame()).max() else panic("some slot is a cause")
+  Failure { causes, latest, furthest }
+}
+
+// A failure that's remembered, and how many steps had been taken by then.
 data Setback { failure: Failure, step: Int }
 
 // What a slot asks of a rule or a list, whichever template it's in.
@@ -114,6 +119,10 @@ fn Likeness.has(self, entry: Entry, form: Form) -> Bool {
     and entry.forms.all(each => @entry.forms.any(known => each.has_tags_of(known, @same_forms)))
     and (not @is_same_word or entry.headword() == @entry.headword())
 }
+
+// Words that a character can't have. If the template that introduced it may have had a part in
+// that, it only goes for the same `slot`.
+data Miscasting { words: Likeness, slot: Culprit?, setback: Setback }
 
 // A slot that has been reached, with what's in it and what's left to try.
 type Frame {
@@ -169,6 +178,9 @@ type Search {
   // every rule that may introduce it, though most of their choices won't. Without this, each such
   // choice would have all that follows it searched again.
   setbacks: Map<(Int?, Int), Setback> = Map(),
+  // Without these, a character would have to find out what its later mentions need each time that
+  // an earlier choice changed, which doubles the work for each character.
+  miscastings: Map<Text, List<Miscasting>> = Map(),
   progress: Progress = Progress {},
 }
 
@@ -353,14 +365,19 @@ fn Search.enter(edit self, take place: Place) {
 // Returns how this slot failed before, if none of the causes has changed since.
 fn Search.known_failure(self, place: Place) -> Failure? {
   setback = try @setbacks.get((place.parent, place.position))
-
-  // No frame is filled again without those after it being abandoned.
-  if (try @frames.get(setback.failure.latest)).filled_at_step > setback.step { return none }
+  if not @stands(setback, @frames.size) { return none }
   for cause in setback.failure.causes {
     if cause is :absence(name) and @introductions.has(name) { return none }
   }
 
   setback.failure
+}
+
+// Returns whether the frames that a setback names are all before `at`, and haven't changed since.
+fn Search.stands(self, setback: Setback, at: Int) -> Bool {
+  // No frame is filled again without those after it being abandoned.
+  latest = setback.failure.latest
+  latest < at and @frames[latest].filled_at_step <= setback.step
 }
 
 // Applies a slot's tags and links, and returns false if they contradict what's been chosen.
@@ -449,6 +466,7 @@ fn Search.choose(edit self, edit steps: Int, edit rng: Rng) -> Bool {
     steps += 1
     if @frames[last].has_ruled_out(@frames[last].current_entry(), form) { continue }
     if not @apply_tags(last, form) or @takes_members_word(@frames[last]) { continue }
+    if @recall_miscasting(last, form) { continue }
 
     // This comes last, since a rival is only at fault if its word would otherwise have fitted.
     if @rival_of(@frames[last], @frames[last].headword()) is not none {
@@ -479,6 +497,39 @@ fn Search.apply_tags(edit self, at: Int, form: Form) -> Bool {
   }
 
   true
+}
+
+// Returns whether a frame's character is known to fail with a form. If so, the frame takes the
+// blame as if it had tried it.
+fn Search.recall_miscasting(edit self, at: Int, form: Form) -> Bool {
+  frame = @frames[at]
+  known = @miscastings.get(frame.introduces() else return false) else return false
+  found = known.first_where(each => {
+    (each.slot is none or each.slot == frame.place.culprit())
+      and @stands(each.setback, at)
+      and each.words.has(frame.current_entry(), form)
+  }) else return false
+
+  @frames[at].failed_words.push(found.words)
+  @frames[at].collect(found.setback.failure.causes, found.setback.failure.furthest)
+  true
+}
+
+fn Search.remember_miscasting(edit self, at: Int, take words: Likeness, take setback: Setback) {
+  frame = @frames[at]
+  character = frame.introduces() else return
+  is_local = setback.failure.latest >= frame.place.author()
+  slot = if is_local { some(frame.place.culprit()) } else { none }
+  keep_recent(edit @miscastings.get_or_insert(character, []), Miscasting { words, slot, setback })
+}
+
+// What's remembered has to be looked through, so this bounds the time that a step takes. To forget
+// something only costs steps.
+const max_remembered = 16
+
+fn keep_recent<T>(edit recent: List<T>, take item: T) {
+  if recent.size == max_remembered { _ = recent.remove(0) }
+  recent.push(item)
 }
 
 fn Search.hold_word(edit self, at: Int) {
@@ -533,7 +584,7 @@ fn Search.back_up(edit self, steps: Int) {
 
   @abandon_last()
   while not @frames.is_empty() {
-    if @take_blame(failure) { return }
+    if @take_blame(failure, steps) { return }
     @abandon_last()
   }
 
@@ -571,8 +622,7 @@ fn Search.take_failure(edit self) -> Failure {
     causes.add(:choice(Culprit { choice: author }))
   }
 
-  latest = causes.filter_map(cause => cause.frame()).max() else panic("its slot is a cause")
-  Failure { causes, latest, furthest }
+  Failure(causes, furthest)
 }
 
 // A rival isn't at fault for having a word of a kind that has since turned out to be no use.
@@ -592,7 +642,7 @@ fn Search.obstacle_at(self, at: Int) -> Obstacle {
 
 // Returns whether another choice in the last frame could avoid a later failure. If so, the frame
 // takes on that failure's other causes, for when it runs out of choices itself.
-fn Search.take_blame(edit self, failure: Failure) -> Bool {
+fn Search.take_blame(edit self, failure: Failure, step: Int) -> Bool {
   last = @frames.size - 1
   edit frame = @frames[last]
   may_introduce = frame.source.may_introduce.any(name => failure.causes.has(:absence(name)))
@@ -604,36 +654,51 @@ fn Search.take_blame(edit self, failure: Failure) -> Bool {
   }
 
   if frame.source.is_word_list {
-    frame.rule_out_words(own, edit rest)
+    @rule_out_words(last, own, edit rest, failure.furthest, step)
   } else if not may_introduce and own is [:choice(culprit)] and culprit.part is some(position) {
     frame.rule_out_slot(@model, position, is_dead_end: failure.furthest.parent == last)
   }
 
-  frame.causes.add_all(rest)
-  if failure.furthest.at > (frame.furthest?.at else last) { frame.furthest = failure.furthest }
+  @frames[last].collect(rest, failure.furthest)
   true
 }
 
-// Rules out the forms that are like this frame's in the ways that were at fault, which are `own`.
-// If its word was chosen earlier, it adds the word's part in that to `rest`.
-fn Frame.rule_out_words(edit self, own: [Cause], edit rest: Set<Cause>) {
-  source = @source
-  actor = @actor
-  form = @form else panic("a frame that's at fault has been filled")
-  var like = Likeness { entry: entry_of(source, actor, @entry), form }
+fn Frame.collect(edit self, causes: Set<Cause>, furthest: Frozen<Obstacle>) {
+  @causes.add_all(causes)
+  if @furthest is not some(known) or furthest.at > known.at { @furthest = furthest }
+}
+
+// Rules out the forms that are like a frame's in the ways that were at fault, which are `own`. If
+// its word was chosen earlier, it adds the word's part in that to `rest`.
+fn Search.rule_out_words(
+  edit self,
+  at: Int,
+  own: [Cause],
+  edit rest: Set<Cause>,
+  furthest: Frozen<Obstacle>,
+  step: Int,
+) {
+  source = @frames[at].source
+  actor = @frames[at].actor
+  form = @frames[at].form else panic("a frame that's at fault has been filled")
+  var words = Likeness { entry: entry_of(source, actor, @frames[at].entry), form }
   for cause in own {
     match cause {
       :choice(Culprit { part: some(feature), .. }) => {
-        like.same_tags.push(source.features[feature])
-        if @word_chosen_by() is some(first) { rest.add(:forms(first, feature)) }
+        words.same_tags.push(source.features[feature])
+        if @frames[at].word_chosen_by() is some(first) { rest.add(:forms(first, feature)) }
       }
-      :forms(_, feature) => like.same_forms.push(source.features[feature])
-      :headword(_) => like.is_same_word = true
+      :forms(_, feature) => words.same_forms.push(source.features[feature])
+      :headword(_) => words.is_same_word = true
       else => panic("a word is only at fault for its tags, its forms or its first form")
     }
   }
 
-  @failed_words.push(like)
+  if @frames[at].introduces() is not none and not rest.any(cause => cause is :absence(_)) {
+    @remember_miscasting(at, words, Setback { failure: Failure(rest, furthest), step })
+  }
+
+  @frames[at].failed_words.push(words)
 }
 
 // Just one slot of this frame's template was at fault, so no other with such a slot need be tried.

@@ -139,3 +139,17 @@ test "characters get the few words that suit their later mentions, just if there
     + section("rule start", [row(entrance, 0, cast) + needs.join(" ")])
   expect_outcome(written, needy.size <= rare, edit rng)
 }
+
+test "a character doesn't forget what it needs when an earlier one gets another word" {
+  set_time_limit(120s)
+  names = numbered("n# [plain]", 0, 200) + numbered("x# [plain] | x#'s [possessive]", 0, 30)
+  written = cases
+    + section("words name: case", names)
+    + row("character c#: name except case\n", 0, 24)
+    + row(section("rule enter#", [`{c# plain}`]), 0, 24)
+    + section("rule start", [
+      row(each(`{c# plain} `, `{enter#} `), 0, 24)
+        + numbered(`{c# possessive} `, 0, 24).reversed().join(""),
+    ])
+  for text in texts(written) { expect are_different(text.words().list(), 48, "x") }
+}
