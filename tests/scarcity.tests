@@ -153,3 +153,33 @@ test "a character doesn't forget what it needs when an earlier one gets another 
     ])
   for text in texts(written) { expect are_different(text.words().list(), 48, "x") }
 }
+
+fn gendered_names(heading: Str, count: Size) -> Text {
+  names = numbered("f# [feminine]", 0, count) + numbered("m# [masculine]", 0, count)
+  features + section("{heading} name: gender", names)
+}
+
+// The text has to end with `feminine` feminine names, and not repeat any name.
+fn expect_feminine_last(written: Str, either: Size, feminine: Size) {
+  found = texts(written)
+  expect Set.of(found).size > 50
+  for text in found {
+    names = text.words().list()
+    expect are_different(names, either + feminine, "")
+    expect are_different(names[either..], feminine, "f")
+  }
+}
+
+test "earlier slots leave the words of a unique list that later ones need" {
+  set_time_limit(120s)
+  (count, either, feminine) = each((10, 2, 10), (8, 4, 8), (20, 20, 10))
+  start = section("rule start", [`{name} `.repeat(either) + `{name feminine} `.repeat(feminine)])
+  expect_feminine_last(gendered_names("unique words", count) + start, either, feminine)
+}
+
+test "so do earlier characters" {
+  written = gendered_names("words", 10)
+    + row("character c#: name\n", 0, 12)
+    + section("rule start", [`{c0} {c1} ` + row(`{c# feminine} `, 2, 12)])
+  expect_feminine_last(written, 2, 10)
+}
