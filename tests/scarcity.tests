@@ -183,3 +183,34 @@ test "so do earlier characters" {
     + section("rule start", [`{c0} {c1} ` + row(`{c# feminine} `, 2, 12)])
   expect_feminine_last(written, 2, 10)
 }
+
+fn moods(count: Size) -> Text { section("unique words mood", numbered("w#", 0, count)) }
+
+// Returns each room's moods, and then those that follow the last room. It checks that they differ.
+fn moods_by_room(text: Str) -> List<Size> {
+  used = text.split_in(ascii_set(" ,.")).filter(word => word.starts_with("w"))
+  expect are_different(used, used.size, "w")
+  text.split('.').map(room => room.count("w"))
+}
+
+test "sentences share a unique list" {
+  set_time_limit(120s)
+  (rooms, count) = each((15, 20), (30, 40))
+  written = moods(count)
+    + section("rule room", [`A {mood} room.`, `A {mood}, {mood} room.`])
+    + section("rule start", [`{room}`.repeat(rooms)])
+  found = texts(written).map(text => moods_by_room(text))
+  expect found.all(counts => counts.size == rooms + 1 and not counts[..rooms].has(0))
+  expect found.any(counts => counts.has(2))
+}
+
+test "optional words leave enough for the slots that follow them" {
+  set_time_limit(120s)
+  written = moods(10)
+    + section("rule room", ["A room.", `A {mood} room.`])
+    + section("rule start", [`{room}`.repeat(40) + `{mood} `.repeat(4)])
+  for text in texts(written) {
+    counts = moods_by_room(text)
+    expect counts.size == 41 and counts[..40].sum() <= 6 and counts[40] == 4
+  }
+}
