@@ -214,3 +214,58 @@ test "optional words leave enough for the slots that follow them" {
     expect counts.size == 41 and counts[..40].sum() <= 6 and counts[40] == 4
   }
 }
+
+test "slots get different words that suit them, just if there are enough" (seed: Int) {
+  var rng = random.new(seed)
+  (feminine, masculine) = (rng.between(4, 25), rng.between(4, 25))
+  names = List.filled_by(feminine + masculine, n => {
+    "n{n} [{if n < feminine { "feminine" } else { "masculine" }} {idle_tags(edit rng)}]"
+  })
+
+  // Each count is near the most that there are words for.
+  ladies = feminine + rng.between(-3, 1)
+  others = max(names.size - ladies + rng.between(-3, 1), 0)
+  are_characters = rng.chance(0.5)
+  name = if are_characters { "c#" } else { "name" }
+  either = pick(edit rng, [`{N} `, `{article ~a#} {N ~a#} `, `{someone#} `])
+  lady = pick(edit rng, [`{N feminine} `, `{N ~a#} {wife ~a#} `, `{someone# feminine} `])
+  all = others + ladies
+  written = features
+    + section("{if are_characters { "" } else { "unique " }}words name: gender sound origin", names)
+    + row("character c#: name\n", 0, all)
+    + row(section("rule someone#: gender", ["\{{name} ~self}", "old \{{name} ~self}"]), 0, all)
+    + section("rule start", [
+      row(either.replace("N", name), 0, others) + row(lady.replace("N", name), others, all),
+    ])
+  expect_outcome(written, ladies <= feminine and all <= names.size, edit rng)
+}
+
+test "sentences get their words from a unique list, just if the shortest would" (seed: Int) {
+  var rng = random.new(seed)
+
+  // Each of three rules takes at least `least` words, and has templates that take more.
+  least = List.filled_by(3, _ => rng.below(3))
+  var rules = "", start = "", needed = 0
+  for kind, count in least {
+    extras = List.filled_by(rng.between(1, 3), _ => rng.below(3)) + [0]
+    templates =
+      extras.map(extra => `{article} `.repeat(rng.below(2)) + `{mood} `.repeat(count + extra) + ".")
+    rules.add(section("rule room{kind}", templates))
+    rules.add(section("rule floor{kind}", [
+      "\{room{kind}}\{room{kind}}",
+      "\{room{kind}} \{room{kind}}",
+    ]))
+  }
+
+  for _ in 0..rng.between(5, 30) {
+    (kind, is_floor) = (rng.below(3), rng.chance(0.2))
+    start.add("\{{if is_floor { "floor" } else { "room" }}{kind}}")
+    needed += least[kind] * if is_floor { 2 } else { 1 }
+  }
+
+  last = rng.below(6)
+  needed += last
+  count = max(needed + rng.between(-1, 5), 1)
+  written = features + moods(count) + rules + section("rule start", [start + `{mood}`.repeat(last)])
+  expect_outcome(written, needed <= count, edit rng)
+}
