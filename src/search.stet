@@ -4,12 +4,15 @@
 // Backing up one slot at a time would try every combination of the innocent slots that lie between
 // a bad choice and the slot that it spoils. So each slot collects the causes of its failures, and
 // the search jumps to the latest choice among them ("conflict-directed backjumping").
+import bitset { BitSet }
 import random { Rng }
+import ./blame { Blame, Cause }
 import ./casting { Actor, Actors, CastError }
 import ./cells { Cells, Culprit, Mark }
 import ./model { Entry, Form, Link, Model, Slot, Source, Timing }
 import ./replay { Choice }
 import ./shuffle { Shuffle }
+import ./stock { Holder, Shortage, Stock, Word }
 
 // A rule may use itself, so without these an expansion might never end.
 pub data Limits {
@@ -58,38 +61,22 @@ data Place {
   recursion: Int = 0,
 }
 
-// Something that would have to change for a failed attempt to succeed.
-type Cause =
-  | choice(Culprit)               // A frame's template, one of its slots, or a tag of its form.
-  | forms(at: Int, feature: Int)  // The values of a feature that a character's word has forms for.
-  | headword(Int)                 // The first form of this frame's word.
-  | absence(Text)                 // That this character hasn't been introduced.
-  | depth_limit
-  | recursion_limit
-
-fn Cause.frame(self) -> Int? {
-  match self {
-    :choice(culprit) => culprit.choice
-    :forms(at, _) | :headword(at) => at
-    :absence(_) | :depth_limit | :recursion_limit => none
-  }
-}
-
 // A dead end, and the positions that its frame and its parent had. `template` is a rule's name and
 // one of its entries, since a line could be long to copy.
 data Obstacle { at: Int, parent: Int?, source: Text, template: (Text, Int)? }
 
 // Why an attempt failed, and the furthest dead end that had a part in that. `latest` is the last
 // frame that the causes name.
-data Failure { causes: Set<Cause>, latest: Int, furthest: Frozen<Obstacle> }
+data Failure { blame: Blame, latest: Int, furthest: Frozen<Obstacle> }
 
-fn Failure.new(take causes: Set<Cause>, take furthest: Frozen<Obstacle>) -> Failure {
-  latest = causes.filter_map(cause => cause.frame()).max() else panic("some slot is a cause")
-  Failure { causes, latest, furthest }
+fn Failure.new(take blame: Blame, take furthest: Frozen<Obstacle>) -> Failure {
+  latest = blame.causes.filter_map(cause => cause.frame()).max() else panic("some slot is a cause")
+  Failure { blame, latest, furthest }
 }
 
-// A failure that's remembered, and how many steps had been taken by then.
-data Setback { failure: Failure, step: Int }
+// A failure that's remembered for as long as the frames up to `anchor` stay as they were after
+// `step` steps.
+data Setback { failure: Frozen<Failure>, anchor: Int, step: Int }
 
 // What a slot asks of a rule or a list, whichever template it's in.
 data Demand { source: Text, is_mention: Bool, tags: List<List<Text>>, links: List<Link> }
@@ -111,13 +98,18 @@ data Likeness {
   same_tags: List<Str> = [],
   // The features for which their words have no forms that this one lacks.
   same_forms: List<Str> = [],
-  is_same_word: Bool = false,
+  // The only words that they may be forms of, unless they may be of any.
+  among: BitSet? = none,
 }
 
-fn Likeness.has(self, entry: Entry, form: Form) -> Bool {
+fn Likeness.has(self, list: Str, entry: Entry, form: Form, stock: Stock) -> Bool {
   form.has_tags_of(@form, @same_tags)
     and entry.forms.all(each => @entry.forms.any(known => each.has_tags_of(known, @same_forms)))
-    and (not @is_same_word or entry.headword() == @entry.headword())
+    and (@among is not some(words) or stock.is_among((list, entry.headword()), words))
+}
+
+fn Likeness.keep_to(edit self, words: BitSet) {
+  if edit @among is some(known) { known.retain_all(words) } else { @among = words }
 }
 
 // Words that a character can't have. If the template that introduced it may have had a part in
@@ -144,8 +136,10 @@ type Frame {
   form: read Form? = none,
   filled_at_step: Int = 0,
   // What's been collected from the forms that were tried, for when there are no more.
-  causes: Set<Cause> = Set(),
+  blame: Blame = Blame {},
   furthest: Frozen<Obstacle>? = none,
+  // A failure that's known from an earlier visit to the slot, so that there's nothing to try.
+  known_failure: Frozen<Failure>? = none,
   // The cells that were too narrow for a form.
   tight_cells: List<Int> = [],
   // The forms that only failed because a rival had their word, each with its entry's position.
@@ -172,12 +166,11 @@ type Search {
   frames: List<Frame> = [],
   // The frame that introduced each character. A character is forgotten along with that frame.
   introductions: Map<Text, Int> = Map(),
-  // The first frame to take each word, by its list's name and its first form.
-  holders: Map<(Text, Text), Int> = Map(),
-  // The slots that failed for want of a character, by their parents and positions. That's blamed on
-  // every rule that may introduce it, though most of their choices won't. Without this, each such
+  stock: Stock = Stock.new(),
+  // The slots that failed for want of a character or of words, by their parents and positions.
+  // That's blamed on many frames, though most of their choices won't help. Without this, each such
   // choice would have all that follows it searched again.
-  setbacks: Map<(Int?, Int), Setback> = Map(),
+  setbacks: Map<(Int?, Int), List<Setback>> = Map(),
   // Without these, a character would have to find out what its later mentions need each time that
   // an earlier choice changed, which doubles the work for each character.
   miscastings: Map<Text, List<Miscasting>> = Map(),
@@ -292,7 +285,7 @@ fn Frame.current_entry(self) -> read Entry { entry_of(@source, @actor, @entry) }
 
 fn Frame.line(self) -> Str { @current_entry().line }
 
-fn Frame.headword(self) -> Str { @current_entry().headword() }
+fn Frame.word(self) -> Word { (@place.slot.source, @current_entry().headword()) }
 
 // Returns whether this frame keeps its word from others: from every slot if its list is unique, and
 // otherwise from the characters that are chosen later.
@@ -312,8 +305,11 @@ fn Frame.introduces(self) -> Str? {
 }
 
 // Returns whether a form would lead to the same failure as one that this frame has tried.
-fn Frame.has_ruled_out(self, entry: Entry, form: Form) -> Bool {
-  if @failed_demands.is_empty() { return @failed_words.any(failed => failed.has(entry, form)) }
+fn Frame.has_ruled_out(self, entry: Entry, form: Form, stock: Stock) -> Bool {
+  if @failed_demands.is_empty() {
+    return @failed_words.any(failed => failed.has(@place.slot.source, entry, form, stock))
+  }
+
   form.slots.any(slot => @failed_demands.has(demand_of(slot)))
 }
 
@@ -340,12 +336,11 @@ fn Search.enter(edit self, take place: Place) {
 
   for feature in source.features { @cells.add(model.features[feature].map(value => value[..])) }
   if frame.place.depth > @limits.max_depth {
-    frame.causes.add(:depth_limit)
+    frame.blame.causes.add(:depth_limit)
   } else if frame.place.recursion > @max_recursion {
-    frame.causes.add(:recursion_limit)
+    frame.blame.causes.add(:recursion_limit)
   } else if @known_failure(frame.place) is some(failure) {
-    frame.causes = failure.causes
-    frame.furthest = failure.furthest
+    frame.known_failure = failure
   } else if @constrain(edit frame) {
     if frame.actor is some(actor) {
       frame.untried_forms = Shuffle.new(actor.entry.forms.size)
@@ -362,22 +357,25 @@ fn Search.enter(edit self, take place: Place) {
   @frames.push(frame)
 }
 
-// Returns how this slot failed before, if none of the causes has changed since.
-fn Search.known_failure(self, place: Place) -> Failure? {
-  setback = try @setbacks.get((place.parent, place.position))
-  if not @stands(setback, @frames.size) { return none }
-  for cause in setback.failure.causes {
-    if cause is :absence(name) and @introductions.has(name) { return none }
-  }
+// Returns how this slot failed before, if all of the blame is still true.
+fn Search.known_failure(self, place: Place) -> Frozen<Failure>? {
+  setbacks = try @setbacks.get((place.parent, place.position))
+  found = try setbacks.last_where(setback => {
+    blame = setback.failure.blame
+    @stands(setback, @frames.size)
+      and blame.shortages.all(shortage => @stock.has(shortage))
+      and not blame.causes.any(cause => {
+        cause is :absence(name) | :newcomer(name) and @introductions.has(name)
+      })
+  })
 
-  setback.failure
+  found.failure
 }
 
-// Returns whether the frames that a setback names are all before `at`, and haven't changed since.
+// Returns whether the frames that a setback rests on are all before `at`, and haven't changed.
 fn Search.stands(self, setback: Setback, at: Int) -> Bool {
   // No frame is filled again without those after it being abandoned.
-  latest = setback.failure.latest
-  latest < at and @frames[latest].filled_at_step <= setback.step
+  setback.anchor < at and @frames[setback.anchor].filled_at_step <= setback.step
 }
 
 // Applies a slot's tags and links, and returns false if they contradict what's been chosen.
@@ -413,7 +411,7 @@ fn Search.has_timing(self, edit frame: Frame, name: Str, timing: Timing) -> Bool
   if casting.is_known(@actors, name) { return timing.allows(true) }
   introduction = @introductions.get(name)
   if timing.allows(introduction is not none) { return true }
-  frame.causes.add(match introduction {
+  frame.blame.causes.add(match introduction {
     some(at) => :choice(@frames[at].place.culprit())
     none => :absence(name)
   })
@@ -425,8 +423,8 @@ fn Search.has_timing(self, edit frame: Frame, name: Str, timing: Timing) -> Bool
 fn Search.join(edit self, edit frame: Frame, partner: Int, feature: Str) -> Bool {
   other_cell = @frames[partner].cell(feature)
   if @cells.join(frame.cell(feature), other_cell, frame.place.culprit()) { return true }
-  @blame_cell(other_cell, edit frame.causes)
-  @blame_cell(frame.cell(feature), edit frame.causes)
+  @blame_cell(other_cell, edit frame.blame)
+  @blame_cell(frame.cell(feature), edit frame.blame)
   false
 }
 
@@ -441,12 +439,12 @@ fn Search.join_character(edit self, edit frame: Frame, name: Str, feature: Str) 
 // The same, for values that the slot itself asks for.
 fn Search.narrow(edit self, edit frame: Frame, feature: Str, allowed: [Text]) -> Bool {
   if @cells.narrow(frame.cell(feature), allowed, frame.place.culprit()) { return true }
-  @blame_cell(frame.cell(feature), edit frame.causes)
+  @blame_cell(frame.cell(feature), edit frame.blame)
   false
 }
 
-fn Search.blame_cell(self, cell: Int, edit causes: Set<Cause>) {
-  for culprit in @cells.culprits(cell) { causes.add(:choice(culprit)) }
+fn Search.blame_cell(self, cell: Int, edit blame: Blame) {
+  for culprit in @cells.culprits(cell) { blame.causes.add(:choice(culprit)) }
 }
 
 // Returns the frame of the template's nearest earlier slot that has the same link.
@@ -464,12 +462,12 @@ fn Search.choose(edit self, edit steps: Int, edit rng: Rng) -> Bool {
   while @frames[last].next_form(edit rng) is some(form) {
     if steps >= @limits.max_steps { fail ExpandError.too_many_steps }
     steps += 1
-    if @frames[last].has_ruled_out(@frames[last].current_entry(), form) { continue }
+    if @frames[last].has_ruled_out(@frames[last].current_entry(), form, @stock) { continue }
     if not @apply_tags(last, form) or @takes_members_word(@frames[last]) { continue }
     if @recall_miscasting(last, form) { continue }
 
     // This comes last, since a rival is only at fault if its word would otherwise have fitted.
-    if @rival_of(@frames[last], @frames[last].headword()) is not none {
+    if @rival_of(@frames[last], @frames[last].word()) is not none {
       @frames[last].contested.push((@frames[last].entry, form))
       continue
     }
@@ -507,19 +505,25 @@ fn Search.recall_miscasting(edit self, at: Int, form: Form) -> Bool {
   found = known.first_where(each => {
     (each.slot is none or each.slot == frame.place.culprit())
       and @stands(each.setback, at)
-      and each.words.has(frame.current_entry(), form)
+      and each.words.has(frame.place.slot.source, frame.current_entry(), form, @stock)
   }) else return false
 
   @frames[at].failed_words.push(found.words)
-  @frames[at].collect(found.setback.failure.causes, found.setback.failure.furthest)
+  @frames[at].collect(found.setback.failure.blame, found.setback.failure.furthest)
   true
 }
 
-fn Search.remember_miscasting(edit self, at: Int, take words: Likeness, take setback: Setback) {
+fn Search.remember_miscasting(
+  edit self,
+  at: Int,
+  take words: Likeness,
+  failure: Failure,
+  step: Int,
+) {
   frame = @frames[at]
   character = frame.introduces() else return
-  is_local = setback.failure.latest >= frame.place.author()
-  slot = if is_local { some(frame.place.culprit()) } else { none }
+  slot = if failure.latest >= frame.place.author() { some(frame.place.culprit()) } else { none }
+  setback = Setback { failure: Frozen.of(copy failure), anchor: failure.latest, step }
   keep_recent(edit @miscastings.get_or_insert(character, []), Miscasting { words, slot, setback })
 }
 
@@ -534,30 +538,26 @@ fn keep_recent<T>(edit recent: List<T>, take item: T) {
 
 fn Search.hold_word(edit self, at: Int) {
   frame = @frames[at]
-  if not frame.takes_word() { return }
-  _ = @holders.get_or_insert((frame.place.slot.source, frame.headword()), at)
+  if frame.takes_word() {
+    @stock.hold(frame.word(), Holder { at, is_member: frame.actor is not none })
+  }
 }
 
 fn Search.release_word(edit self, at: Int) {
-  frame = @frames[at]
-  if not frame.takes_word() { return }
-  word = (frame.place.slot.source[..], frame.headword())
-  if @holders.get(word) == at { _ = @holders.swap_remove(word) }
+  if @frames[at].takes_word() { @stock.release(@frames[at].word(), at) }
 }
 
 // Returns whether a frame would choose a member's word for another character from the same list.
 fn Search.takes_members_word(self, frame: Frame) -> Bool {
-  frame.actor is none
-    and frame.introduces() is not none
-    and @taken_words.has((frame.place.slot.source, frame.headword()))
+  frame.actor is none and frame.introduces() is not none and @taken_words.has(frame.word())
 }
 
 // Returns an earlier frame that has taken a word, if this one can't share it. Members of the cast
 // may share a word.
-fn Search.rival_of(self, frame: Frame, word: Str) -> Int? {
+fn Search.rival_of(self, frame: Frame, word: Word) -> Holder? {
   if not frame.takes_word() { return none }
-  holder = try @holders.get((frame.place.slot.source[..], word))
-  if frame.actor is not none and @frames[holder].actor is not none { none } else { holder }
+  holder = try @stock.holder(word)
+  if frame.actor is not none and holder.is_member { none } else { holder }
 }
 
 // Picks an entry first and then one of its forms, so a word with many forms is no likelier.
@@ -577,61 +577,79 @@ fn Frame.next_form(edit self, edit rng: Rng) -> read Form? {
 // one that had a part in its failure.
 fn Search.back_up(edit self, steps: Int) {
   failure = @take_failure()
-  if failure.causes.any(cause => cause is :absence(_)) {
-    place = @frames[@frames.size - 1].place
-    @setbacks[(place.parent, place.position)] = Setback { failure, step: steps }
-  }
-
-  @abandon_last()
-  while not @frames.is_empty() {
-    if @take_blame(failure, steps) { return }
+  is_pinned = failure.blame.is_pinned()
+  loop {
+    if not is_pinned { @remember_setback(failure, steps) }
     @abandon_last()
+    if @frames.is_empty() { break }
+    if @take_blame(failure.value, steps) { return }
   }
 
   // The caller didn't set this limit, so it's no reason to fail.
-  if failure.causes.has(:recursion_limit) {
+  if failure.blame.causes.has(:recursion_limit) {
     @start_again(@max_recursion + 1)
     return
   }
 
-  if failure.causes.has(:depth_limit) { fail ExpandError.too_deep }
+  if failure.blame.causes.has(:depth_limit) { fail ExpandError.too_deep }
   end = failure.furthest
   template = end.template.map(((rule, entry)) => copy @model.sources[rule].entries[entry].line)
   fail ExpandError.nothing_fits(DeadEnd { source: end.source, template })
 }
 
-// Returns why nothing fitted the last frame: the causes that it has collected, its own slot, its
+// Notes that the last frame's slot leads to a failure, whatever fills it.
+fn Search.remember_setback(edit self, take failure: Frozen<Failure>, step: Int) {
+  frame = @frames[@frames.size - 1]
+  if frame.known_failure is not none { return }
+  setback = Setback { anchor: max(failure.latest, frame.place.author()), failure, step }
+  keep_recent(edit @setbacks.get_or_insert((frame.place.parent, frame.place.position), []), setback)
+}
+
+// Returns why nothing fitted the last frame: the blame that it has collected, its own slot, its
 // rivals, and whatever left no room for a form.
-fn Search.take_failure(edit self) -> Failure {
+fn Search.take_failure(edit self) -> Frozen<Failure> {
   last = @frames.size - 1
-  var causes = replace(edit @frames[last].causes, Set())
+  if @frames[last].known_failure is some(failure) { return failure }
+  var blame = replace(edit @frames[last].blame, Blame {})
+  @blame_rivals(last, edit blame)
   frame = @frames[last]
-  furthest = frame.furthest else Frozen.of(@obstacle_at(last))
-  causes.add(:choice(frame.place.culprit()))
-  @blame_rivals(frame, edit causes)
+  blame.causes.add(:choice(frame.place.culprit()))
   @cells.undo_to(frame.before_choice)
   for cell in frame.tight_cells {
-    @blame_cell(cell, edit causes)
-    if frame.word_chosen_by() is some(first) { causes.add(:forms(first, cell - frame.first_cell)) }
+    @blame_cell(cell, edit blame)
+    if frame.word_chosen_by() is some(first) {
+      blame.causes.add(:forms(first, cell - frame.first_cell))
+    }
   }
 
   // Several slots count as their whole template, so that a long one doesn't pile up causes.
   author = frame.place.author()
-  if causes.count(cause => cause.frame() == author) > 1 {
-    causes.retain(cause => cause.frame() != author)
-    causes.add(:choice(Culprit { choice: author }))
+  if blame.causes.count(cause => cause.frame() == author) > 1 {
+    blame.causes.retain(cause => cause.frame() != author)
+    blame.causes.add(:choice(Culprit { choice: author }))
   }
 
-  Failure(causes, furthest)
+  Frozen.of(Failure(blame, frame.furthest else Frozen.of(@obstacle_at(last))))
 }
 
 // A rival isn't at fault for having a word of a kind that has since turned out to be no use.
-fn Search.blame_rivals(self, frame: Frame, edit causes: Set<Cause>) {
+fn Search.blame_rivals(edit self, at: Int, edit blame: Blame) {
+  frame = @frames[at]
+  var words = BitSet.new()
   for (position, form) in frame.contested {
     entry = entry_of(frame.source, frame.actor, position)
-    if frame.has_ruled_out(entry, form) { continue }
-    causes.add(:headword(@rival_of(frame, entry.headword()) else panic("a rival keeps its word")))
+    if frame.has_ruled_out(entry, form, @stock) { continue }
+    word = (frame.place.slot.source[..], entry.headword())
+    rival = @rival_of(frame, word) else panic("a rival keeps its word")
+    if rival.is_member or frame.actor is not none {
+      blame.causes.add(:headword(rival.at))
+    } else {
+      words.add(@stock.number(word))
+      if frame.introduces() is some(name) { blame.causes.add(:newcomer(name)) }
+    }
   }
+
+  blame.add_shortage(Shortage { count: words.count(), words })
 }
 
 fn Search.obstacle_at(self, at: Int) -> Obstacle {
@@ -641,61 +659,75 @@ fn Search.obstacle_at(self, at: Int) -> Obstacle {
 }
 
 // Returns whether another choice in the last frame could avoid a later failure. If so, the frame
-// takes on that failure's other causes, for when it runs out of choices itself.
+// takes on the rest of the blame, for when it runs out of choices itself.
 fn Search.take_blame(edit self, failure: Failure, step: Int) -> Bool {
   last = @frames.size - 1
-  edit frame = @frames[last]
-  may_introduce = frame.source.may_introduce.any(name => failure.causes.has(:absence(name)))
-  if last != failure.latest and not may_introduce { return false }
+  frame = @frames[last]
+  causes = failure.blame.causes
+  may_introduce = frame.source.may_introduce.any(name => causes.has(:absence(name)))
+  is_counted = failure.blame.shortages.any(shortage => frame.adds_to(shortage, @stock))
+  if last != failure.latest and not may_introduce and not is_counted { return false }
 
-  var own = List<Cause>(), rest = Set<Cause>()
-  for cause in failure.causes {
-    if cause.frame() == last { own.push(cause) } else { rest.add(cause) }
+  var own = List<Cause>(), rest = Blame { shortages: failure.blame.shortages }
+  for cause in causes {
+    if cause.frame() == last { own.push(cause) } else { rest.causes.add(cause) }
   }
 
   if frame.source.is_word_list {
     @rule_out_words(last, own, edit rest, failure.furthest, step)
   } else if not may_introduce and own is [:choice(culprit)] and culprit.part is some(position) {
-    frame.rule_out_slot(@model, position, is_dead_end: failure.furthest.parent == last)
+    @frames[last].rule_out_slot(@model, position, is_dead_end: failure.furthest.parent == last)
   }
 
   @frames[last].collect(rest, failure.furthest)
   true
 }
 
-fn Frame.collect(edit self, causes: Set<Cause>, furthest: Frozen<Obstacle>) {
-  @causes.add_all(causes)
+fn Frame.adds_to(self, shortage: Shortage, stock: Stock) -> Bool {
+  @takes_word() and @actor is none and stock.is_among(@word(), shortage.words)
+}
+
+fn Frame.collect(edit self, blame: Blame, furthest: Frozen<Obstacle>) {
+  @blame.add(blame)
   if @furthest is not some(known) or furthest.at > known.at { @furthest = furthest }
 }
 
-// Rules out the forms that are like a frame's in the ways that were at fault, which are `own`. If
-// its word was chosen earlier, it adds the word's part in that to `rest`.
+// Rules out the forms that are like a frame's in the ways that were at fault: `own`, and any
+// shortage that it adds to. It leaves `rest` true of the time before the frame was filled.
 fn Search.rule_out_words(
   edit self,
   at: Int,
   own: [Cause],
-  edit rest: Set<Cause>,
+  edit rest: Blame,
   furthest: Frozen<Obstacle>,
   step: Int,
 ) {
   source = @frames[at].source
   actor = @frames[at].actor
+  frame = @frames[at]
   form = @frames[at].form else panic("a frame that's at fault has been filled")
-  var words = Likeness { entry: entry_of(source, actor, @frames[at].entry), form }
+  var words = Likeness { entry: entry_of(source, actor, frame.entry), form }
   for cause in own {
     match cause {
       :choice(Culprit { part: some(feature), .. }) => {
         words.same_tags.push(source.features[feature])
-        if @frames[at].word_chosen_by() is some(first) { rest.add(:forms(first, feature)) }
+        if frame.word_chosen_by() is some(first) { rest.causes.add(:forms(first, feature)) }
       }
       :forms(_, feature) => words.same_forms.push(source.features[feature])
-      :headword(_) => words.is_same_word = true
+      :headword(_) => words.keep_to(BitSet.of([@stock.number(frame.word())]))
       else => panic("a word is only at fault for its tags, its forms or its first form")
     }
   }
 
-  if @frames[at].introduces() is not none and not rest.any(cause => cause is :absence(_)) {
-    @remember_miscasting(at, words, Setback { failure: Failure(rest, furthest), step })
+  for edit shortage in rest.shortages {
+    if not frame.adds_to(shortage, @stock) { continue }
+    words.keep_to(shortage.words)
+    shortage.count -= 1
+    if frame.introduces() is some(name) { rest.causes.add(:newcomer(name)) }
+  }
+
+  if frame.introduces() is not none and rest.is_pinned() {
+    @remember_miscasting(at, words, Failure(rest, furthest), step)
   }
 
   @frames[at].failed_words.push(words)

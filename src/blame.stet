@@ -1,0 +1,42 @@
+// Says why an attempt failed. Any other attempt that the same could be said of will fail too, so
+// the less that a blame says, the less the search has to try.
+import ./cells { Culprit }
+import ./stock { Shortage }
+
+// Something that would have to change for a failed attempt to succeed.
+pub type Cause =
+  | choice(Culprit)               // A frame's template, one of its slots, or a tag of its form.
+  | forms(at: Int, feature: Int)  // The values of a feature that a character's word has forms for.
+  | headword(Int)                 // The first form of this frame's word, where a member is a rival.
+  | absence(Text)                 // That this character hasn't been introduced.
+  | newcomer(Text)                // That this character has no word yet for a shortage to count.
+  | depth_limit
+  | recursion_limit
+
+pub fn Cause.frame(self) -> Int? {
+  match self {
+    :choice(culprit) => culprit.choice
+    :forms(at, _) | :headword(at) => at
+    :absence(_) | :newcomer(_) | :depth_limit | :recursion_limit => none
+  }
+}
+
+// Words that ran out are counted. If each frame that had one were a cause, the search would try
+// every way to hand them out.
+pub data Blame { causes: Set<Cause> = Set(), shortages: List<Shortage> = [] }
+
+// Returns whether it only depends on the frames that its causes name.
+pub fn Blame.is_pinned(self) -> Bool {
+  @shortages.is_empty() and not @causes.any(cause => cause is :absence(_))
+}
+
+pub fn Blame.add(edit self, other: Blame) {
+  @causes.add_all(other.causes)
+  for shortage in other.shortages { @add_shortage(shortage) }
+}
+
+pub fn Blame.add_shortage(edit self, take shortage: Shortage) {
+  if shortage.count <= 0 or @shortages.any(known => known.implies(shortage)) { return }
+  @shortages.retain(known => not shortage.implies(known))
+  @shortages.push(shortage)
+}
