@@ -622,6 +622,8 @@ fn Search.take_failure(edit self) -> Frozen<Failure> {
     }
   }
 
+  @leave_words_for_repeats(frame.place, edit blame)
+
   // Several slots count as their whole template, so that a long one doesn't pile up causes.
   author = frame.place.author()
   if blame.causes.count(cause => cause.frame() == author) > 1 {
@@ -650,6 +652,24 @@ fn Search.blame_rivals(edit self, at: Int, edit blame: Blame) {
   }
 
   blame.add_shortage(Shortage { count: words.count(), words })
+}
+
+// If a slot failed for a shortage and nothing else, it needs more of those words than were left. So
+// does each later slot like it in its template. Without this, the search would make room for them
+// one at a time, and go over the whole text again for each.
+fn Search.leave_words_for_repeats(self, place: Place, edit blame: Blame) {
+  if blame.causes.size != 1 or blame.shortages.size != 1 { return }
+  template = @frames[place.parent else return].form else panic("each frame has been filled")
+  demand = demand_of(place.slot)
+  repeats = template.slots[place.position + 1..].count(slot => {
+    slot.source == demand.source and demand_of(slot) == demand
+  })
+
+  if repeats == 0 { return }
+  var shortage = blame.shortages.remove(0)
+  shortage.count -= repeats * (shortage.words.count() - shortage.count + 1)
+  blame.add_shortage(shortage)
+  blame.causes.add(:choice(Culprit { choice: place.author() }))
 }
 
 fn Search.obstacle_at(self, at: Int) -> Obstacle {
@@ -728,6 +748,11 @@ fn Search.rule_out_words(
 
   if frame.introduces() is not none and rest.is_pinned() {
     @remember_miscasting(at, words, Failure(rest, furthest), step)
+  }
+
+  // If that's the whole list, there's no need to spend a step on each word.
+  if own.is_empty() and words.among?.count() == source.entries.size {
+    @frames[at].untried_entries = Shuffle.new(0)
   }
 
   @frames[at].failed_words.push(words)

@@ -145,7 +145,7 @@ fn main() -> u8 {
     large_cast("100,000 words of my own", 100_000, text => :own([OwnForm { text }])),
     each_word_once(1000, allowed: 1s),
     each_word_once(50_000, allowed: 60s),
-    deal_words(1000, slots: 1001) == "{ExpandError.too_many_steps}",
+    deal_words(1000, slots: 1001).starts_with("nothing in 'noun' fits"),
   ]
 
   failed = results.find(false) else return 0

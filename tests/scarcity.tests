@@ -269,3 +269,17 @@ test "sentences get their words from a unique list, just if the shortest would" 
   written = features + moods(count) + rules + section("rule start", [start + `{mood}`.repeat(last)])
   expect_outcome(written, needed <= count, edit rng)
 }
+
+test "a hundred slots and more can compete for a list" {
+  set_time_limit(120s)
+  rooms =
+    section("rule room", [`{mood}`, `{mood} {mood}`]) + section("rule hall", [`{room} {mood}`])
+  (declarations, start) = each<(Text, Text)>(
+    (moods(320) + rooms, `{room}`.repeat(300)),
+    (moods(200) + rooms, `{room}{hall}`.repeat(65)),
+    (gendered_names("unique words", 200), `{name}`.repeat(100) + `{name feminine}`.repeat(200)),
+  )
+
+  var rng = random.new(each(0..3))
+  expect_outcome(declarations + section("rule start", [start]), true, edit rng)
+}
