@@ -283,3 +283,21 @@ test "a hundred slots and more can compete for a list" {
   var rng = random.new(each(0..3))
   expect_outcome(declarations + section("rule start", [start]), true, edit rng)
 }
+
+test "an ending can need every character to have appeared" {
+  set_time_limit(120s)
+  count = each(10, 12)
+  written = section("words name", numbered("n#", 0, 100))
+    + row("character c#: name\n", 0, count)
+    + section("rule scene", numbered(`{c#} speaks.`, 0, count))
+    + section("rule start", [`{scene} `.repeat(count) + row(`{known c#} `, 0, count)])
+  var orders = Set<List<Int?>>()
+  for text in texts(written) {
+    words = text.replace(" speaks.", "").words().map(word => copy word)
+    (speakers, ending) = (words[..count], words[count..])
+    expect Set.of(speakers).size == count and speakers.sorted() == ending.sorted()
+    orders.add(speakers.map(name => ending.find(name)))
+  }
+
+  expect orders.size > 90
+}
