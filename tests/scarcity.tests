@@ -301,3 +301,54 @@ test "an ending can need every character to have appeared" {
 
   expect orders.size > 90
 }
+
+// Returns a rule whose scenes are each about one of the first `count` characters, among others.
+fn random_scenes(edit rng: Rng, name: Str, count: Size) -> Text {
+  usual = pick(edit rng, [`{c#} speaks.`, `{article ~a} {c# ~a} hums, and {c#} goes.`, `{the#}.`])
+  var templates = numbered(usual, 0, count)
+  for _ in 0..rng.below(6) {
+    other = pick(edit rng, ["It rains.", `{c#} greets {known c@}.`, `{c#} and {c@} fight.`])
+    templates.push(other.replace("#", "{rng.below(count)}").replace("@", "{rng.below(count)}"))
+  }
+
+  section("rule {name}", templates)
+}
+
+test "scenes introduce all the characters that an ending needs, if there's one for each" (
+  seed: Int,
+) {
+  var rng = random.new(seed)
+  cast = rng.between(8, 20)
+
+  // The ending does without a few, and the last scenes may only be about the first characters.
+  needed = rng.sample(List.filled_by(cast, n => n), cast - rng.below(4))
+  late = if rng.chance(0.3) { needed.count(n => n < cast / 2) } else { 0 }
+  scenes = pick(edit rng, [`{scene}`, `{act}`]).repeat(needed.size - late + rng.below(2))
+    + `{late_scene}`.repeat(late)
+  need = pick(edit rng, [`{known c#} `, `{article ~c#} `, `{bow#} `])
+  roll_call = needed.map(n => need.replace("#", "{n}"))
+  written = features
+    + section(
+      "words name: sound",
+      numbered("a# [vowel]", 0, 20) + numbered("b# [consonant]", 0, 20),
+    )
+    + row("character c#: name\n", 0, cast)
+    + row(section("rule the#", [`a {new c#}`, `the {known c#}`]), 0, cast)
+    + row(section("rule bow#", [`{known c#} bows`, `{known c#} waves`]), 0, cast)
+    + random_scenes(edit rng, "scene", cast)
+    + random_scenes(edit rng, "late_scene", cast / 2)
+    + section("rule act", [`{scene}`, "Time passes."])
+    + section("rule ending", [roll_call.join(""), roll_call.reversed().join("")])
+    + section("rule start", [scenes + pick(edit rng, [`{ending}`, roll_call.join("")])])
+  expect_outcome(written, true, edit rng)
+}
+
+test "it backs up to another template if there are too few scenes" {
+  set_time_limit(120s)
+  written = section("words name", numbered("n#", 0, 100))
+    + row("character c#: name\n", 0, 12)
+    + section("rule scene", numbered(`{c#} speaks.`, 0, 12))
+    + section("rule story", [`{scene}`.repeat(11) + row(`{known c#}`, 0, 12), "Nobody came."])
+    + section("rule start", [`{story}{story}`])
+  expect texts(written).all(text => text == "Nobody came.Nobody came.")
+}
