@@ -25,6 +25,11 @@ pub fn Cause.frame(self) -> Int? {
 // every way to hand them out.
 pub data Blame { causes: Set<Cause> = Set(), shortages: List<Shortage> = [] }
 
+// Returns the characters that it's for want of.
+pub fn Blame.absentees(self) -> List<Text> {
+  @causes.filter_map(cause => if cause is :absence(name) { copy name } else { none })
+}
+
 // Returns whether it only depends on the frames that its causes name.
 pub fn Blame.is_pinned(self) -> Bool {
   @shortages.is_empty() and not @causes.any(cause => cause is :absence(_))

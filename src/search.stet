@@ -13,6 +13,7 @@ import ./model { Entry, Form, Link, Model, Slot, Source, Timing }
 import ./replay { Choice }
 import ./shuffle { Shuffle }
 import ./stock { Holder, Shortage, Stock, Word }
+import ./wishes { Snag, Wishes }
 
 // A rule may use itself, so without these an expansion might never end.
 pub data Limits {
@@ -51,7 +52,7 @@ pub ExpandError is Shown {
 
 // Where a slot is. `parent` is the frame of its template, and `position` is its place there.
 // `previous` is the frame of that template's slot before it. `recursion` counts the recursive slots
-// on the way down to it, including itself.
+// on the way down to it, including itself. It's guided if it's inside a rule that wishes are for.
 data Place {
   slot: read Slot,
   parent: Int? = none,
@@ -59,6 +60,7 @@ data Place {
   position: Int = 0,
   depth: Int = 0,
   recursion: Int = 0,
+  is_guided: Bool = false,
 }
 
 // A dead end, and the positions that its frame and its parent had. `template` is a rule's name and
@@ -175,6 +177,9 @@ type Search {
   // an earlier choice changed, which doubles the work for each character.
   miscastings: Map<Text, List<Miscasting>> = Map(),
   progress: Progress = Progress {},
+  snag: Snag? = none,
+  // Only the guided search has these.
+  wishes: Wishes? = none,
 }
 
 // What tells a search that's lost in recursion from one that's writing a long text. An outer frame
@@ -194,19 +199,30 @@ fn Progress.abandon(edit self, place: Place) {
 // A text that grows at least this fast is coming along well, and keeps all the steps for itself.
 const max_steps_per_outer_frame = 100
 
-// Returns whether recursion has held the search up, in the steps since `before`.
+// Returns whether the text has hardly grown, in the steps since `before`.
+fn Progress.is_stalled(self, before: Progress, steps: Int) -> Bool {
+  steps > (@most_outer_frames - before.most_outer_frames) * max_steps_per_outer_frame
+}
+
+// Returns whether recursion has held the search up, in those steps.
 fn Progress.is_held_up(self, before: Progress, steps: Int) -> Bool {
-  gained = @most_outer_frames - before.most_outer_frames
-  @recursive_slots_met > before.recursive_slots_met and steps > gained * max_steps_per_outer_frame
+  @recursive_slots_met > before.recursive_slots_met and @is_stalled(before, steps)
 }
 
 // The shallow search tries this for one turn, for the sake of variety. If that isn't enough time,
 // it settles for the least recursion that fits.
 const modest_recursion = 4
 
-// The full search allows all that the caller does. After each turn in which recursion holds it up,
-// a shallow search has a turn, and the first to finish gives the answer. The full one is never
-// dropped, since the only text may be a long or a deep one.
+// Returns whether a snag is more than backing up is likely to mend. In turns of the usual length,
+// that's after 100 failures.
+fn Search.is_snagged(self, steps_per_turn: Size) -> Bool {
+  @snag is some(snag) and snag.failures >= steps_per_turn / 100
+}
+
+// The full search allows all that the caller does, and favors nothing. While a snag stalls it, it
+// takes turns with a guided search. While recursion holds it up, a shallow search has a turn after
+// each of theirs. The first to finish gives the answer. The full one is never dropped, since the
+// only text may be a long or a deep one.
 pub fn find_choices(
   model: Model,
   actors: Actors,
@@ -217,20 +233,22 @@ pub fn find_choices(
 ) -> List<Choice> {
   taken_words = casting.taken_words(actors)
   var full = Search { model, actors, taken_words, start, limits, max_recursion: limits.max_depth }
-  var shallow = Search {
-    model,
-    actors,
-    taken_words,
-    start,
-    limits,
-    max_recursion: modest_recursion,
-  }
-
-  var steps = 0
+  var shallow = Search { ..copy full, max_recursion: modest_recursion }
+  var guided = Search { ..copy full, wishes: Wishes.new() }
+  var steps = 0, is_guided_turn = false, is_held_up = false
   loop {
-    before = full.progress
-    if full.take_turn(steps_per_turn, edit steps, edit rng) { return full.finish(edit rng) }
-    if not full.progress.is_held_up(before, steps_per_turn) { continue }
+    if is_guided_turn {
+      if guided.take_turn(steps_per_turn, edit steps, edit rng) { return guided.finish(edit rng) }
+      is_guided_turn = false
+    } else {
+      before = full.progress
+      if full.take_turn(steps_per_turn, edit steps, edit rng) { return full.finish(edit rng) }
+      is_held_up = full.progress.is_held_up(before, steps_per_turn)
+      is_guided_turn =
+        full.is_snagged(steps_per_turn) and full.progress.is_stalled(before, steps_per_turn)
+    }
+
+    if not is_held_up { continue }
     if shallow.take_turn(steps_per_turn, edit steps, edit rng) { return shallow.finish(edit rng) }
     if shallow.max_recursion > shallow.min_recursion { shallow.start_again(shallow.min_recursion) }
   }
@@ -242,6 +260,8 @@ fn Search.take_turn(edit self, length: Size, edit steps: Int, edit rng: Rng) -> 
   if @frames.is_empty() { @enter(Place { slot: @start }) }
   end = steps + length
   while steps < end {
+    if @is_snagged(length) { @learn_from_snag() }
+    @follow_wishes(edit steps, edit rng)
     while not @choose(edit steps, edit rng) { @back_up(steps) }
     if not @enter_next_slot() { return true }
   }
@@ -249,7 +269,34 @@ fn Search.take_turn(edit self, length: Size, edit steps: Int, edit rng: Rng) -> 
   false
 }
 
-// Forgets everything, and looks for an expansion with the least recursion that's still possible.
+// Has the guided search start again, knowing more of what to wish for.
+fn Search.learn_from_snag(edit self) {
+  snag = @snag else return
+  edit wishes = @wishes else return
+  wishes.learn(snag)
+  @start_again(@max_recursion)
+}
+
+// Puts the templates of the frame that was just entered in order of their worth, if it's guided.
+// That takes a step for each.
+fn Search.follow_wishes(edit self, edit steps: Int, edit rng: Rng) {
+  wishes = @wishes else return
+  last = @frames.size - 1
+  frame = @frames[last]
+  has_say = not frame.untried_entries.is_empty() and not frame.source.may_introduce.is_empty()
+  if not frame.place.is_guided or not has_say { return }
+  var scores = List<Int>()
+  for entry in frame.source.entries {
+    @count_step(edit steps)
+    scores.push(wishes.worth(@model, entry.forms[0], name => {
+      @introductions.has(name) or casting.is_known(@actors, name)
+    }))
+  }
+
+  @frames[last].untried_entries = Shuffle.by_score(scores, edit rng)
+}
+
+// Forgets everything but its wishes, and looks for an expansion with no more recursion than this.
 fn Search.start_again(edit self, min_recursion: Int) {
   self = Search {
     model: @model,
@@ -259,6 +306,7 @@ fn Search.start_again(edit self, min_recursion: Int) {
     limits: @limits,
     max_recursion: min_recursion,
     min_recursion,
+    wishes: @wishes,
   }
 
   @enter(Place { slot: @start })
@@ -460,8 +508,7 @@ fn Search.choose(edit self, edit steps: Int, edit rng: Rng) -> Bool {
   last = @frames.size - 1
   @release_word(last)
   while @frames[last].next_form(edit rng) is some(form) {
-    if steps >= @limits.max_steps { fail ExpandError.too_many_steps }
-    steps += 1
+    @count_step(edit steps)
     if @frames[last].has_ruled_out(@frames[last].current_entry(), form, @stock) { continue }
     if not @apply_tags(last, form) or @takes_members_word(@frames[last]) { continue }
     if @recall_miscasting(last, form) { continue }
@@ -479,6 +526,11 @@ fn Search.choose(edit self, edit steps: Int, edit rng: Rng) -> Bool {
   }
 
   false
+}
+
+fn Search.count_step(self, edit steps: Int) {
+  if steps >= @limits.max_steps { fail ExpandError.too_many_steps }
+  steps += 1
 }
 
 // Narrows a frame's cells to a form's tags, in place of any other's. Returns false if it can't.
@@ -578,11 +630,15 @@ fn Frame.next_form(edit self, edit rng: Rng) -> read Form? {
 fn Search.back_up(edit self, steps: Int) {
   failure = @take_failure()
   is_pinned = failure.blame.is_pinned()
+  place = @frames[@frames.size - 1].place
   loop {
     if not is_pinned { @remember_setback(failure, steps) }
     @abandon_last()
     if @frames.is_empty() { break }
-    if @take_blame(failure.value, steps) { return }
+    if @take_blame(failure.value, steps) {
+      @note_snag(place, failure.blame)
+      return
+    }
   }
 
   // The caller didn't set this limit, so it's no reason to fail.
@@ -595,6 +651,24 @@ fn Search.back_up(edit self, steps: Int) {
   end = failure.furthest
   template = end.template.map(((rule, entry)) => copy @model.sources[rule].entries[entry].line)
   fail ExpandError.nothing_fits(DeadEnd { source: end.source, template })
+}
+
+// Notes that the search has backed up from a place to the last frame. It keeps the first snag,
+// since the failures that follow it come from trying to get past it.
+fn Search.note_snag(edit self, place: Place, blame: Blame) {
+  last = @frames.size - 1
+  if edit @snag is some(snag) and snag.parent < last {
+    snag.failures += 1
+    return
+  }
+
+  @snag = none
+  parent = place.author()
+  if parent >= last { return }
+  characters = blame.absentees()
+  if characters.is_empty() { return }
+  rule = @frames[parent].place.slot.source
+  @snag = Snag { parent, position: place.position, rule, characters }
 }
 
 // Notes that the last frame's slot leads to a failure, whatever fills it.
@@ -786,8 +860,16 @@ fn Search.enter_next_slot(edit self) -> Bool {
     form = frame.form else panic("each frame has been filled")
     if form.slots.get(position) is some(slot) {
       recursion = frame.place.recursion + if slot.is_recursive { 1 } else { 0 }
-      @enter(Place { slot, parent, previous, position, depth: frame.place.depth + 1, recursion })
+      is_guided = frame.place.is_guided or @wishes?.guides_slots_of(frame.place.slot.source) == true
+      depth = frame.place.depth + 1
+      @enter(Place { slot, parent, previous, position, depth, recursion, is_guided })
       return true
+    }
+
+    if @snag is some(snag)
+        and frame.place.parent == snag.parent
+        and frame.place.position == snag.position {
+      @snag = none
     }
 
     previous = parent
