@@ -45,3 +45,16 @@ pub fn Blame.add_shortage(edit self, take shortage: Shortage) {
   @shortages.retain(known => not shortage.implies(known))
   @shortages.push(shortage)
 }
+
+// A dead end, and the positions that its frame and its parent had. `template` is a rule's name and
+// one of its entries, since a line could be long to copy.
+pub data Obstacle { at: Int, parent: Int?, source: Text, template: (Text, Int)? }
+
+// Why an attempt failed, and the furthest dead end that had a part in that. `latest` is the last
+// frame that the causes name.
+pub data Failure { blame: Blame, latest: Int, furthest: Frozen<Obstacle> }
+
+pub fn Failure.new(take blame: Blame, take furthest: Frozen<Obstacle>) -> Failure {
+  latest = blame.causes.filter_map(cause => cause.frame()).max() else panic("some slot is a cause")
+  Failure { blame, latest, furthest }
+}

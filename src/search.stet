@@ -6,9 +6,10 @@
 // the search jumps to the latest choice among them ("conflict-directed backjumping").
 import bitset { BitSet }
 import random { Rng }
-import ./blame { Blame, Cause }
+import ./blame { Blame, Cause, Failure, Obstacle }
 import ./casting { Actor, Actors, CastError }
 import ./cells { Cells, Culprit, Mark }
+import ./lessons { Lessons, Likeness, demand_of }
 import ./model { Entry, Form, Link, Model, Slot, Source, Timing }
 import ./replay { Choice }
 import ./shuffle { Shuffle }
@@ -63,56 +64,9 @@ data Place {
   is_guided: Bool = false,
 }
 
-// A dead end, and the positions that its frame and its parent had. `template` is a rule's name and
-// one of its entries, since a line could be long to copy.
-data Obstacle { at: Int, parent: Int?, source: Text, template: (Text, Int)? }
-
-// Why an attempt failed, and the furthest dead end that had a part in that. `latest` is the last
-// frame that the causes name.
-data Failure { blame: Blame, latest: Int, furthest: Frozen<Obstacle> }
-
-fn Failure.new(take blame: Blame, take furthest: Frozen<Obstacle>) -> Failure {
-  latest = blame.causes.filter_map(cause => cause.frame()).max() else panic("some slot is a cause")
-  Failure { blame, latest, furthest }
-}
-
 // A failure that's remembered for as long as the frames up to `anchor` stay as they were after
 // `step` steps.
 data Setback { failure: Frozen<Failure>, anchor: Int, step: Int }
-
-// What a slot asks of a rule or a list, whichever template it's in.
-data Demand { source: Text, is_mention: Bool, tags: List<List<Text>>, links: List<Link> }
-
-fn demand_of(slot: Slot) -> Demand {
-  Demand {
-    source: slot.source,
-    is_mention: slot.character is not none,
-    tags: slot.tags.values(),
-    links: slot.links,
-  }
-}
-
-// The forms that are like one that led to a failure, in each way that was at fault.
-data Likeness {
-  entry: read Entry,
-  form: read Form,
-  // The features for which they have the same tags.
-  same_tags: List<Str> = [],
-  // The features for which their words have no forms that this one lacks.
-  same_forms: List<Str> = [],
-  // The only words that they may be forms of, unless they may be of any.
-  among: BitSet? = none,
-}
-
-fn Likeness.has(self, list: Str, entry: Entry, form: Form, stock: Stock) -> Bool {
-  form.has_tags_of(@form, @same_tags)
-    and entry.forms.all(each => @entry.forms.any(known => each.has_tags_of(known, @same_forms)))
-    and (@among is not some(words) or stock.is_among((list, entry.headword()), words))
-}
-
-fn Likeness.keep_to(edit self, words: BitSet) {
-  if edit @among is some(known) { known.retain_all(words) } else { @among = words }
-}
 
 // Words that a character can't have. If the template that introduced it may have had a part in
 // that, it only goes for the same `slot`.
@@ -137,20 +91,10 @@ type Frame {
   // This is none until a form has fitted.
   form: read Form? = none,
   filled_at_step: Int = 0,
-  // What's been collected from the forms that were tried, for when there are no more.
-  blame: Blame = Blame {},
-  furthest: Frozen<Obstacle>? = none,
-  // A failure that's known from an earlier visit to the slot, so that there's nothing to try.
-  known_failure: Frozen<Failure>? = none,
   // The cells that were too narrow for a form.
   tight_cells: List<Int> = [],
-  // The forms that only failed because a rival had their word, each with its entry's position.
-  contested: List<(Int, read Form)> = [],
-  // The forms that would lead to a failure that's already been met.
-  failed_words: List<Likeness> = [],
-  // The slots that led to a failure which any template with such a slot would lead to. Without
-  // this, a rule that uses itself in two templates would double the work at each level.
-  failed_demands: Set<Demand> = Set(),
+  // Most frames never meet a failure, so they're spared the room for these.
+  lessons: Box<Lessons>? = none,
 }
 
 type Search {
@@ -354,11 +298,14 @@ fn Frame.introduces(self) -> Str? {
 
 // Returns whether a form would lead to the same failure as one that this frame has tried.
 fn Frame.has_ruled_out(self, entry: Entry, form: Form, stock: Stock) -> Bool {
-  if @failed_demands.is_empty() {
-    return @failed_words.any(failed => failed.has(@place.slot.source, entry, form, stock))
-  }
+  @lessons is some(lessons) and lessons.rule_out(@place.slot.source, entry, form, stock)
+}
 
-  form.slots.any(slot => @failed_demands.has(demand_of(slot)))
+// Returns its lessons, to be added to.
+fn Frame.learned(edit self) -> edit Lessons {
+  if @lessons is none { @lessons = Box.of(Lessons {}) }
+  edit lessons = @lessons else panic("it was just given some")
+  lessons.value
 }
 
 fn Frame.open_entry(edit self, entry: Int) {
@@ -384,11 +331,11 @@ fn Search.enter(edit self, take place: Place) {
 
   for feature in source.features { @cells.add(model.features[feature].map(value => value[..])) }
   if frame.place.depth > @limits.max_depth {
-    frame.blame.causes.add(:depth_limit)
+    frame.learned().blame.causes.add(:depth_limit)
   } else if frame.place.recursion > @max_recursion {
-    frame.blame.causes.add(:recursion_limit)
+    frame.learned().blame.causes.add(:recursion_limit)
   } else if @known_failure(frame.place) is some(failure) {
-    frame.known_failure = failure
+    frame.learned().known_failure = failure
   } else if @constrain(edit frame) {
     if frame.actor is some(actor) {
       frame.untried_forms = Shuffle.new(actor.entry.forms.size)
@@ -459,7 +406,7 @@ fn Search.has_timing(self, edit frame: Frame, name: Str, timing: Timing) -> Bool
   if casting.is_known(@actors, name) { return timing.allows(true) }
   introduction = @introductions.get(name)
   if timing.allows(introduction is not none) { return true }
-  frame.blame.causes.add(match introduction {
+  frame.learned().blame.causes.add(match introduction {
     some(at) => :choice(@frames[at].place.culprit())
     none => :absence(name)
   })
@@ -471,8 +418,8 @@ fn Search.has_timing(self, edit frame: Frame, name: Str, timing: Timing) -> Bool
 fn Search.join(edit self, edit frame: Frame, partner: Int, feature: Str) -> Bool {
   other_cell = @frames[partner].cell(feature)
   if @cells.join(frame.cell(feature), other_cell, frame.place.culprit()) { return true }
-  @blame_cell(other_cell, edit frame.blame)
-  @blame_cell(frame.cell(feature), edit frame.blame)
+  @blame_cell(other_cell, edit frame.learned().blame)
+  @blame_cell(frame.cell(feature), edit frame.learned().blame)
   false
 }
 
@@ -487,7 +434,7 @@ fn Search.join_character(edit self, edit frame: Frame, name: Str, feature: Str) 
 // The same, for values that the slot itself asks for.
 fn Search.narrow(edit self, edit frame: Frame, feature: Str, allowed: [Text]) -> Bool {
   if @cells.narrow(frame.cell(feature), allowed, frame.place.culprit()) { return true }
-  @blame_cell(frame.cell(feature), edit frame.blame)
+  @blame_cell(frame.cell(feature), edit frame.learned().blame)
   false
 }
 
@@ -515,7 +462,7 @@ fn Search.choose(edit self, edit steps: Int, edit rng: Rng) -> Bool {
 
     // This comes last, since a rival is only at fault if its word would otherwise have fitted.
     if @rival_of(@frames[last], @frames[last].word()) is not none {
-      @frames[last].contested.push((@frames[last].entry, form))
+      @frames[last].learned().contested.push((@frames[last].entry, form))
       continue
     }
 
@@ -560,8 +507,8 @@ fn Search.recall_miscasting(edit self, at: Int, form: Form) -> Bool {
       and each.words.has(frame.place.slot.source, frame.current_entry(), form, @stock)
   }) else return false
 
-  @frames[at].failed_words.push(found.words)
-  @frames[at].collect(found.setback.failure.blame, found.setback.failure.furthest)
+  @frames[at].learned().failed_words.push(found.words)
+  @frames[at].learned().collect(found.setback.failure.blame, found.setback.failure.furthest)
   true
 }
 
@@ -674,7 +621,7 @@ fn Search.note_snag(edit self, place: Place, blame: Blame) {
 // Notes that the last frame's slot leads to a failure, whatever fills it.
 fn Search.remember_setback(edit self, take failure: Frozen<Failure>, step: Int) {
   frame = @frames[@frames.size - 1]
-  if frame.known_failure is not none { return }
+  if frame.lessons?.known_failure is not none { return }
   setback = Setback { anchor: max(failure.latest, frame.place.author()), failure, step }
   keep_recent(edit @setbacks.get_or_insert((frame.place.parent, frame.place.position), []), setback)
 }
@@ -683,8 +630,8 @@ fn Search.remember_setback(edit self, take failure: Frozen<Failure>, step: Int) 
 // rivals, and whatever left no room for a form.
 fn Search.take_failure(edit self) -> Frozen<Failure> {
   last = @frames.size - 1
-  if @frames[last].known_failure is some(failure) { return failure }
-  var blame = replace(edit @frames[last].blame, Blame {})
+  if @frames[last].lessons?.known_failure is some(failure) { return failure }
+  var blame = replace(edit @frames[last].learned().blame, Blame {})
   @blame_rivals(last, edit blame)
   frame = @frames[last]
   blame.causes.add(:choice(frame.place.culprit()))
@@ -705,14 +652,14 @@ fn Search.take_failure(edit self) -> Frozen<Failure> {
     blame.causes.add(:choice(Culprit { choice: author }))
   }
 
-  Frozen.of(Failure(blame, frame.furthest else Frozen.of(@obstacle_at(last))))
+  Frozen.of(Failure(blame, frame.lessons?.furthest else Frozen.of(@obstacle_at(last))))
 }
 
 // A rival isn't at fault for having a word of a kind that has since turned out to be no use.
 fn Search.blame_rivals(edit self, at: Int, edit blame: Blame) {
   frame = @frames[at]
   var words = BitSet.new()
-  for (position, form) in frame.contested {
+  for (position, form) in (frame.lessons else return).contested {
     entry = entry_of(frame.source, frame.actor, position)
     if frame.has_ruled_out(entry, form, @stock) { continue }
     word = (frame.place.slot.source[..], entry.headword())
@@ -773,17 +720,12 @@ fn Search.take_blame(edit self, failure: Failure, step: Int) -> Bool {
     @frames[last].rule_out_slot(@model, position, is_dead_end: failure.furthest.parent == last)
   }
 
-  @frames[last].collect(rest, failure.furthest)
+  @frames[last].learned().collect(rest, failure.furthest)
   true
 }
 
 fn Frame.adds_to(self, shortage: Shortage, stock: Stock) -> Bool {
   @takes_word() and @actor is none and stock.is_among(@word(), shortage.words)
-}
-
-fn Frame.collect(edit self, blame: Blame, furthest: Frozen<Obstacle>) {
-  @blame.add(blame)
-  if @furthest is not some(known) or furthest.at > known.at { @furthest = furthest }
 }
 
 // Rules out the forms that are like a frame's in the ways that were at fault: `own`, and any
@@ -829,7 +771,7 @@ fn Search.rule_out_words(
     @frames[at].untried_entries = Shuffle.new(0)
   }
 
-  @frames[at].failed_words.push(words)
+  @frames[at].learned().failed_words.push(words)
 }
 
 // Just one slot of this frame's template was at fault, so no other with such a slot need be tried.
@@ -840,7 +782,7 @@ fn Frame.rule_out_slot(edit self, model: Model, position: Int, is_dead_end: Bool
   // that used up a word would have all that follows it searched again.
   source = model.sources[slot.source]
   used_up_word = source.is_unique and slot.character is none and not is_dead_end
-  if used_up_word or not source.is_word_list { @failed_demands.add(demand_of(slot)) }
+  if used_up_word or not source.is_word_list { @learned().failed_demands.add(demand_of(slot)) }
 }
 
 // Forgets all that came of the last frame.
