@@ -160,12 +160,13 @@ const separators_and_escapes = ascii_set(`\[]|`)
 // that isn't escaped, and all but one between two tags. None of them is ever printed.
 pub fn without_padding(line: Str) -> Text {
   var input = scan.new(line), bare = ""
+  bare.reserve(line.size)
   loop {
     run = input.eat_until_one_of(separators_and_escapes)
     sign = input.next() else return bare + run
     match sign {
       '\\' => bare.add(run)
-      ']' => bare.add(run.split_in(blanks).filter(tag => not tag.is_empty()).join(" "))
+      ']' => add_tags(edit bare, run)
       else => bare.add(run.trim_end_chars(blanks))
     }
 
@@ -175,6 +176,16 @@ pub fn without_padding(line: Str) -> Text {
     } else if input.next() is some(printed) {
       bare.push_char(printed)
     }
+  }
+}
+
+// Adds the names that are between a pair of brackets, with just one space between each two.
+fn add_tags(edit text: Text, inside: Str) {
+  var input = scan.new(inside)
+  while not input.is_at_end() {
+    text.add(input.eat_until_one_of(blanks))
+    input.skip_while(blanks)
+    if not input.is_at_end() { text.push(' ') }
   }
 }
 
