@@ -7,7 +7,7 @@ import ./stock { Shortage }
 pub type Cause =
   | choice(Culprit)               // A frame's template, one of its slots, or a tag of its form.
   | forms(at: Int, feature: Int)  // The values of a feature that a character's word has forms for.
-  | headword(Int)                 // The first form of this frame's word, where a member is a rival.
+  | member(Int)                   // That this frame uses up a word by mentioning a member.
   | absence(Text)                 // That this character hasn't been introduced.
   | newcomer(Text)                // That this character has no word yet for a shortage to count.
   | depth_limit
@@ -16,7 +16,7 @@ pub type Cause =
 pub fn Cause.frame(self) -> Int? {
   match self {
     :choice(culprit) => culprit.choice
-    :forms(at, _) | :headword(at) => at
+    :forms(at, _) | :member(at) => at
     :absence(_) | :newcomer(_) | :depth_limit | :recursion_limit => none
   }
 }

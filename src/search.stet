@@ -664,8 +664,8 @@ fn Search.blame_rivals(edit self, at: Int, edit blame: Blame) {
     if frame.has_ruled_out(entry, form, @stock) { continue }
     word = (frame.place.slot.source[..], entry.headword())
     rival = @rival_of(frame, word) else panic("a rival keeps its word")
-    if rival.is_member or frame.actor is not none {
-      blame.causes.add(:headword(rival.at))
+    if rival.is_member {
+      blame.causes.add(:member(rival.at))
     } else {
       words.add(@stock.number(word))
       if frame.introduces() is some(name) { blame.causes.add(:newcomer(name)) }
@@ -750,8 +750,8 @@ fn Search.rule_out_words(
         if frame.word_chosen_by() is some(first) { rest.causes.add(:forms(first, feature)) }
       }
       :forms(_, feature) => words.same_forms.push(source.features[feature])
-      :headword(_) => words.keep_to(BitSet.of([@stock.number(frame.word())]))
-      else => panic("a word is only at fault for its tags, its forms or its first form")
+      :member(_) => {}  // It has no other word.
+      else => panic("a word is only at fault for its tags, its forms or its member")
     }
   }
 
