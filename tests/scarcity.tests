@@ -352,3 +352,39 @@ test "it backs up to another template if there are too few scenes" {
     + section("rule start", [`{story}{story}`])
   expect texts(written).all(text => text == "Nobody came.Nobody came.")
 }
+
+// Each of these has just one text, and a failure on the way to it that says less than it seems to.
+// The random grammars of exhaustive.tests seldom have such a one.
+test "a failure doesn't rule out more than was at fault" {
+  (rules, text) = each(
+    // The plain form only failed in a slot that's linked.
+    (
+      section("rule opening", [`{}`, `{hero plain} {foe plain} {}`])
+        + section("rule start", [`{opening}{hero ~a} {mine ~a} {known foe}`]),
+      "Al Bo Al's mine Bo",
+    ),
+    // Another word may have more forms than the one that a later mention tried.
+    (section("rule start", [`{hero plain} {hero ~a} {mine ~a}`]), "Al Al's mine"),
+    // Only the first template wants three words.
+    (
+      section("rule maybe", [`{}`, `{beast}`])
+        + section("rule one", [`{beast}`])
+        + section("rule pack", [`{one}{one}{one}`, `{one}`])
+        + section("rule start", [`{maybe}{maybe}{pack} {beast plural}`]),
+      "wolf crows",
+    ),
+    // Only a singular beast leads to a shortage.
+    (
+      section("rule prey: number", [`[singular] {beast}{beast}`, `[plural] fly`])
+        + section("rule start", [`{beast ~a} {prey ~a}`]),
+      "crows fly",
+    ),
+  )
+
+  written = features
+    + section("words name: case", ["Al [plain] | Al's [possessive]", "Bo [plain]"])
+    + section("words mine: case", ["mine [possessive]"])
+    + section("unique words beast: number", ["wolf [singular]", "crows [plural]"])
+    + trio
+  expect texts(written + rules).all(each => each == text)
+}
