@@ -528,7 +528,7 @@ fn Search.remember_miscasting(
 
 // What's remembered has to be looked through, so this bounds the time that a step takes. To forget
 // something only costs steps.
-const max_remembered = 16
+const max_remembered = 64
 
 fn keep_recent<T>(edit recent: List<T>, take item: T) {
   if recent.size == max_remembered { _ = recent.remove(0) }

@@ -41,7 +41,7 @@ fn missing_character_in_a_long_story() -> Bool {
 }
 
 fn many_characters() -> Bool {
-  cast = List.filled_by(5000, n => "character c{n}: noun\n").join("")
+  cast = characters(5000, "noun")
   mentions = List.filled_by(5000, n => "\{c{n}} ").join("")
   written = "words noun\n{numbered_lines(5000, n => "w{n}")}{cast}rule start\n  {mentions}"
   Set.of(outcome("5,000 characters", written).words().list()).size == 5000
@@ -104,7 +104,7 @@ fn capital_after_many_brackets() -> Bool {
 
 // The members have taken every word but the last.
 fn large_cast(title: Str, count: Size, word: fn(Text) -> phrases.Word) -> Bool {
-  roles = List.filled_by(count + 1, n => "character c{n}: noun\n").join("")
+  roles = characters(count + 1, "noun")
   mentions = List.filled_by(count + 1, n => "\{c{n}}").join(" ")
   written = "words noun\n{numbered_lines(count + 1, n => "w{n}")}{roles}rule start\n  {mentions}"
   var cast = Cast()
@@ -129,6 +129,42 @@ fn each_word_once(count: Size, allowed: Duration) -> Bool {
     and words.sorted() == List.filled_by(count, n => "w{n}").sorted()
 }
 
+fn characters(count: Size, list: Str) -> Text {
+  List.filled_by(count, n => "character c{n}: {list}\n").join("")
+}
+
+// Returns whether a text that's hard to find comes out within a second.
+fn is_found_quickly(title: Str, written: Str, is_right: fn(Text) -> Bool) -> Bool {
+  began = Clock.monotonic()
+  is_right(outcome(title, written)) and Clock.monotonic() - began <= 1s
+}
+
+fn missing_form_in_a_long_list() -> Bool {
+  names = numbered_lines(20_000, n => "n{n} [singular]")
+  mentions = List.filled_by(20, n => "\{c{n}} ").join("")
+  written = "{number}words noun: number\n{names}{characters(20, "noun except number")}"
+    + "rule start\n  {mentions}\{c19 plural}\n  \{c0 plural}\n  nobody"
+  is_found_quickly(
+    "20 characters and a form that 20,000 names lack",
+    written,
+    text => text == "nobody",
+  )
+}
+
+fn many_rooms_for_few_moods() -> Bool {
+  written = "unique words mood\n{numbered_lines(1100, n => "w{n}")}"
+    + "rule room\n  \{mood}.\n  \{mood} \{mood}.\nrule start\n  {`{room}`.repeat(1000)}"
+  is_found_quickly("1,000 rooms for 1,100 moods", written, text => text.count(".") == 1000)
+}
+
+fn everyone_gets_a_scene() -> Bool {
+  ending = List.filled_by(100, n => "\{known c{n}}").join("")
+  written = "words noun\n{numbered_lines(100, n => "w{n}")}{characters(100, "noun")}"
+    + "rule scene\n{numbered_lines(100, n => "\{c{n}}.")}"
+    + "rule start\n  {`{scene}`.repeat(100)}{ending}"
+  is_found_quickly("100 scenes for 100 characters", written, text => text.count("w") == 200)
+}
+
 fn main() -> u8 {
   results = [
     only_one_word_fits(),
@@ -146,6 +182,9 @@ fn main() -> u8 {
     each_word_once(1000, allowed: 1s),
     each_word_once(50_000, allowed: 60s),
     deal_words(1000, slots: 1001).starts_with("nothing in 'noun' fits"),
+    missing_form_in_a_long_list(),
+    many_rooms_for_few_moods(),
+    everyone_gets_a_scene(),
   ]
 
   failed = results.find(false) else return 0
