@@ -43,7 +43,15 @@ pub fn Blame.add(edit self, other: Blame) {
 pub fn Blame.add_shortage(edit self, take shortage: Shortage) {
   if shortage.count <= 0 or @shortages.any(known => known.implies(shortage)) { return }
   @shortages.retain(known => not shortage.implies(known))
-  @shortages.push(shortage)
+
+  // That no word after "a" is left, and none after "an", is one shortage. As two, the search would
+  // go back over each way to split a text between them.
+  if shortage.is_total() and edit @shortages.first_where(known => known.is_total()) is some(total) {
+    total.words.add_all(shortage.words)
+    total.count = total.words.count()
+  } else {
+    @shortages.push(shortage)
+  }
 }
 
 // A dead end, and the positions that its frame and its parent had. `template` is a rule's name and

@@ -767,7 +767,9 @@ fn Search.rule_out_words(
   }
 
   // If that's the whole list, there's no need to spend a step on each word.
-  if own.is_empty() and words.among?.count() == source.entries.size {
+  if own.is_empty()
+      and words.among is some(among)
+      and @stock.count_from(frame.place.slot.source, among) == source.entries.size {
     @frames[at].untried_entries = Shuffle.new(0)
   }
 

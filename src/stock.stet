@@ -11,6 +11,7 @@ pub type Stock {
   holders: Map<(Text, Text), Holder> = Map(),
   // A word gets a number when it's first fought over, so sets of them stay small in a long list.
   numbers: Map<(Text, Text), Size> = Map(),
+  numbers_by_list: Map<Text, BitSet> = Map(),
   // The numbers of those that are held, apart from those that members of the cast hold.
   chosen: BitSet = BitSet.new(),
 }
@@ -35,6 +36,7 @@ pub fn Stock.release(edit self, word: Word, at: Int) {
 pub fn Stock.number(edit self, word: Word) -> Size {
   next = @numbers.size
   number = @numbers.get_or_insert((word.0, word.1), next)
+  @numbers_by_list.get_or_insert(word.0, BitSet.new()).add(number)
   if @holders.get(word)?.is_member == false { @chosen.add(number) }
   number
 }
@@ -43,9 +45,16 @@ pub fn Stock.is_among(self, word: Word, words: BitSet) -> Bool {
   @numbers.get(word) is some(number) and words.has(number)
 }
 
+// Returns how many of some words are from a list.
+pub fn Stock.count_from(self, list: Str, words: BitSet) -> Size {
+  (@numbers_by_list.get(list) else return 0).count_shared(words)
+}
+
 // Says that at least `count` of some words have been chosen, whichever they are and whoever chose
 // them. A member's word wasn't chosen, so it doesn't count.
 pub data Shortage { words: BitSet, count: Int }
+
+pub fn Shortage.is_total(self) -> Bool { @count == @words.count() }
 
 pub fn Shortage.implies(self, other: Shortage) -> Bool {
   elsewhere = @words.count() - @words.count_shared(other.words)

@@ -388,3 +388,18 @@ test "a failure doesn't rule out more than was at fault" {
     + trio
   expect texts(written + rules).all(each => each == text)
 }
+
+test "sentences share a list whose words have to agree with an article, or share two lists" {
+  set_time_limit(120s)
+  words = numbered("w# [vowel]", 0, 25) + numbered("w# [consonant]", 25, 76)
+  rooms = each(
+    section("unique words mood: sound", words)
+      + section("rule room", [`{article ~a} {mood ~a}`, `{article ~a} {mood ~a}, {mood}`]),
+    moods(36)
+      + section("unique words hue", numbered("h#", 0, 36))
+      + section("rule room", [`{mood}`, `{hue}`, `{mood} {hue}`]),
+  )
+
+  var rng = random.new(each(0..10))
+  expect_outcome(features + rooms + section("rule start", [`{room}`.repeat(72)]), true, edit rng)
+}
