@@ -441,8 +441,8 @@ test "a grammar that has a shallow expansion gives one at the usual max_depth to
   }
 }
 
-// These grammars are too small to fill a turn of 10,000 steps, so this gives the full search and
-// the shallow one turns of just a few.
+// These grammars are too small to fill a turn of 10,000 steps, so this gives the full search, the
+// shallow one and the guided one turns of just a few.
 fn compare_in_short_turns(drawn: Sketch, edit rng: Rng) {
   grammar = reader.read_grammar(drawn.written())
   start = model.Slot { source: "s{drawn.start}" }

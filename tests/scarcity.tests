@@ -1,6 +1,6 @@
 // Short texts that are hard to find, since few of the ways to begin them can be finished. These are
 // of a size that a writer would use, so the default limits have to be enough on every seed.
-import phrases { DeadEnd, ExpandError }
+import phrases { DeadEnd, ExpandError, Limits }
 import random { Rng }
 
 fn section(heading: Str, lines: [Text]) -> Text { "{heading}\n  {lines.join("\n  ")}\n" }
@@ -284,15 +284,18 @@ test "a hundred slots and more can compete for a list" {
   expect_outcome(declarations + section("rule start", [start]), true, edit rng)
 }
 
-test "an ending can need every character to have appeared" {
-  set_time_limit(120s)
-  count = each(10, 12)
-  written = section("words name", numbered("n#", 0, 100))
+fn scene_for_each(count: Size) -> Text {
+  section("words name", numbered("n#", 0, 100))
     + row("character c#: name\n", 0, count)
     + section("rule scene", numbered(`{c#} speaks.`, 0, count))
     + section("rule start", [`{scene} `.repeat(count) + row(`{known c#} `, 0, count)])
+}
+
+test "an ending can need every character to have appeared" {
+  set_time_limit(120s)
+  count = each(10, 12)
   var orders = Set<List<Int?>>()
-  for text in texts(written) {
+  for text in texts(scene_for_each(count)) {
     words = text.replace(" speaks.", "").words().map(word => copy word)
     (speakers, ending) = (words[..count], words[count..])
     expect Set.of(speakers).size == count and speakers.sorted() == ending.sorted()
@@ -300,6 +303,16 @@ test "an ending can need every character to have appeared" {
   }
 
   expect orders.size > 90
+}
+
+test "a guided search begins after 10,000 steps, and keeps to max_steps" {
+  grammar = phrases.parse(scene_for_each(30))
+  seed = each(0..5)
+  var first = random.new(seed), second = random.new(seed)
+
+  // It takes a step for each of the 30 templates of each of 30 scenes.
+  expect grammar.expand("start", edit first, [], Limits { max_steps: 10_900 }) fails :too_many_steps
+  expect grammar.expand("start", edit second, [], Limits { max_steps: 14_000 }) succeeds
 }
 
 // Returns a rule whose scenes are each about one of the first `count` characters, among others.
