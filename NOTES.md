@@ -1,7 +1,7 @@
 # Notes
 
 ## Open questions
-- Should a member of my cast use up its word in a unique list, though the expansion didn't choose it? It does if the text mentions it, even if the word is my own, so `{hero} and {person}` never gives "queen and queen". A member that isn't mentioned uses up nothing, since each call starts afresh, and two members may still share a word.
+None.
 
 ## Rules that must always hold
 1. Slots that I linked carry identical values for the features that link them.
@@ -17,8 +17,9 @@
 11. A character that an expansion chooses never gets the first form of another character, or of a member, from the same list.
 12. A bad cast is refused before any search, with the character's name and the reason. That's never a panic or "nothing fits".
 13. No expansion chooses the same word twice from a unique list. Mentioning a character again isn't choosing again, so rules 2 and 9 hold there too.
-14. A grammar with no unique list works as it did before lists could be unique.
+14. A member uses up its word in a unique list only if the text mentions it, and members may share a word.
 15. Saved casts and choices never come back with a different word because I changed a line's spacing.
+16. Every text that the grammar allows can come out. Until a call has taken 10,000 steps, each line that fits is equally likely.
 
 ## Other rules
 - A list, rule or character can't be named `new`, `known` or `self`, or start with a capital. No name can contain a space or any of `\ { } [ ] | ~ . : ,`.
@@ -35,6 +36,7 @@
 - A word goes by its first form, which is a character's `word`. Two characters from one list differ by their first forms alone, so with the words "person | people" and "people" you can get "people robbed people".
 - A link to a character only fits after it has appeared, or if it's a known member. Otherwise the expansion backs up. A link isn't a mention.
 - There's no limit on memory or on a text's size.
+- A list that isn't unique may give a word any number of times, except to two characters.
 - Characters from different lists may have the same word.
 - If saved choices give two characters one word of a unique list, the reason is `chosen_twice`, and not `word_taken`.
 - `expand` starts from a rule or a word list, and not from a character.
