@@ -1,5 +1,6 @@
 import json
 import random
+import ./tests/expanding { texts, texts_of }
 
 const french = `
   feature number: singular plural
@@ -20,25 +21,6 @@ const french = `
   rule sentence
     {subject ~a} {verb ~a}
   `
-
-// Returns the different texts that many seeds give, in order, and checks that each one replays.
-fn texts(written: Str, name: Str, tags: [Str] = [], limits: Limits = Limits {}) -> List<Text> {
-  grammar = parse(written)
-  var found = Set<Text>()
-  for seed in 0..200 {
-    var rng = random.new(seed)
-    expansion = grammar.expand(name, edit rng, tags, limits)
-    expect grammar.replay(expansion.choices) == expansion
-    found.add(expansion.text)
-  }
-
-  found.keys().sorted()
-}
-
-// Returns the texts of one template, which may use some declarations.
-fn texts_of(declarations: Str, template: Str) -> List<Text> {
-  texts("{declarations}\nrule start\n  {template}", "start")
-}
 
 test "number and gender are carried into a rule and out of it" {
   expect texts(french, "sentence") == [
@@ -218,7 +200,7 @@ test "links that are named after a slot or their rule agree with it, or else are
 
   link = each(copy name, name[..1].upper_ascii() + name[1..]) + each("", ".gender")
   pronouns = " \{pronoun subject ~{link}}".repeat(each(1..=3))
-  found = texts("{court}\nrule start: gender\n  {lead}{pronouns}", "start") catch GrammarError(e) {
+  found = texts("{court}\nrule start: gender\n  {lead}{pronouns}") catch GrammarError(e) {
     expect e.message.contains("'~{link.cut('.').0}'")
     return
   }

@@ -1,9 +1,8 @@
 // A cast, as a caller uses it.
 import json
-import phrases {
-  Cast, CastError, Choice, ExpandError, Expansion, Flaw, Limits, Member, OwnForm, ReplayError,
-}
+import phrases { Cast, CastError, Choice, ExpandError, Flaw, Limits, Member, OwnForm, ReplayError }
 import random
+import ./expanding { expansions, texts }
 
 const court = `
   feature number: singular plural
@@ -41,26 +40,6 @@ const court = `
     You have {count} {message ~count}.
   `
 
-// Returns what 100 seeds give, and checks that each replays from its saved choices alone.
-fn expansions(name: Str, cast: Cast, written: Str = court) -> List<Expansion> {
-  grammar = phrases.parse(written)
-  var found = List<Expansion>()
-  for seed in 0..100 {
-    var rng = random.new(seed)
-    expansion = grammar.expand(name, edit rng, cast: cast)
-    expect grammar.replay(json.decode<List<Choice>>(json.encode(expansion.choices))) == expansion
-    expect json.decode<Cast>(json.encode(expansion.cast)) == expansion.cast
-    found.push(expansion)
-  }
-
-  found
-}
-
-// Returns their different texts, in order.
-fn texts(name: Str, cast: Cast, written: Str = court) -> List<Text> {
-  Set.of(expansions(name, cast, written).map(expansion => expansion.text)).keys().sorted()
-}
-
 fn just(character: Str, member: Member) -> Cast { Map.of_pairs([(copy character, member)]) }
 
 fn listed(first_form: Str, take values: List<Text> = []) -> Member {
@@ -76,29 +55,30 @@ fn pinned_queen(status: phrases.Status) -> Member {
 
 test "a waiting member is new once, and known from then on" {
   first = waiting_queen()
-  expect texts("enter", first) == ["a queen"]
-  next = expansions("enter", first)[0].cast
-  expect texts("enter", next) == ["the queen"]
-  for left in expansions("leave", next) {
+  expect texts(court, "enter", cast: first) == ["a queen"]
+  next = expansions(court, "enter", cast: first)[0].cast
+  expect texts(court, "enter", cast: next) == ["the queen"]
+  for left in expansions(court, "leave", cast: next) {
     expect left.text == "She left." and left.characters.is_empty()
     expect left.cast == just("hero", pinned_queen(:known))
   }
 
-  expect texts("enter", first) == ["a queen"]
-  expect texts("leave", first) fails ExpandError.nothing_fits(_)
+  expect texts(court, "enter", cast: first) == ["a queen"]
+  expect texts(court, "leave", cast: first) fails ExpandError.nothing_fits(_)
 }
 
 test "a character that's chosen avoids a member's word, and stays until it's dropped" {
-  expect texts("lurk", waiting_queen()) == ["king", "spy"]
-  var cast = copy expansions("lurk", waiting_queen()).filter(each => each.text == "king")[0].cast
+  expect texts(court, "lurk", cast: waiting_queen()) == ["king", "spy"]
+  lurks = expansions(court, "lurk", cast: waiting_queen())
+  var cast = copy lurks.filter(each => each.text == "king")[0].cast
   expect cast["foe"].status is :known and cast["hero"].status is :waiting
-  expect texts("meet", cast) == ["Queen met king."]
+  expect texts(court, "meet", cast: cast) == ["Queen met king."]
   _ = cast.swap_remove("foe")
-  expect texts("meet", cast) == ["Queen met king.", "Queen met spy."]
+  expect texts(court, "meet", cast: cast) == ["Queen met king.", "Queen met spy."]
 }
 
 test "an abandoned attempt adds nobody to the cast, and makes nobody known" {
-  for crowd in expansions("crowd", waiting_queen()) {
+  for crowd in expansions(court, "crowd", cast: waiting_queen()) {
     expect crowd.text == "nobody" and crowd.cast == just("hero", pinned_queen(:waiting))
   }
 }
@@ -111,9 +91,10 @@ test "my own word is printed as it is, and only for its character" {
 
   cast =
     just("hero", Member { word: :own(forms), values: ["singular", "feminine"], status: :known })
-  expect texts("hat", cast) == ["Zoë's hat", `the hat of zoë {x}|\`]
-  expect texts("person", cast) == ["king", "king's", "queen", "queen's", "spies", "spy"]
-  expect texts("lurk", cast) == ["king", "queen", "spy"]
+  expect texts(court, "hat", cast: cast) == ["Zoë's hat", `the hat of zoë {x}|\`]
+  expect texts(court, "person", cast: cast)
+    == ["king", "king's", "queen", "queen's", "spies", "spy"]
+  expect texts(court, "lurk", cast: cast) == ["king", "queen", "spy"]
 }
 
 fn man_named(text: Str) -> Member {
@@ -133,14 +114,15 @@ test "any text can be my own word, and survives being saved" (name: Text) {
 }
 
 test "it backs up when a member lacks a form" {
-  expect texts("hat", just("hero", man_named("Sam"))) == ["the hat of Sam"]
-  expect texts("hat", just("hero", listed("spy", ["plural", "feminine"]))) == ["the hat of spies"]
+  expect texts(court, "hat", cast: just("hero", man_named("Sam"))) == ["the hat of Sam"]
+  expect texts(court, "hat", cast: just("hero", listed("spy", ["plural", "feminine"])))
+    == ["the hat of spies"]
 }
 
 test "members may share a first form, but a character that's chosen may not" {
   sams: Cast = Map.of_pairs([("hero", man_named("Sam")), ("foe", man_named("Sam"))])
-  expect texts("meet", sams) == ["Sam met Sam."]
-  expect texts("lurk", just("hero", man_named("king"))) == ["queen", "spy"]
+  expect texts(court, "meet", cast: sams) == ["Sam met Sam."]
+  expect texts(court, "lurk", cast: just("hero", man_named("king"))) == ["queen", "spy"]
 }
 
 test "a bad cast is refused before any search, and in saved choices too" {
@@ -178,13 +160,14 @@ fn count(text: Str, number: Str) -> Cast {
 }
 
 test "a noun agrees with a count" {
-  expect texts("inbox", count("3", "plural")) == ["You have 3 messages."]
-  expect texts("inbox", count("1", "singular")) == ["You have 1 message."]
-  expect texts("inbox", Cast()) == ["You have some messages."]
+  expect texts(court, "inbox", cast: count("3", "plural")) == ["You have 3 messages."]
+  expect texts(court, "inbox", cast: count("1", "singular")) == ["You have 1 message."]
+  expect texts(court, "inbox") == ["You have some messages."]
 }
 
 test "a saved cast and saved choices outlast new lines, but not an edit to a member's" {
-  left = expansions("leave", expansions("enter", waiting_queen())[0].cast)[0]
+  entered = expansions(court, "enter", cast: waiting_queen())[0]
+  left = expansions(court, "leave", cast: entered.cast)[0]
   choices = json.decode<List<Choice>>(json.encode(left.choices))
   cast = json.decode<Cast>(json.encode(left.cast))
 
@@ -192,11 +175,11 @@ test "a saved cast and saved choices outlast new lines, but not an edit to a mem
   added = each("[singular masculine] duke", "[singular feminine] queen")
   grown = court.replace(heading, "{heading}\n  {added}")
   expect phrases.parse(grown).replay(choices) == left
-  expect texts("enter", cast, grown) == ["the queen"]
+  expect texts(grown, "enter", cast: cast) == ["the queen"]
 
   edited = grown.replace("queen's", "queenly")
   refusal = CastError { character: "hero", reason: :no_line }
-  expect texts("enter", cast, edited) fails ExpandError.bad_cast(refusal)
+  expect texts(edited, "enter", cast: cast) fails ExpandError.bad_cast(refusal)
   expect phrases.parse(edited).replay(choices) fails ReplayError {
     at: 0,
     reason: :bad_cast(refusal),
@@ -209,7 +192,7 @@ test "choices with no cast are saved as they were before there were casts" {
     + `"line":"[singular masculine] king [plain] | king's [possessive]",`
     + `"features":{"number":"singular","gender":"masculine","case":"plain"}}]`
   expect phrases.parse(court).replay(json.decode<List<Choice>>(saved)).text == "king"
-  expect expansions("lurk", Cast()).any(lurk => json.encode(lurk.choices) == saved)
+  expect expansions(court, "lurk").any(lurk => json.encode(lurk.choices) == saved)
 }
 
 test "a cast that's saved today can be read" {
@@ -218,5 +201,5 @@ test "a cast that's saved today can be read" {
     + `"foe":{"word":{"listed":"queen"},"values":[],"status":"waiting"},`
     + `"count":{"word":{"pinned":["some","some [plural]"]},"values":["plural"],"status":"known"}}`
   cast = json.decode<Cast>(saved)
-  expect texts("meet", cast) == ["Sam met queen."] and json.encode(cast) == saved
+  expect texts(court, "meet", cast: cast) == ["Sam met queen."] and json.encode(cast) == saved
 }

@@ -1,6 +1,7 @@
 // Grammars whose rules use themselves, so that there's no end of things to try.
 import phrases { ExpandError, Limits }
 import random
+import ./expanding { outcomes }
 
 // No thing is plural, and there are millions of ways to find that out.
 const things = `
@@ -32,29 +33,18 @@ const sums = `
 
 fn rule(name: Str, templates: [Str]) -> Text { "\nrule {name}\n  {templates.join("\n  ")}" }
 
-// Returns the text that each seed gives, or else its failure. It checks that each text replays.
-fn outcomes(written: Str, seeds: Size, limits: Limits = Limits {}) -> List<Text> {
-  grammar = phrases.parse(written)
-  List.filled_by(seeds, seed => {
-    var rng = random.new(seed)
-    expansion = grammar.expand("start", edit rng, [], limits) catch e { return "{e}" }
-    expect grammar.replay(expansion.choices) == expansion
-    expansion.text
-  })
-}
-
 // A call that keeps within these takes well under a second.
 const brief = Limits { max_steps: 50_000 }
 
 test "it gets out of rules that use each other, when nothing in them fits" {
   set_time_limit(180s)
   written = things + rule("start", [`some {thing plural}`, "nothing"])
-  expect Set.of(outcomes(written, 100, brief)).keys() == ["nothing"]
+  expect Set.of(outcomes(written, limits: brief, seeds: 100)).keys() == ["nothing"]
 }
 
 test "it ends a rule that branches faster than it ends" {
   set_time_limit(180s)
-  found = outcomes(sums, 100, brief)
+  found = outcomes(sums, limits: brief, seeds: 100)
   expect found.all(text => text.starts_with("1"))
   expect found.count(text => text != "1") > 50
 }
@@ -66,7 +56,7 @@ fn far_away() -> Text {
 }
 
 test "it doesn't say that nothing fits just because nothing shallow does" {
-  found = outcomes(far_away(), 20, Limits { max_steps: 100_000 })
+  found = outcomes(far_away(), limits: Limits { max_steps: 100_000 }, seeds: 20)
   expect found.has("far")
   expect found.all(text => text == "far" or text == "{ExpandError.too_many_steps}")
 }
@@ -75,12 +65,12 @@ test "it says when nothing fits within the caller's depth" {
   set_time_limit(180s)
 
   // At the greater depth, that takes more than 10,000 steps to find out.
-  found = outcomes(far_away(), 5, Limits { max_depth: each(6, 16) })
+  found = outcomes(far_away(), limits: Limits { max_depth: each(6, 16) }, seeds: 5)
   expect found.all(text => text == "{ExpandError.too_deep}")
 }
 
 test "a long text still comes out" {
-  found = outcomes(things + rule("start", [`{thing}`.repeat(20_000)]), 1)
+  found = outcomes(things + rule("start", [`{thing}`.repeat(20_000)]), seeds: 1)
   expect found[0].count("sword") == 20_000
 }
 
@@ -131,11 +121,11 @@ test "a text that needs some recursion is found, where more would get out of han
   count = each(2, 4, 7)
   written = things + onion(count) + rule("line", [`{thing plural}`, `{onion l0}`])
   text = "{"(".repeat(count)}x{")".repeat(count)}".repeat(10)
-  expect outcomes(written + rule("start", [`{line}`.repeat(10)]), 1, brief) == [text]
+  expect outcomes(written + rule("start", [`{line}`.repeat(10)]), limits: brief, seeds: 1) == [text]
 }
 
 test "a long text that needs deep recursion still comes out" {
-  found = outcomes(onion(30) + rule("start", [`{onion l0}`.repeat(100)]), 1)
+  found = outcomes(onion(30) + rule("start", [`{onion l0}`.repeat(100)]), seeds: 1)
   expect found[0].count("(") == 3000
 }
 
@@ -148,7 +138,8 @@ test "a long text that's coming along loses few steps to a shallow search" {
     (rule("start", [`{noun}`.repeat(39_000), `({start})`]), 49_100),
   )
 
-  expect outcomes(things + start, 4, Limits { max_steps }).all(text => text.count("sword") >= 5000)
+  expect outcomes(things + start, limits: Limits { max_steps }, seeds: 4)
+    .all(text => text.count("sword") >= 5000)
 }
 
 test "shallow expansions aren't favored in the first 10,000 steps" {
@@ -160,7 +151,7 @@ test "shallow expansions aren't favored in the first 10,000 steps" {
     + rule("start", [`{text whole}`])
     + rule("text: part", [`[whole] {text inside}`, "[inside] " + `{thing},`.repeat(1100)])
   var counts = Map<Int, Int>()
-  for text in outcomes(written, 10) {
+  for text in outcomes(written, seeds: 10) {
     for thing in text.split(',').list()[1000..1100] { counts.increment(min(thing.count(" "), 4)) }
   }
 
@@ -177,9 +168,10 @@ test "max_steps bounds the whole call, and never changes the answer" {
   written = things
     + rule("line", [`{thing plural}`, "."])
     + rule("start", [`{line}`.repeat(20) + `{noun}`.repeat(4000)])
-  expect outcomes(written, 3, Limits { max_steps: 14_000 })
+  expect outcomes(written, limits: Limits { max_steps: 14_000 }, seeds: 3)
     .all(text => text == "{ExpandError.too_many_steps}")
-  expect outcomes(written, 3, Limits { max_steps: 17_000 })
+  expect outcomes(written, limits: Limits { max_steps: 17_000 }, seeds: 3)
     .all(text => text == ".".repeat(20) + "sword".repeat(4000))
-  expect outcomes(sums, 10, Limits { max_steps: 11_000 }) == outcomes(sums, 10)
+  expect outcomes(sums, limits: Limits { max_steps: 11_000 }, seeds: 10)
+    == outcomes(sums, seeds: 10)
 }

@@ -2,6 +2,7 @@
 // of a size that a writer would use, so the default limits have to be enough on every seed.
 import phrases { DeadEnd, ExpandError, Limits }
 import random { Rng }
+import ./expanding { texts }
 
 fn section(heading: Str, lines: [Text]) -> Text { "{heading}\n  {lines.join("\n  ")}\n" }
 
@@ -11,17 +12,6 @@ fn numbered(pattern: Str, first: Int, end: Int) -> List<Text> {
 }
 
 fn row(pattern: Str, first: Int, end: Int) -> Text { numbered(pattern, first, end).join("") }
-
-// Returns the text that each of 100 seeds gives, and checks that it replays.
-fn texts(written: Str) -> List<Text> {
-  grammar = phrases.parse(written)
-  List.filled_by(100, seed => {
-    var rng = random.new(seed)
-    expansion = grammar.expand("start", edit rng)
-    expect grammar.replay(expansion.choices) == expansion
-    expansion.text
-  })
-}
 
 // Returns whether there are `count` words, which are all different and all start with `prefix`.
 fn are_different(words: [Str], count: Size, prefix: Str) -> Bool {
@@ -47,7 +37,7 @@ fn plain_names(count: Size) -> Text {
 test "when no name has a form, it backs up to another template" {
   set_time_limit(120s)
   written = plain_names(each(100, 1000)) + section("rule start", [took_a_hat, "Nobody came."])
-  expect texts(written).all(text => text == "Nobody came.")
+  expect texts(written, seeds: 100).all(text => text == "Nobody came.")
 }
 
 test "with no other template, it names the slot" {
@@ -64,7 +54,7 @@ test "the only name that has a form goes to the character that needs it" {
     + section("words name: case", numbered("n# [plain]", 0, 20) + ["x [plain] | x's [possessive]"])
     + row("character c#: name except case\n", 0, 6)
     + section("rule start", [row(`{c#} `, 0, 5) + `{c5 plain} {c5 possessive}`])
-  for text in texts(written) {
+  for text in texts(written, seeds: 100) {
     expect text.ends_with(" x x's") and are_different(text.words().list()[..5], 5, "n")
   }
 }
@@ -77,7 +67,7 @@ test "when no name can meet a link, it backs up to another template" {
     )
     + section("words all: case number", ["all [plural]"])
     + section("rule start", [`{hero} and {foe} met {friend}. {friend ~a} {all ~a}`, "Nobody came."])
-  expect texts(written).all(text => text == "Nobody came.")
+  expect texts(written, seeds: 100).all(text => text == "Nobody came.")
 }
 
 const features = `
@@ -151,7 +141,7 @@ test "a character doesn't forget what it needs when an earlier one gets another 
       row(each(`{c# plain} `, `{enter#} `), 0, 24)
         + numbered(`{c# possessive} `, 0, 24).reversed().join(""),
     ])
-  for text in texts(written) { expect are_different(text.words().list(), 48, "x") }
+  for text in texts(written, seeds: 100) { expect are_different(text.words().list(), 48, "x") }
 }
 
 fn gendered_names(heading: Str, count: Size) -> Text {
@@ -161,8 +151,8 @@ fn gendered_names(heading: Str, count: Size) -> Text {
 
 // The text has to end with `feminine` feminine names, and not repeat any name.
 fn expect_feminine_last(written: Str, either: Size, feminine: Size) {
-  found = texts(written)
-  expect Set.of(found).size > 50
+  found = texts(written, seeds: 100)
+  expect found.size > 50
   for text in found {
     names = text.words().list()
     expect are_different(names, either + feminine, "")
@@ -199,7 +189,7 @@ test "sentences share a unique list" {
   written = moods(count)
     + section("rule room", [`A {mood} room.`, `A {mood}, {mood} room.`])
     + section("rule start", [`{room}`.repeat(rooms)])
-  found = texts(written).map(text => moods_by_room(text))
+  found = texts(written, seeds: 100).map(text => moods_by_room(text))
   expect found.all(counts => counts.size == rooms + 1 and not counts[..rooms].has(0))
   expect found.any(counts => counts.has(2))
 }
@@ -209,7 +199,7 @@ test "optional words leave enough for the slots that follow them" {
   written = moods(10)
     + section("rule room", ["A room.", `A {mood} room.`])
     + section("rule start", [`{room}`.repeat(40) + `{mood} `.repeat(4)])
-  for text in texts(written) {
+  for text in texts(written, seeds: 100) {
     counts = moods_by_room(text)
     expect counts.size == 41 and counts[..40].sum() <= 6 and counts[40] == 4
   }
@@ -295,7 +285,7 @@ test "an ending can need every character to have appeared" {
   set_time_limit(120s)
   count = each(10, 12)
   var orders = Set<List<Int?>>()
-  for text in texts(scene_for_each(count)) {
+  for text in texts(scene_for_each(count), seeds: 100) {
     words = text.replace(" speaks.", "").words().map(word => copy word)
     (speakers, ending) = (words[..count], words[count..])
     expect Set.of(speakers).size == count and speakers.sorted() == ending.sorted()
@@ -363,7 +353,7 @@ test "it backs up to another template if there are too few scenes" {
     + section("rule scene", numbered(`{c#} speaks.`, 0, 12))
     + section("rule story", [`{scene}`.repeat(11) + row(`{known c#}`, 0, 12), "Nobody came."])
     + section("rule start", [`{story}{story}`])
-  expect texts(written).all(text => text == "Nobody came.Nobody came.")
+  expect texts(written, seeds: 100).all(text => text == "Nobody came.Nobody came.")
 }
 
 // Each of these has just one text, and a failure on the way to it that says less than it seems to.
@@ -399,7 +389,7 @@ test "a failure doesn't rule out more than was at fault" {
     + section("words mine: case", ["mine [possessive]"])
     + section("unique words beast: number", ["wolf [singular]", "crows [plural]"])
     + trio
-  expect texts(written + rules).all(each => each == text)
+  expect texts(written + rules, seeds: 100).all(each => each == text)
 }
 
 test "sentences share a list whose words have to agree with an article, or share two lists" {

@@ -2,6 +2,7 @@
 import json
 import phrases { Cast, CastError, Choice, ExpandError, Member, OwnForm, ReplayError }
 import random { Rng }
+import ./expanding { expansions }
 
 const witch = "[feminine] old witch [singular] | old witches [plural]"
 const came = `[singular] The {hero ~self} came.`
@@ -90,14 +91,11 @@ test "so does any other edit to a template" {
 }
 
 test "spaces beside a bar that's printed tell two lines apart" {
-  both = phrases.parse("words start\n  a \\| b\n  a\\|b")
+  both = "words start\n  a \\| b\n  a\\|b"
   second_only = phrases.parse("words start\n  a\\|b")
   var texts = Set<Text>()
-  for seed in 0..100 {
-    var rng = random.new(seed)
-    expansion = both.expand("start", edit rng)
+  for expansion in expansions(both) {
     texts.add(expansion.text)
-    expect both.replay(expansion.choices) == expansion
     if expansion.text == "a | b" {
       expect second_only.replay(expansion.choices) fails ReplayError { at: 0, .. }
     }

@@ -2,6 +2,7 @@
 import json
 import phrases { Cast, Choice, DeadEnd, Member, OwnForm, ReplayError }
 import random
+import ./expanding { texts }
 
 const moor = `
   feature number: singular plural
@@ -27,21 +28,6 @@ const moor = `
     {mood} {sky} {sky}
   `
 
-// Returns the different texts that 300 seeds give, in order, and checks that each replays from its
-// saved choices.
-fn texts(name: Str, written: Str = moor, cast: Cast = Cast()) -> List<Text> {
-  grammar = phrases.parse(written)
-  var found = Set<Text>()
-  for seed in 0..300 {
-    var rng = random.new(seed)
-    expansion = grammar.expand(name, edit rng, cast: cast)
-    expect grammar.replay(json.decode<List<Choice>>(json.encode(expansion.choices))) == expansion
-    found.add(expansion.text)
-  }
-
-  found.keys().sorted()
-}
-
 const nights: List<Text> = [
   "Cold and dark",
   "Cold and grim",
@@ -51,10 +37,10 @@ const nights: List<Text> = [
   "Grim and dark",
 ]
 
-test "two slots never get the same word" { expect texts("night") == nights }
+test "two slots never get the same word" { expect texts(moor, "night") == nights }
 
 test "it counts across templates" {
-  expect texts("scene") == [
+  expect texts(moor, "scene") == [
     "Cold and dark, so grim",
     "Cold and grim, so dark",
     "Dark and cold, so grim",
@@ -83,22 +69,22 @@ test "nothing fits a text that wants more words than its list has" (seed: Int) {
 }
 
 test "a word goes by its first form" {
-  expect texts("hunt") == ["a crow among wolves", "a wolf among crows"]
+  expect texts(moor, "hunt") == ["a crow among wolves", "a wolf among crows"]
   with_kin = moor.replace("words sky", "  wolf [singular] | wolfkin [plural]\nwords sky")
-  expect texts("hunt", with_kin)
+  expect texts(with_kin, "hunt")
     == ["a crow among wolfkin", "a crow among wolves", "a wolf among crows"]
 }
 
 test "each list counts by itself" {
-  plain = texts("weather")
+  plain = texts(moor, "weather")
   expect plain.size == 12 and plain.has("dark dark dark")
-  both = texts("weather", moor.replace("words sky", "unique words sky"))
+  both = texts(moor.replace("words sky", "unique words sky"), "weather")
   expect both.size == 6 and both.has("dark dark clear")
 }
 
 test "a repeated line is likelier, and still one word" {
   written = moor.replace("  grim\n", "  grim\n".repeat(3))
-  expect texts("night", written) == nights
+  expect texts(written, "night") == nights
   grammar = phrases.parse(written)
   var rng = random.new(1)
   drawn = List.filled_by(3000, _ => grammar.expand("night", edit rng).text)
@@ -114,7 +100,7 @@ test "another heading that's unique is refused at its line" {
 }
 
 test "a list that's named unique is like any other" {
-  expect texts("weather", moor.replace("sky", "unique")) == texts("weather")
+  expect texts(moor.replace("sky", "unique"), "weather") == texts(moor, "weather")
 }
 
 // Adds two characters, and a rule named "start".
@@ -123,24 +109,24 @@ fn tale(templates: [Str]) -> Text {
 }
 
 test "an abandoned attempt uses up no word" {
-  expect texts("start", tale([`{gloom}`, `{scene}`])) == texts("scene")
+  expect texts(tale([`{gloom}`, `{scene}`])) == texts(moor, "scene")
 }
 
 test "an earlier slot gives up the only word that a later one can have" {
   written = tale([`{hunt}`]).replace(" | crows [plural]", "")
-  expect texts("start", written) == ["a crow among wolves"]
+  expect texts(written) == ["a crow among wolves"]
 }
 
 test "a character can be mentioned again, and no other slot gets its word" {
-  expect texts("start", tale([`{hero singular} {beast plural} {hero}`]))
+  expect texts(tale([`{hero singular} {beast plural} {hero}`]))
     == ["crow wolves crow", "wolf crows wolf"]
-  expect texts("start", tale([`{beast plural} {hero singular} {hero}`]))
+  expect texts(tale([`{beast plural} {hero singular} {hero}`]))
     == ["crows wolf wolf", "wolves crow crow"]
 }
 
 test "a template that mentions a character again is tried where one that wants a word failed" {
   written = tale([`{hero singular} {again} {beast plural}`]) + "\nrule again\n  \{beast}\n  \{hero}"
-  expect texts("start", written) == ["crow crow wolves", "wolf wolf crows"]
+  expect texts(written) == ["crow crow wolves", "wolf wolf crows"]
 }
 
 test "the furthest slot that has no word left is the one that's named" (seed: Int) {
@@ -165,16 +151,16 @@ fn wolves(characters: [Str]) -> Cast {
 
 test "no other slot gets the word of a member that the text mentions" {
   written = tale([`{hero} {beast plural} {hero}`, `{beast plural} {hero}`])
-  expect texts("start", written, wolves(["hero"])) == ["crows wolf", "wolf crows wolf"]
+  expect texts(written, cast: wolves(["hero"])) == ["crows wolf", "wolf crows wolf"]
 }
 
 test "a member that isn't mentioned uses up no word" {
-  expect texts("start", tale([`{hunt}`]), wolves(["hero"])) == texts("hunt")
+  expect texts(tale([`{hunt}`]), cast: wolves(["hero"])) == texts(moor, "hunt")
 }
 
 test "members may still share a word" {
   written = tale([`{hero} {foe} {beast plural} {foe}`])
-  expect texts("start", written, wolves(["hero", "foe"])) == ["wolf wolf crows wolf"]
+  expect texts(written, cast: wolves(["hero", "foe"])) == ["wolf wolf crows wolf"]
 }
 
 test "a replay refuses a word that's chosen twice" {
