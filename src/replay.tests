@@ -16,17 +16,22 @@ const shop = `
     {subject ~a} {verb ~a} ten {noun plural}.
   `
 
-fn numbered(source: Str, line: Str, number: Str) -> Choice {
+fn with_number(source: Str, line: Str, number: Str) -> Choice {
   Choice { source, line, features: Map.of_pairs([("number", copy number)]) }
 }
 
-fn cat(number: Str) -> Choice { numbered("noun", "cat [singular] | cats [plural]", number) }
-fn cost(number: Str) -> Choice { numbered("verb", "costs [singular] | cost [plural]", number) }
+fn cat(number: Str) -> Choice {
+  with_number("noun", "cat [singular] | cats [plural]", number)
+}
+
+fn cost(number: Str) -> Choice {
+  with_number("verb", "costs [singular] | cost [plural]", number)
+}
 
 fn recorded() -> List<Choice> {
   [
     Choice { source: "price", line: `{subject ~a} {verb ~a} ten {noun plural}.` },
-    numbered("subject", `the {noun ~self}`, "singular"),
+    with_number("subject", `the {noun ~self}`, "singular"),
     cat("singular"),
     cost("singular"),
     cat("plural"),
@@ -62,17 +67,17 @@ fn refusal(at: Int, choice: Choice) -> Reason? {
 }
 
 test refusal {
-  4, numbered("noun", "scissors [plural]", "plural")   => none
-  0, Choice { source: "cost", line: "" }               => :unknown_line
-  2, cost("singular")                                  => :wrong_source
-  2, numbered("noun", "dog", "singular")               => :unknown_line
-  2, cat("dual")                                       => :bad_features
+  4, with_number("noun", "scissors [plural]", "plural") => none
+  0, Choice { source: "cost", line: "" }                => :unknown_line
+  2, cost("singular")                                   => :wrong_source
+  2, with_number("noun", "dog", "singular")             => :unknown_line
+  2, cat("dual")                                        => :bad_features
   2, Choice { source: "noun", line: "scissors [plural]" } => :bad_features
-  0, numbered("price", recorded()[0].line, "plural")   => :bad_features
-  2, numbered("noun", "scissors [plural]", "singular") => :no_form
-  4, cat("singular")                                   => :against_tags
-  2, cat("plural")                                     => :disagrees
-  3, cost("plural")                                    => :disagrees
+  0, with_number("price", recorded()[0].line, "plural") => :bad_features
+  2, with_number("noun", "scissors [plural]", "singular") => :no_form
+  4, cat("singular")                                    => :against_tags
+  2, cat("plural")                                      => :disagrees
+  3, cost("plural")                                     => :disagrees
 }
 
 // Replays one template, with a noun for each of its slots.
@@ -91,8 +96,8 @@ fn mention(name: Str, choice: Choice) -> Choice { Choice { ..choice, character: 
 
 test "choices that break a character's rules are refused" {
   pet = mention("pet", cat("plural"))
-  scissors = numbered("noun", "scissors [plural]", "plural")
-  kittens = numbered("noun", "cat [singular] | kittens [plural]", "plural")
+  scissors = with_number("noun", "scissors [plural]", "plural")
+  kittens = with_number("noun", "cat [singular] | kittens [plural]", "plural")
   expect with_characters(`{pet} {pet} {noun ~pet}`, [pet, pet, scissors]) == "cats cats scissors"
 
   (template, second, reason) = each<(Str, Choice, Reason)>(
@@ -131,7 +136,7 @@ test "a member that isn't mentioned comes back as it was, and isn't among the ch
 
 test "choices that break a member's rules are refused" {
   pet = mention("pet", cat("plural"))
-  kittens = numbered("noun", "cat [singular] | kittens [plural]", "plural")
+  kittens = with_number("noun", "cat [singular] | kittens [plural]", "plural")
   (status, template, choice, reason) = each<(casting.Status, Str, Choice, Reason)>(
     (:waiting, `{pet}`, mention("pet", kittens), :changed_character),
     (:waiting, `{pet}`, mention("pet", cat("singular")), :changed_character),
@@ -153,7 +158,7 @@ test "a word of the caller's own fills no slot but its character's" {
   }
 
   cast: Cast = Map.of_pairs([("pet", rex)])
-  choice = numbered("noun", "Rex", "singular")
+  choice = with_number("noun", "Rex", "singular")
   expect with_cast(cast, `{pet}`, [mention("pet", choice)]).text == "Rex"
   (template, other) = each((`{noun}`, choice), (`{prey}`, mention("prey", choice)))
   expect with_cast(cast, template, [other]) fails ReplayError { at: 1, reason: :unknown_line }

@@ -1,12 +1,13 @@
 // Runs the package on large and awkward grammars, and prints how long each takes.
 import phrases { Cast, ExpandError, Limits, Member, OwnForm }
 import random
+import /tests/grammar_text { numbered, row, section }
 
 const number = "feature number: singular plural\n"
 
-fn numbered_lines(count: Size, line: fn(Int) -> Text) -> Text {
-  List.filled_by(count, n => "  {line(n)}\n").join("")
-}
+fn nouns(count: Size) -> Text { section("words noun", numbered("w#", 0, count)) }
+
+fn characters(count: Size, list: Str) -> Text { row("character c#: {list}\n", 0, count) }
 
 // Expands the rule named "start", and returns its text or the reason that there's none.
 fn outcome(title: Str, written: Str, limits: Limits = Limits {}, cast: Cast = Cast()) -> Text {
@@ -19,8 +20,9 @@ fn outcome(title: Str, written: Str, limits: Limits = Limits {}, cast: Cast = Ca
 }
 
 fn only_one_word_fits() -> Bool {
-  words = numbered_lines(200_000, n => "w{n} [singular]")
-  written = "{number}words noun: number\n{words}  scissors [plural]\n"
+  words = numbered("w# [singular]", 0, 200_000) + ["scissors [plural]"]
+  written = number
+    + section("words noun: number", words)
     + "words are: number\n  are [plural]\nrule start\n  \{noun ~a} \{are ~a}"
   outcome("one word in 200,000", written) == "scissors are"
 }
@@ -41,9 +43,7 @@ fn missing_character_in_a_long_story() -> Bool {
 }
 
 fn many_characters() -> Bool {
-  cast = characters(5000, "noun")
-  mentions = List.filled_by(5000, n => "\{c{n}} ").join("")
-  written = "words noun\n{numbered_lines(5000, n => "w{n}")}{cast}rule start\n  {mentions}"
+  written = nouns(5000) + characters(5000, "noun") + section("rule start", [row(`{c#} `, 0, 5000)])
   Set.of(outcome("5,000 characters", written).words().list()).size == 5000
 }
 
@@ -104,33 +104,27 @@ fn capital_after_many_brackets() -> Bool {
 
 // The members have taken every word but the last.
 fn large_cast(title: Str, count: Size, word: fn(Text) -> phrases.Word) -> Bool {
-  roles = characters(count + 1, "noun")
-  mentions = List.filled_by(count + 1, n => "\{c{n}}").join(" ")
-  written = "words noun\n{numbered_lines(count + 1, n => "w{n}")}{roles}rule start\n  {mentions}"
+  mentions = numbered(`{c#}`, 0, count + 1).join(" ")
+  written = nouns(count + 1) + characters(count + 1, "noun") + section("rule start", [mentions])
   var cast = Cast()
   for n in 0..count {
     cast["c{n}"] = Member { word: word("w{n}"), status: :waiting }
   }
 
-  outcome(title, written, cast: cast) == List.filled_by(count + 1, n => "w{n}").join(" ")
+  outcome(title, written, cast: cast) == numbered("w#", 0, count + 1).join(" ")
 }
 
 // Expands a template with this many slots for a unique list of this many words.
 fn deal_words(count: Size, slots: Size) -> Text {
-  words = numbered_lines(count, n => "w{n}")
-  written = "unique words noun\n{words}rule start\n  {`{noun} `.repeat(slots)}"
+  written = section("unique words noun", numbered("w#", 0, count))
+    + section("rule start", [`{noun} `.repeat(slots)])
   outcome("{slots.with_commas()} slots for {count.with_commas()} unique words", written)
 }
 
 fn each_word_once(count: Size, allowed: Duration) -> Bool {
   began = Clock.monotonic()
   words = deal_words(count, count).words().map(word => copy word)
-  Clock.monotonic() - began <= allowed
-    and words.sorted() == List.filled_by(count, n => "w{n}").sorted()
-}
-
-fn characters(count: Size, list: Str) -> Text {
-  List.filled_by(count, n => "character c{n}: {list}\n").join("")
+  Clock.monotonic() - began <= allowed and words.sorted() == numbered("w#", 0, count).sorted()
 }
 
 // Returns whether a text that's hard to find comes out within a second.
@@ -140,10 +134,10 @@ fn is_found_quickly(title: Str, written: Str, is_right: fn(Text) -> Bool) -> Boo
 }
 
 fn missing_form_in_a_long_list() -> Bool {
-  names = numbered_lines(20_000, n => "n{n} [singular]")
-  mentions = List.filled_by(20, n => "\{c{n}} ").join("")
-  written = "{number}words noun: number\n{names}{characters(20, "noun except number")}"
-    + "rule start\n  {mentions}\{c19 plural}\n  \{c0 plural}\n  nobody"
+  written = number
+    + section("words noun: number", numbered("n# [singular]", 0, 20_000))
+    + characters(20, "noun except number")
+    + section("rule start", [row(`{c#} `, 0, 20) + `{c19 plural}`, `{c0 plural}`, "nobody"])
   is_found_quickly(
     "20 characters and a form that 20,000 names lack",
     written,
@@ -152,16 +146,17 @@ fn missing_form_in_a_long_list() -> Bool {
 }
 
 fn many_rooms_for_few_moods() -> Bool {
-  written = "unique words mood\n{numbered_lines(1100, n => "w{n}")}"
-    + "rule room\n  \{mood}.\n  \{mood} \{mood}.\nrule start\n  {`{room}`.repeat(1000)}"
+  written = section("unique words mood", numbered("w#", 0, 1100))
+    + section("rule room", [`{mood}.`, `{mood} {mood}.`])
+    + section("rule start", [`{room}`.repeat(1000)])
   is_found_quickly("1,000 rooms for 1,100 moods", written, text => text.count(".") == 1000)
 }
 
 fn everyone_gets_a_scene() -> Bool {
-  ending = List.filled_by(100, n => "\{known c{n}}").join("")
-  written = "words noun\n{numbered_lines(100, n => "w{n}")}{characters(100, "noun")}"
-    + "rule scene\n{numbered_lines(100, n => "\{c{n}}.")}"
-    + "rule start\n  {`{scene}`.repeat(100)}{ending}"
+  written = nouns(100)
+    + characters(100, "noun")
+    + section("rule scene", numbered(`{c#}.`, 0, 100))
+    + section("rule start", [`{scene}`.repeat(100) + row(`{known c#}`, 0, 100)])
   is_found_quickly("100 scenes for 100 characters", written, text => text.count("w") == 200)
 }
 

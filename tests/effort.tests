@@ -3,6 +3,7 @@
 // the slot that it spoils. A search that tried their combinations would run out of steps.
 import phrases { Cast, Limits, Member }
 import random
+import ./grammar_text { numbered, row, section }
 
 const declarations = `
   feature number: singular plural
@@ -31,17 +32,16 @@ test "characters whose words wouldn't suit a slot add little work" (count: Few, 
     (`{verb}`, `{late ~verb}`),
   )
 
-  names = List.filled_by(30, n => "  n{n} [singular {["feminine", "masculine"][n % 2]}]")
+  names = List.filled_by(30, n => "n{n} [singular {["feminine", "masculine"][n % 2]}]")
   written = """
-    words name: number gender
-    {names.join("\n")}
-    {List.filled_by(count, n => "character c{n}: name").join("\n")}
+    {section("words name: number gender", names)}
+    {row("character c#: name\n", 0, count)}
     character late: name
     character verb: is
     rule the_late: number
       the \{late ~self}
     rule start
-      {first} {List.filled_by(count, n => "\{c{n}}").join(" ")} {last}
+      {first} {row(`{c#} `, 0, count)}{last}
     """
 
   expect_to_find("is ", written, 4 * names.size, seed)
@@ -176,16 +176,9 @@ test "templates that share the slot at fault add little work" (max_depth: Depth,
 
 // The first template wants a word too many. There are 720 ways to hand out the six that there are.
 fn expect_to_run_short(lines: [Text], sentences: [Text], max_steps: Size, seed: Int) {
-  written = """
-    unique words beast: number gender
-      {lines.join("\n  ")}
-    rule sentence
-      {sentences.join("\n  ")}
-    rule start
-      {`{sentence}`.repeat(7)}
-      Nothing.
-    """
-
+  written = section("unique words beast: number gender", lines)
+    + section("rule sentence", sentences)
+    + section("rule start", [`{sentence}`.repeat(7), "Nothing."])
   expect_to_find("Nothing.", written, max_steps, seed)
 }
 
@@ -195,9 +188,9 @@ test "a unique word is handed out once, however many lines and forms it has" {
 }
 
 test "so it is however many templates have a slot for it" {
-  sentences = List.filled_by(8, n => "\{is} \{beast} {n}.")
+  sentences = numbered(`{is} {beast} #.`, 0, 8)
 
   // Each template is tried at the 720 dead ends, and just one at the 1,237 sentences before them.
   max_steps = 720 * 8 * (2 + 6) + 1237 * (8 + 1 + 6) + 2
-  expect_to_run_short(List.filled_by(6, n => "b{n}"), sentences, max_steps, each(0..3))
+  expect_to_run_short(numbered("b#", 0, 6), sentences, max_steps, each(0..3))
 }

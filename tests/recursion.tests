@@ -2,6 +2,7 @@
 import phrases { ExpandError, Limits }
 import random
 import ./expanding { outcomes }
+import ./grammar_text { numbered, row, section }
 
 // No thing is plural, and there are millions of ways to find that out.
 const things = `
@@ -31,14 +32,12 @@ const sums = `
     1
   `
 
-fn rule(name: Str, templates: [Str]) -> Text { "\nrule {name}\n  {templates.join("\n  ")}" }
-
 // A call that keeps within these takes well under a second.
 const brief = Limits { max_steps: 50_000 }
 
 test "it gets out of rules that use each other, when nothing in them fits" {
   set_time_limit(180s)
-  written = things + rule("start", [`some {thing plural}`, "nothing"])
+  written = things + section("rule start", [`some {thing plural}`, "nothing"])
   expect Set.of(outcomes(written, limits: brief, seeds: 100)).keys() == ["nothing"]
 }
 
@@ -51,8 +50,11 @@ test "it ends a rule that branches faster than it ends" {
 
 // The only text is "far", which is 20 templates deep.
 fn far_away() -> Text {
-  chain = List.filled_by(19, n => rule("r{n + 1}", ["\{r{n + 2}}"])).join("")
-  things + rule("start", [`some {thing plural}`, `{r1}`]) + chain + rule("r20", ["far"])
+  chain = List.filled_by(19, n => section("rule r{n + 1}", ["\{r{n + 2}}"])).join("")
+  things
+    + section("rule start", [`some {thing plural}`, `{r1}`])
+    + chain
+    + section("rule r20", ["far"])
 }
 
 test "it doesn't say that nothing fits just because nothing shallow does" {
@@ -70,7 +72,7 @@ test "it says when nothing fits within the caller's depth" {
 }
 
 test "a long text still comes out" {
-  found = outcomes(things + rule("start", [`{thing}`.repeat(20_000)]), seeds: 1)
+  found = outcomes(things + section("rule start", [`{thing}`.repeat(20_000)]), seeds: 1)
   expect found[0].count("sword") == 20_000
 }
 
@@ -78,8 +80,8 @@ type Few = Int where 1 <= it <= 12
 
 // Returns `count` rules that each use all of them, in the ways that `templates` use "next".
 fn tangle(count: Few, templates: [Str]) -> Text {
-  lines = List.filled_by(count, n => templates.join("\n  ").replace("next", "t{n}")).join("\n  ")
-  List.filled_by(count, n => rule("t{n}: number", [`{noun ~self}`, lines])).join("")
+  lines = numbered(templates.join("\n  ").replace("next", "t#"), 0, count)
+  row(section("rule t#: number", [`{noun ~self}`, lines.join("\n  ")]), 0, count)
 }
 
 test "a text that a lower max_depth would find is found without it" (count: Few, seed: Int) {
@@ -98,11 +100,11 @@ test "a text that a lower max_depth would find is found without it" (count: Few,
 
   grammar = phrases.parse(
     "{things}\nwords are: number\n  are [plural]\ncharacter hero: noun"
-      + rule("maybe_hero", [`{}`, `{hero plural}`])
-      + rule("filler", [`{noun}`.repeat(200)])
+      + section("rule maybe_hero", [`{}`, `{hero plural}`])
+      + section("rule filler", [`{noun}`.repeat(200)])
       + tangle(count, ["{longer}.", "{longer}!"])
-      + rule("line", [line, "nothing"])
-      + rule("start", [`{line}`.repeat(10)])
+      + section("rule line", [line, "nothing"])
+      + section("rule start", [`{line}`.repeat(10)])
   )
 
   var rng = random.new(seed)
@@ -112,20 +114,21 @@ test "a text that a lower max_depth would find is found without it" (count: Few,
 
 // "x" inside `count` pairs of brackets, each of which takes a level of recursion.
 fn onion(count: Size) -> Text {
-  levels = List.filled_by(count + 1, n => "l{n}").join(" ")
+  levels = numbered("l#", 0, count + 1).join(" ")
   layers = List.filled_by(count, n => "[l{n}] (\{onion l{n + 1}})").join("\n  ")
-  "\nfeature level: {levels}" + rule("onion: level", [layers, "[l{count}] x"])
+  "\nfeature level: {levels}" + section("rule onion: level", [layers, "[l{count}] x"])
 }
 
 test "a text that needs some recursion is found, where more would get out of hand" {
   count = each(2, 4, 7)
-  written = things + onion(count) + rule("line", [`{thing plural}`, `{onion l0}`])
+  written = things + onion(count) + section("rule line", [`{thing plural}`, `{onion l0}`])
   text = "{"(".repeat(count)}x{")".repeat(count)}".repeat(10)
-  expect outcomes(written + rule("start", [`{line}`.repeat(10)]), limits: brief, seeds: 1) == [text]
+  expect outcomes(written + section("rule start", [`{line}`.repeat(10)]), limits: brief, seeds: 1)
+    == [text]
 }
 
 test "a long text that needs deep recursion still comes out" {
-  found = outcomes(onion(30) + rule("start", [`{onion l0}`.repeat(100)]), seeds: 1)
+  found = outcomes(onion(30) + section("rule start", [`{onion l0}`.repeat(100)]), seeds: 1)
   expect found[0].count("(") == 3000
 }
 
@@ -134,8 +137,8 @@ test "a long text that's coming along loses few steps to a shallow search" {
 
   // A thing takes eight steps on average. In the second, recursion isn't what makes the text long.
   (start, max_steps) = each(
-    (rule("start", [`{thing}`.repeat(5000)]), 42_000),
-    (rule("start", [`{noun}`.repeat(39_000), `({start})`]), 49_100),
+    (section("rule start", [`{thing}`.repeat(5000)]), 42_000),
+    (section("rule start", [`{noun}`.repeat(39_000), `({start})`]), 49_100),
   )
 
   expect outcomes(things + start, limits: Limits { max_steps }, seeds: 4)
@@ -148,8 +151,8 @@ test "shallow expansions aren't favored in the first 10,000 steps" {
   // All of this text is inside a recursive slot. It takes just under 10,000 steps.
   written = things
     + "\nfeature part: whole inside"
-    + rule("start", [`{text whole}`])
-    + rule("text: part", [`[whole] {text inside}`, "[inside] " + `{thing},`.repeat(1100)])
+    + section("rule start", [`{text whole}`])
+    + section("rule text: part", [`[whole] {text inside}`, "[inside] " + `{thing},`.repeat(1100)])
   var counts = Map<Int, Int>()
   for text in outcomes(written, seeds: 10) {
     for thing in text.split(',').list()[1000..1100] { counts.increment(min(thing.count(" "), 4)) }
@@ -166,8 +169,8 @@ test "max_steps bounds the whole call, and never changes the answer" {
 
   // The nouns take 4,000 steps in each search, and the shallow one can't begin before 10,000.
   written = things
-    + rule("line", [`{thing plural}`, "."])
-    + rule("start", [`{line}`.repeat(20) + `{noun}`.repeat(4000)])
+    + section("rule line", [`{thing plural}`, "."])
+    + section("rule start", [`{line}`.repeat(20) + `{noun}`.repeat(4000)])
   expect outcomes(written, limits: Limits { max_steps: 14_000 }, seeds: 3)
     .all(text => text == "{ExpandError.too_many_steps}")
   expect outcomes(written, limits: Limits { max_steps: 17_000 }, seeds: 3)

@@ -3,15 +3,7 @@
 import phrases { DeadEnd, ExpandError, Limits }
 import random { Rng }
 import ./expanding { texts }
-
-fn section(heading: Str, lines: [Text]) -> Text { "{heading}\n  {lines.join("\n  ")}\n" }
-
-// Returns a copy of a pattern for each number from `first` up to `end`, with that in place of "#".
-fn numbered(pattern: Str, first: Int, end: Int) -> List<Text> {
-  List.filled_by(end - first, n => pattern.replace("#", "{first + n}"))
-}
-
-fn row(pattern: Str, first: Int, end: Int) -> Text { numbered(pattern, first, end).join("") }
+import ./grammar_text { numbered, row, section }
 
 // Returns whether there are `count` words, which are all different and all start with `prefix`.
 fn are_different(words: [Str], count: Size, prefix: Str) -> Bool {

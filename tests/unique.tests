@@ -3,6 +3,7 @@ import json
 import phrases { Cast, Choice, DeadEnd, Member, OwnForm, ReplayError }
 import random
 import ./expanding { texts }
+import ./grammar_text { numbered, section }
 
 const moor = `
   feature number: singular plural
@@ -104,8 +105,8 @@ test "a list that's named unique is like any other" {
 }
 
 // Adds two characters, and a rule named "start".
-fn tale(templates: [Str]) -> Text {
-  "{moor}\ncharacter hero: beast\ncharacter foe: beast\nrule start\n  {templates.join("\n  ")}"
+fn tale(templates: [Text]) -> Text {
+  "{moor}\ncharacter hero: beast\ncharacter foe: beast" + section("rule start", templates)
 }
 
 test "an abandoned attempt uses up no word" {
@@ -203,15 +204,11 @@ test "so it does from another line with that first form, whoever has either" {
   expect grammar.replay(choices) fails ReplayError { at: 3, reason: :chosen_twice }
 }
 
-fn numbered_words(count: Size) -> List<Text> { List.filled_by(count, n => "w{n}") }
-
-fn long_list(count: Size) -> Text {
-  "unique words word\n  {numbered_words(count).join("\n  ")}\n"
-}
-
 test "1,000 slots get each of 1,000 words, within the default limits" {
-  grammar = phrases.parse("{long_list(1000)}rule start\n  {`{word} `.repeat(1000)}")
+  words = numbered("w#", 0, 1000)
+  written = section("unique words word", words) + section("rule start", [`{word} `.repeat(1000)])
+  grammar = phrases.parse(written)
   var rng = random.new(each(0..5))
   text = grammar.expand("start", edit rng).text
-  expect text.words().map(word => copy word).sorted() == numbered_words(1000).sorted()
+  expect text.words().map(word => copy word).sorted() == words.sorted()
 }
