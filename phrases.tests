@@ -1,6 +1,9 @@
+// The package's calls on small grammars: agreement, limits, characters, capitals and escaping.
+// Other subjects have their own files in tests/, which README.md lists.
 import json
 import random
 import ./tests/expanding { texts, texts_of }
+import ./tests/samples { court, tools }
 
 const french = `
   feature number: singular plural
@@ -59,90 +62,6 @@ test "the same numbers give the same expansion" (seed: Int) {
   expect grammar.expand("sentence", edit first) == grammar.expand("sentence", edit second)
 }
 
-const tools = `
-  feature number: singular plural
-  words tool: number
-    hammer [singular] | hammers [plural]
-    scissors [plural]
-  words is: number
-    is [singular]
-  `
-
-test "it backs up when a later word has no suitable form" {
-  expect texts_of(tools, `{tool ~a} {is ~a}`) == ["hammer is"]
-}
-
-test "it backs up to another template" {
-  expect texts_of(tools, "\{is plural}\n  \{tool singular}") == ["hammer"]
-}
-
-test "a word isn't given up because another that shares some of its values failed" {
-  letters = `
-    feature letter: a b c
-    words pair: letter
-      ab [a b]
-      ac [a c]
-    words single: letter
-      c [c]
-    `
-
-  expect texts_of(letters, `{pair ~x} {single ~x}`) == ["ac c"]
-}
-
-test "when nothing fits, it names the slot" {
-  template = `{tool plural ~a} {is ~a}`
-  expect texts_of(tools, template) fails ExpandError.nothing_fits(DeadEnd {
-    source: "is",
-    template,
-  })
-}
-
-test "of the slots that nothing fitted, it names the furthest" (seed: Int) {
-  furthest = `{tool} {tool} {is plural}`
-  grammar = parse("{tools}\nrule start\n  \{is plural}\n  {furthest}\n  \{tool} \{is plural}")
-  var rng = random.new(seed)
-  expect grammar.expand("start", edit rng) fails ExpandError.nothing_fits(DeadEnd {
-    source: "is",
-    template: furthest,
-  })
-}
-
-test "it doesn't name a slot that it found a way around" (seed: Int) {
-  template = `{opening} {is plural}`
-  opening = "rule opening\n  Look:\n  \{tool} \{tool} \{is plural}"
-  grammar = parse("{tools}\n{opening}\nrule start\n  {template}")
-  var rng = random.new(seed)
-  expect grammar.expand("start", edit rng) fails ExpandError.nothing_fits(DeadEnd {
-    source: "is",
-    template,
-  })
-}
-
-const nested = `
-  rule nest
-    x
-    ({nest})
-  rule endless
-    {endless}!
-  `
-
-test "a rule can use itself as far as max_depth" {
-  expect texts(nested, "nest", limits: Limits { max_depth: 2 }) == ["((x))", "(x)", "x"]
-  expect texts(nested, "endless") fails ExpandError.too_deep
-}
-
-test "it backs out of a rule that uses itself, when its word has no suitable form" {
-  rules = `
-    rule being: number
-      {is ~self}
-      really {being ~self}
-      still {being ~self}
-    `
-
-  found = texts_of("{tools}\n{rules}", `{tool ~a} {being ~a}`)
-  expect found.all(text => text.starts_with("hammer ") and text.ends_with(" is"))
-}
-
 test "it gives up after max_steps" {
   grammar = "rule pair\n  \{one}\{one}\nwords one\n  1"
   expect texts(grammar, "pair", limits: Limits { max_steps: 3 }) == ["11"]
@@ -152,32 +71,6 @@ test "it gives up after max_steps" {
 test "the limits are as README.md gives them, unless the caller says otherwise" {
   expect Limits {} == Limits { max_depth: 32, max_steps: 1_000_000 }
 }
-
-const court = `
-  feature gender: feminine masculine neuter
-  feature case: subject object
-
-  words person: gender
-    queen [feminine]
-    king [masculine]
-    ghost [neuter]
-  words pronoun: gender case
-    [feminine] she [subject] | her [object]
-    [masculine] he [subject] | him [object]
-  words anyone: gender
-    Sam [feminine masculine]
-  words impossible: gender
-    never [neuter]
-
-  character hero: person
-  character rival: person
-  character guest: anyone
-  character someone: pronoun except case
-
-  rule the_hero
-    a {new hero}
-    the {known hero}
-  `
 
 test "a later pronoun fits an earlier noun" {
   expect texts_of(court, `{hero}: {pronoun subject ~hero}`) == ["king: he", "queen: she"]
@@ -322,177 +215,6 @@ test "a character's word is its first form, whichever form is printed" {
 test "a slot can't agree with a character who hasn't appeared" {
   expect texts_of(court, `{pronoun ~hero} {hero}`) fails ExpandError.nothing_fits(_)
   expect texts_of(court, `{pronoun subject ~a} {hero ~a}`) == ["he king", "she queen"]
-}
-
-test "an abandoned attempt leaves no character behind" (seed: Int) {
-  grammar = parse(
-    court + `
-
-      rule opening
-        {rival} {hero feminine} {impossible ~hero}
-        Once,
-      rule start
-        {opening} {the_hero} {hero masculine}
-      `
-  )
-
-  var rng = random.new(seed)
-  expansion = grammar.expand("start", edit rng)
-  expect expansion.text == "Once, a king king"
-  expect expansion.characters.keys() == ["hero"]
-  hero = expansion.characters["hero"]
-  expect hero.word == "king" and hero.features["gender"] == "masculine" and hero.introduced_at == 3
-}
-
-// Thirty sentences with a choice of templates and words, none of which can cause a failure.
-const filler = `
-  words colour
-    red
-    blue
-  rule aside
-    {colour} {mention ~a} {anyone ~a}
-    {anyone ~a} {colour} {mention ~a}
-  rule mention: gender
-    {hero ~self}
-  rule filler
-    {ten}{ten}{ten}
-  rule ten
-    {aside}{aside}{aside}{aside}{aside}{aside}{aside}{aside}{aside}{aside}
-  rule maybe_rival
-    {}
-    {rival}
-  `
-
-test "it backs up straight to the choice at fault, past all those in between" (seed: Int) {
-  template = each(
-    `{hero feminine masculine} {filler} {pronoun feminine ~hero}`,
-    `{maybe_rival} {hero feminine masculine} {filler} {known rival}`,
-    `{maybe_rival} {hero feminine masculine} {filler} {new rival}`,
-    `{hero feminine masculine} {filler} {rival masculine}`,
-  )
-
-  grammar = parse("{court}\n{filler}\nrule start\n  {template}")
-  var rng = random.new(seed)
-  expect grammar.expand("start", edit rng, limits: Limits { max_steps: 20_000 }) succeeds
-}
-
-test "words with the same tags aren't all blamed in turn" {
-  words = List.filled_by(500, n => "  w{n} [{["feminine", "masculine"][n % 2]}]").join("\n")
-  declarations = "{court}\nwords crowd: gender\n{words}\ncharacter a: crowd\ncharacter b: crowd"
-  grammar = parse(
-    declarations + `
-
-      rule same
-        {anyone feminine ~a} {anyone feminine ~b}
-        {anyone masculine ~a} {anyone masculine ~b}
-      rule start
-        {a} {b} {same} {impossible ~a}
-      `
-  )
-
-  var rng = random.new(1)
-  expect grammar.expand("start", edit rng, limits: Limits {
-    max_steps: 5000,
-  }) fails ExpandError.nothing_fits(_)
-}
-
-test "a character isn't blamed for taking a word that wouldn't have fitted" {
-  names = List.filled_by(120, n => "  n{n} [feminine]").join("\n")
-  cast = "words name: gender\n{names}\ncharacter a: name\ncharacter b: name\ncharacter c: name"
-  found = texts_of("{court}\n{cast}", `{pronoun subject ~x} {a} {b} {c ~x}`)
-  expect found.all(text => text.starts_with("she "))
-}
-
-test "a character gives up its word to one that needs it, for another with the same tags" {
-  twins = `
-    feature gender: feminine masculine
-    words twin: gender
-      Ann [feminine]
-      Sam [feminine]
-      Sam [masculine]
-    character first: twin
-    character second: twin
-    `
-
-  expect texts_of(twins, `{first feminine} {second masculine}`) == ["Ann Sam"]
-}
-
-test "a character gets another word if a later mention needs a form that its word lacks" {
-  kit = "{tools}\ncharacter gift: tool except number"
-  expect texts_of(kit, `{gift plural} {gift singular}`) == ["hammers hammer"]
-}
-
-test "it backs up through a character that has no other word, to the one that took it" {
-  cast = `
-    feature gender: feminine masculine
-    words name: gender
-      Ann [feminine]
-      Bea [feminine]
-      Bea [masculine]
-      Cy [feminine]
-    character first: name
-    character second: name
-    rule other
-      {second masculine}
-    `
-
-  expect texts_of(cast, `{first} {other}`) == ["Ann Bea", "Cy Bea"]
-}
-
-test "it backs up past a rule that can't introduce a missing character, to one that can" {
-  rules = "{court}\nrule maybe\n  \{}\n  \{hero neuter}, \{}\nrule again\n  \{known hero}"
-  expect texts_of(rules, `{maybe}{again}`) == ["ghost, ghost"]
-}
-
-test "it backs up past many sentences that could only have mentioned a known character" {
-  rules = "{court}\nrule maybe\n  \{}\n  \{hero neuter}\nrule aside\n  .\n  !\n  \{known hero}"
-  found = texts_of(rules, `{maybe}` + `{aside}`.repeat(20) + `{known hero}`)
-  expect found.all(text => text.starts_with("ghost"))
-}
-
-test "it backs up to a rule that could only introduce a character through other rules" {
-  rules = "{court}\nrule outer\n  \{}\n  \{inner}\nrule inner\n  \{the_hero}, \{}"
-  expect texts_of(rules, `{outer}{known hero neuter}`) == ["a ghost, ghost"]
-}
-
-test "a slot that failed beside another is still tried without it" {
-  rules = `
-    rule lady: gender
-      {person feminine ~self}
-    rule greeting
-      {new hero feminine}
-    `
-
-  (spoiled, sound) = each(
-    (`{hero} {greeting}`, `{greeting}`),
-    (`{lady ~a} {impossible ~a}`, `{lady ~a}{nothing ~a}`),
-    (`{impossible ~a} {lady ~a}`, `{nothing ~a}{lady ~a}`),
-  )
-
-  declarations = "{court}\n{rules}\nwords nothing: gender\n  \{}"
-  expect texts_of(declarations, "{spoiled}\n  {sound}") == ["queen"]
-}
-
-test "a slot that lacked a character is still tried after one that introduces it" {
-  rules = "{court}\nrule again\n  \{known hero}"
-  expect texts_of(rules, "\{again}\n  \{hero neuter} \{again}") == ["ghost ghost"]
-}
-
-test "a slot that keeps lacking a character names the same dead end" {
-  rules = court + `
-
-    rule aside
-      Well,
-      {person}, {person} or {person},
-      {known rival} met {hero},
-    rule again
-      {known hero}
-    `
-
-  expect texts_of(rules, `{aside} {again}`) fails ExpandError.nothing_fits(DeadEnd {
-    source: "person",
-    template: `{known hero}`,
-  })
 }
 
 test "a capital in a slot capitalizes the first word that fills it" {

@@ -1,9 +1,12 @@
-// The grammars of exhaustive.tests are too small to show a search that does needless work. Those
-// here begin with a choice that's wrong half of the time, and put many innocent ones between it and
-// the slot that it spoils. A search that tried their combinations would run out of steps.
-import phrases { Cast, Limits, Member }
+// How many steps backing up takes. Each test allows far fewer than the default limit.
+//
+// The random grammars of exhaustive.tests are too small to show a search that does needless work.
+// Most of those here begin with a choice that's often wrong, and put many innocent ones between it
+// and the slot that it spoils. A search that tried their combinations would run out of steps.
+import phrases { Cast, ExpandError, Limits, Member }
 import random
 import ./grammar_text { numbered, row, section }
+import ./samples { court }
 
 const declarations = `
   feature number: singular plural
@@ -20,6 +23,58 @@ fn expect_to_find(start: Str, written: Str, max_steps: Size, seed: Int, cast: Ca
   for _ in 0..8 {
     expect grammar.expand("start", edit rng, [], Limits { max_steps }, cast).text.starts_with(start)
   }
+}
+
+// Thirty sentences with a choice of templates and words, none of which can cause a failure.
+const filler = `
+  words colour
+    red
+    blue
+  rule aside
+    {colour} {mention ~a} {anyone ~a}
+    {anyone ~a} {colour} {mention ~a}
+  rule mention: gender
+    {hero ~self}
+  rule filler
+    {ten}{ten}{ten}
+  rule ten
+    {aside}{aside}{aside}{aside}{aside}{aside}{aside}{aside}{aside}{aside}
+  rule maybe_rival
+    {}
+    {rival}
+  `
+
+test "it backs up straight to the choice at fault, past all those in between" (seed: Int) {
+  template = each(
+    `{hero feminine masculine} {filler} {pronoun feminine ~hero}`,
+    `{maybe_rival} {hero feminine masculine} {filler} {known rival}`,
+    `{maybe_rival} {hero feminine masculine} {filler} {new rival}`,
+    `{hero feminine masculine} {filler} {rival masculine}`,
+  )
+
+  grammar = phrases.parse("{court}\n{filler}\nrule start\n  {template}")
+  var rng = random.new(seed)
+  expect grammar.expand("start", edit rng, limits: Limits { max_steps: 20_000 }) succeeds
+}
+
+test "words with the same tags aren't all blamed in turn" {
+  words = List.filled_by(500, n => "  w{n} [{["feminine", "masculine"][n % 2]}]").join("\n")
+  crowd = "{court}\nwords crowd: gender\n{words}\ncharacter a: crowd\ncharacter b: crowd"
+  grammar = phrases.parse(
+    crowd + `
+
+      rule same
+        {anyone feminine ~a} {anyone feminine ~b}
+        {anyone masculine ~a} {anyone masculine ~b}
+      rule start
+        {a} {b} {same} {impossible ~a}
+      `
+  )
+
+  var rng = random.new(1)
+  expect grammar.expand("start", edit rng, limits: Limits {
+    max_steps: 5000,
+  }) fails ExpandError.nothing_fits(_)
 }
 
 type Few = Int where 1 <= it <= 8

@@ -1,8 +1,35 @@
-// Grammars whose rules use themselves, so that there's no end of things to try.
+// Grammars whose rules use themselves, so that there's no end of things to try. These test
+// `max_depth` and the shallow search.
 import phrases { ExpandError, Limits }
 import random
-import ./expanding { outcomes }
+import ./expanding { outcomes, texts, texts_of }
 import ./grammar_text { numbered, row, section }
+import ./samples { tools }
+
+const nested = `
+  rule nest
+    x
+    ({nest})
+  rule endless
+    {endless}!
+  `
+
+test "a rule can use itself as far as max_depth" {
+  expect texts(nested, "nest", limits: Limits { max_depth: 2 }) == ["((x))", "(x)", "x"]
+  expect texts(nested, "endless") fails ExpandError.too_deep
+}
+
+test "it backs out of a rule that uses itself, when its word has no suitable form" {
+  rules = `
+    rule being: number
+      {is ~self}
+      really {being ~self}
+      still {being ~self}
+    `
+
+  found = texts_of("{tools}\n{rules}", `{tool ~a} {being ~a}`)
+  expect found.all(text => text.starts_with("hammer ") and text.ends_with(" is"))
+}
 
 // No thing is plural, and there are millions of ways to find that out.
 const things = `

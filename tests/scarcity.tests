@@ -1,9 +1,11 @@
-// Short texts that are hard to find, since few of the ways to begin them can be finished. These are
-// of a size that a writer would use, so the default limits have to be enough on every seed.
+// Texts that are hard to find, since they're short of forms, of words, or of scenes to introduce
+// their characters, which is what the guided search is for. These are of a size that a writer would
+// use, so the default limits have to be enough on every seed.
 import phrases { DeadEnd, ExpandError, Limits }
 import random { Rng }
-import ./expanding { texts }
+import ./expanding { texts, texts_of }
 import ./grammar_text { numbered, row, section }
+import ./samples { court }
 
 // Returns whether there are `count` words, which are all different and all start with `prefix`.
 fn are_different(words: [Str], count: Size, prefix: Str) -> Bool {
@@ -136,6 +138,13 @@ test "a character doesn't forget what it needs when an earlier one gets another 
   for text in texts(written, seeds: 100) { expect are_different(text.words().list(), 48, "x") }
 }
 
+test "a character isn't blamed for taking a word that wouldn't have fitted" {
+  names = section("words name: gender", numbered("n# [feminine]", 0, 120))
+  cast = "{names}character a: name\ncharacter b: name\ncharacter c: name"
+  found = texts_of("{court}\n{cast}", `{pronoun subject ~x} {a} {b} {c ~x}`)
+  expect found.all(text => text.starts_with("she "))
+}
+
 fn gendered_names(heading: Str, count: Size) -> Text {
   names = numbered("f# [feminine]", 0, count) + numbered("m# [masculine]", 0, count)
   features + section("{heading} name: gender", names)
@@ -266,6 +275,12 @@ test "a hundred slots and more can compete for a list" {
   expect_outcome(declarations + section("rule start", [start]), true, edit rng)
 }
 
+test "it backs up past many sentences that could only have mentioned a known character" {
+  rules = "{court}\nrule maybe\n  \{}\n  \{hero neuter}\nrule aside\n  .\n  !\n  \{known hero}"
+  found = texts_of(rules, `{maybe}` + `{aside}`.repeat(20) + `{known hero}`)
+  expect found.all(text => text.starts_with("ghost"))
+}
+
 fn scene_for_each(count: Size) -> Text {
   section("words name", numbered("n#", 0, 100))
     + row("character c#: name\n", 0, count)
@@ -346,42 +361,6 @@ test "it backs up to another template if there are too few scenes" {
     + section("rule story", [`{scene}`.repeat(11) + row(`{known c#}`, 0, 12), "Nobody came."])
     + section("rule start", [`{story}{story}`])
   expect texts(written, seeds: 100).all(text => text == "Nobody came.Nobody came.")
-}
-
-// Each of these has just one text, and a failure on the way to it that says less than it seems to.
-// The random grammars of exhaustive.tests seldom have such a one.
-test "a failure doesn't rule out more than was at fault" {
-  (rules, text) = each(
-    // The plain form only failed in a slot that's linked.
-    (
-      section("rule opening", [`{}`, `{hero plain} {foe plain} {}`])
-        + section("rule start", [`{opening}{hero ~a} {mine ~a} {known foe}`]),
-      "Al Bo Al's mine Bo",
-    ),
-    // Another word may have more forms than the one that a later mention tried.
-    (section("rule start", [`{hero plain} {hero ~a} {mine ~a}`]), "Al Al's mine"),
-    // Only the first template wants three words.
-    (
-      section("rule maybe", [`{}`, `{beast}`])
-        + section("rule one", [`{beast}`])
-        + section("rule pack", [`{one}{one}{one}`, `{one}`])
-        + section("rule start", [`{maybe}{maybe}{pack} {beast plural}`]),
-      "wolf crows",
-    ),
-    // Only a singular beast leads to a shortage.
-    (
-      section("rule prey: number", [`[singular] {beast}{beast}`, `[plural] fly`])
-        + section("rule start", [`{beast ~a} {prey ~a}`]),
-      "crows fly",
-    ),
-  )
-
-  written = features
-    + section("words name: case", ["Al [plain] | Al's [possessive]", "Bo [plain]"])
-    + section("words mine: case", ["mine [possessive]"])
-    + section("unique words beast: number", ["wolf [singular]", "crows [plural]"])
-    + trio
-  expect texts(written + rules, seeds: 100).all(each => each == text)
 }
 
 test "sentences share a list whose words have to agree with an article, or share two lists" {
