@@ -229,7 +229,9 @@ test "templates that share the slot at fault add little work" (max_depth: Depth,
   }
 }
 
-// The first template wants a word too many. There are 720 ways to hand out the six that there are.
+// The first template wants a word too many. The search should see that by counting, and not try the
+// 720 ways to hand out the six that there are. Each bound below is just above the most steps that
+// any of 200,000 seeds took.
 fn expect_to_run_short(lines: [Text], sentences: [Text], max_steps: Size, seed: Int) {
   written = section("unique words beast: number gender", lines)
     + section("rule sentence", sentences)
@@ -237,15 +239,12 @@ fn expect_to_run_short(lines: [Text], sentences: [Text], max_steps: Size, seed: 
   expect_to_find("Nothing.", written, max_steps, seed)
 }
 
-test "a unique word is handed out once, however many lines and forms it has" {
+test "running short of unique words takes few steps, however many lines and forms they have" {
   lines = List.filled_by(12, n => "b{n % 6} [singular] | b{n}s [plural]")
-  expect_to_run_short(lines, [`{beast}`], 60_000, each(0..3))
+  expect_to_run_short(lines, [`{beast}`], 180, each(0..25))
 }
 
-test "so it is however many templates have a slot for it" {
+test "running short of unique words takes few steps, however many templates want one" {
   sentences = numbered(`{is} {beast} #.`, 0, 8)
-
-  // Each template is tried at the 720 dead ends, and just one at the 1,237 sentences before them.
-  max_steps = 720 * 8 * (2 + 6) + 1237 * (8 + 1 + 6) + 2
-  expect_to_run_short(numbered("b#", 0, 6), sentences, max_steps, each(0..3))
+  expect_to_run_short(numbered("b#", 0, 6), sentences, 150, each(0..25))
 }
