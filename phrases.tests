@@ -2,8 +2,8 @@
 // Other subjects have their own files in tests/, which README.md lists.
 import json
 import random
-import ./tests/expanding { texts, texts_of }
-import ./tests/samples { court, tools }
+import ./tests/expanding { outcomes, texts, texts_of }
+import ./tests/samples { court, tools, village }
 
 const french = `
   feature number: singular plural
@@ -42,6 +42,16 @@ test "the caller can ask for features" {
   expect texts(french, "poem") fails ExpandError.unknown_name("poem")
 }
 
+test "a request that can't be met says why" {
+  (name, tags, message) = each<(Str, List<Str>, Str)>(
+    ("hero", [], "there's no rule or word list named 'hero'"),
+    ("rain", ["plural"], "'plural' isn't a value of any feature of what was asked for"),
+    ("pet", ["plural"], "nothing in 'pet' fits"),
+  )
+
+  expect outcomes(village, name, tags).all(outcome => outcome == message)
+}
+
 test "a link belongs to one use of one template" {
   expect texts_of(french, `{sentence}, {sentence}`).size == 16
 }
@@ -66,6 +76,20 @@ test "it gives up after max_steps" {
   grammar = "rule pair\n  \{one}\{one}\nwords one\n  1"
   expect texts(grammar, "pair", limits: Limits { max_steps: 3 }) == ["11"]
   expect texts(grammar, "pair", limits: Limits { max_steps: 2 }) fails ExpandError.too_many_steps
+}
+
+test "a max_depth of 0 allows a word, or a template with no slots" {
+  (name, expected) =
+    each(("pet", "cat"), ("rain", "It rained."), ("meet", "nothing fits within max_depth"))
+
+  limits = Limits { max_depth: 0 }
+  expect outcomes(village, name, limits: limits).all(outcome => outcome == expected)
+}
+
+test "a template with no slots takes one step" {
+  (max_steps, expected) = each((0, "no expansion was found within max_steps"), (1, "It rained."))
+  limits = Limits { max_steps }
+  expect outcomes(village, "rain", limits: limits).all(outcome => outcome == expected)
 }
 
 test "the limits are as README.md gives them, unless the caller says otherwise" {
@@ -224,6 +248,8 @@ test "a capital in a slot capitalizes the first word that fills it" {
     ("«¿qué?»", "«¿Qué?»"),
     ("ǆep", "ǅep"),
     ("3rd", "3rd"),
+    ("½ cup", "½ Cup"),
+    ("&quot;hi", "&Quot;hi"),
     ("...", "..."),
     ("", ""),
   )

@@ -2,7 +2,8 @@
 import json
 import phrases { Cast, CastError, Choice, ExpandError, Flaw, Limits, Member, OwnForm, ReplayError }
 import random
-import ./expanding { expansions, texts }
+import ./expanding { expansions, outcomes, texts }
+import ./samples { village }
 
 const court = `
   feature number: singular plural
@@ -153,6 +154,40 @@ test "a bad cast is refused before any search, and in saved choices too" {
   var choices = grammar.expand("inbox", edit rng).choices
   choices[0].cast = cast
   expect grammar.replay(choices) fails ReplayError { at: 0, reason: :bad_cast(refusal) }
+}
+
+// Returns a cast of waiting members, from each one's character and first form.
+fn listed_cast(members: [(Str, Str)]) -> Cast {
+  Map.of(members, ((character, first_form)) => (copy character, listed(first_form)))
+}
+
+test "the first bad member is the one that's refused, even if the name is unknown too" {
+  (name, cast, refused) = each(
+    ("rain", listed_cast([("tom", "dog"), ("hero", "duke")]), "tom"),
+    ("rain", listed_cast([("hero", "duke"), ("tom", "dog")]), "hero"),
+    ("nope", listed_cast([("tom", "dog")]), "tom"),
+  )
+
+  message = "the cast's '{refused}' matches no line of its list"
+  expect outcomes(village, name, cast: cast).all(outcome => outcome == message)
+}
+
+test "characters come in the text's order, and the cast has my members before newcomers" {
+  for meet in expansions(village, "meet", cast: listed_cast([("stray", "cat"), ("tom", "cat")])) {
+    expect meet.text == "person met cat" and meet.characters.keys() == ["hero", "tom"]
+    expect meet.cast.keys() == ["stray", "tom", "hero"]
+    expect meet.cast.values().map(member => member.status) == [:waiting, :known, :known]
+  }
+}
+
+test "a listed member that no expansion has seen outlasts an edit, but not a second match" {
+  cast = just("tom", listed("cat", ["singular"]))
+  edited = village.replace("cat [singular]", "cat [singular] | cats [plural]")
+  expect texts(edited, "meet", cast: cast) == ["person met cat"]
+
+  doubled = edited.replace("cats [plural]", "cats [plural]\n  cat [singular]")
+  refusal = CastError { character: "tom", reason: :several_lines }
+  expect texts(doubled, "meet", cast: cast) fails ExpandError.bad_cast(refusal)
 }
 
 fn count(text: Str, number: Str) -> Cast {

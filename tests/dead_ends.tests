@@ -2,13 +2,21 @@
 import phrases { DeadEnd, ExpandError, parse }
 import random
 import ./expanding { texts_of }
-import ./samples { court, tools }
+import ./samples { court, tools, village }
 
 test "when nothing fits, it names the slot" {
   template = `{tool plural ~a} {is ~a}`
   expect texts_of(tools, template) fails ExpandError.nothing_fits(DeadEnd {
     source: "is",
     template,
+  })
+}
+
+test "when nothing in the list that was asked for fits, it names no template" (seed: Int) {
+  var rng = random.new(seed)
+  expect parse(village).expand("pet", edit rng, ["plural"]) fails ExpandError.nothing_fits(DeadEnd {
+    source: "pet",
+    template: none,
   })
 }
 

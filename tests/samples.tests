@@ -34,3 +34,21 @@ pub const court = `
     a {new hero}
     the {known hero}
   `
+
+pub const village = `
+  feature number: singular plural
+  unique words folk: number
+    person [singular] | people [plural]
+    people [plural]
+  words pet: number
+    cat [singular]
+  character hero: folk
+  character tom: pet
+  character stray: pet
+  rule rain
+    It rained.
+  rule meet
+    {hero singular} met {tom}
+  rule crowd
+    {folk plural} and {folk plural}
+  `

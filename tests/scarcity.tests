@@ -281,18 +281,23 @@ test "it backs up past many sentences that could only have mentioned a known cha
   expect found.all(text => text.starts_with("ghost"))
 }
 
-fn scene_for_each(count: Size) -> Text {
+fn roll_call_after(scenes: Size, count: Size) -> Text {
+  `{scene} `.repeat(scenes) + row(`{known c#} `, 0, count).trim_end()
+}
+
+// Each of `count` characters has a scene, and the text ends with all of them.
+fn scene_for_each(count: Size, scenes: Size) -> Text {
   section("words name", numbered("n#", 0, 100))
     + row("character c#: name\n", 0, count)
     + section("rule scene", numbered(`{c#} speaks.`, 0, count))
-    + section("rule start", [`{scene} `.repeat(count) + row(`{known c#} `, 0, count)])
+    + section("rule start", [roll_call_after(scenes, count)])
 }
 
 test "an ending can need every character to have appeared" {
   set_time_limit(120s)
   count = each(10, 12)
   var orders = Set<List<Int?>>()
-  for text in texts(scene_for_each(count), seeds: 100) {
+  for text in texts(scene_for_each(count, scenes: count), seeds: 100) {
     words = text.replace(" speaks.", "").words().map(word => copy word)
     (speakers, ending) = (words[..count], words[count..])
     expect Set.of(speakers).size == count and speakers.sorted() == ending.sorted()
@@ -303,7 +308,7 @@ test "an ending can need every character to have appeared" {
 }
 
 test "a guided search begins after 10,000 steps, and keeps to max_steps" {
-  grammar = phrases.parse(scene_for_each(30))
+  grammar = phrases.parse(scene_for_each(30, scenes: 30))
   seed = each(0..5)
   var first = random.new(seed), second = random.new(seed)
 
@@ -351,6 +356,23 @@ test "scenes introduce all the characters that an ending needs, if there's one f
     + section("rule ending", [roll_call.join(""), roll_call.reversed().join("")])
     + section("rule start", [scenes + pick(edit rng, [`{ending}`, roll_call.join("")])])
   expect_outcome(written, true, edit rng)
+}
+
+test "nothing fits nine scenes for ten characters" {
+  set_time_limit(120s)
+  grammar = phrases.parse(scene_for_each(10, scenes: 9))
+  var rng = random.new(each(0..5))
+  expect grammar.expand("start", edit rng) fails ExpandError.nothing_fits(DeadEnd {
+    source: "name",
+    template: roll_call_after(9, 10),
+  })
+}
+
+test "ten scenes for eleven characters have too many paths to try them all" {
+  set_time_limit(120s)
+  grammar = phrases.parse(scene_for_each(11, scenes: 10))
+  var rng = random.new(each(0..5))
+  expect grammar.expand("start", edit rng) fails ExpandError.too_many_steps
 }
 
 test "it backs up to another template if there are too few scenes" {

@@ -4,6 +4,7 @@ import phrases { Cast, Choice, DeadEnd, Member, OwnForm, ReplayError }
 import random
 import ./expanding { texts }
 import ./grammar_text { numbered, section }
+import ./samples { village }
 
 const moor = `
   feature number: singular plural
@@ -74,6 +75,10 @@ test "a word goes by its first form" {
   with_kin = moor.replace("words sky", "  wolf [singular] | wolfkin [plural]\nwords sky")
   expect texts(with_kin, "hunt")
     == ["a crow among wolfkin", "a crow among wolves", "a wolf among crows"]
+}
+
+test "two words with different first forms may be printed alike" {
+  expect texts(village, "crowd") == ["people and people"]
 }
 
 test "each list counts by itself" {
