@@ -164,12 +164,12 @@ test "a group that's one slip from a character's name, or from self, is refused"
   panic("it was accepted")
 }
 
-test "a group that's further off, or only near a short name, is accepted" {
+test "a group that's two slips from a character's name, or only near a short one, is accepted" {
   group = each("a", "fo", "hoer")
   expect texts_of(royals, "\{hero} \{p ~{group}} \{their ~{group}}").size == 4
 }
 
-test "so is one that has the character in it, or a slot with its own name" {
+test "a group that's one slip off is accepted if it has the character, or a slot of its own name" {
   expect texts_of(royals, `{hero ~heor} {p ~heor}`) == ["king he", "queen she"]
   expect texts_of(royals, `{elf ~elf} {p ~elf}`) == ["Arwen she"]
   expect texts_of(royals, `{Elf ~Elf} {p ~Elf}`) == ["Arwen she"]
@@ -310,7 +310,7 @@ fn expect_to_survive_escaping(text: Str) {
 
 test "escaped text comes out as it went in" (text: Text) { expect_to_survive_escaping(text) }
 
-test "so does any short run of awkward characters" {
+test "each escaped pair of awkward characters comes out as it went in" {
   awkward = " \t\r\n\u{b}\u{c}\u{feff}/\\\{}[]|n".char_list()
   for first in awkward {
     for second in awkward { expect_to_survive_escaping("{first}{second}") }

@@ -16,7 +16,7 @@ test "each order is about as likely as any other" {
   expect counts.size == 6 and counts.all((_, count) => 900 < count < 1100)
 }
 
-test "one that goes by scores deals each position once, the highest first" (
+test "a shuffle by scores deals each position once, the highest first" (
   scores: List<Int>,
   seed: Int,
 ) {

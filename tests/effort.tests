@@ -145,7 +145,9 @@ test "sentences that can't introduce a missing character add little work" (count
   expect_to_find("A ", "{story}\n{rules}", 30 * count, seed)
 }
 
-test "nor does a rule that uses itself, if it only mentions the character as known" (seed: Int) {
+test "a rule that uses itself adds little work if it only mentions a character as known" (
+  seed: Int,
+) {
   rules = `
     rule asides
       {known hero}

@@ -51,12 +51,12 @@ test "it gives an expansion that the rules allow, and only fails if there's none
   for _ in 0..10 { _ = compare(random_sketch(edit rng), edit rng) }
 }
 
-test "so it does for a long expansion whose words have forms that overlap" {
+test "the rules allow a long expansion whose words have forms that overlap" {
   var rng = random.new(774)
   for _ in 0..10 { _ = compare(random_sketch(edit rng), edit rng) }
 }
 
-test "the same holds for a fixed sample, which has plenty of both outcomes" {
+test "a fixed sample gets plenty of allowed expansions, and plenty of true failures" {
   set_time_limit(120s)
   var rng = random.new(1), successes = 0
   for _ in 0..2000 {
@@ -83,7 +83,7 @@ test "whether anything fits doesn't depend on the random numbers" (seed: Int) {
   for _ in 0..10 { expect_same_outcome(random_sketch(edit rng), edit rng) }
 }
 
-test "nor does it in a large fixed sample" {
+test "whether anything fits doesn't depend on the random numbers, in a large fixed sample" {
   set_time_limit(120s)
   var rng = random.new(4)
   for _ in 0..15_000 { expect_same_outcome(random_sketch(edit rng), edit rng) }
@@ -125,7 +125,7 @@ test "searches that take turns give an allowed expansion, or a true failure" (se
   }
 }
 
-test "so they do in a fixed sample" {
+test "searches that take turns give an allowed expansion or a true failure, in a fixed sample" {
   set_time_limit(120s)
   var rng = random.new(7)
   for _ in 0..2000 {
@@ -209,7 +209,7 @@ test "every expansion that the rules allow can come out" (seed: Int) {
   for _ in 0..3 { _ = draw_all(random_sketch(edit rng), edit rng) }
 }
 
-test "so it can in a fixed sample, where plenty of grammars have several" {
+test "every allowed expansion can come out, in a fixed sample where plenty have several" {
   set_time_limit(120s)
   var rng = random.new(2), varied = 0
   for _ in 0..2000 {
@@ -232,7 +232,7 @@ test "no expansion is lost where templates share slots" (seed: Int) {
   }
 }
 
-test "nor is any in a fixed sample" {
+test "no expansion is lost where templates share slots, in a fixed sample" {
   set_time_limit(120s)
   var rng = random.new(5)
   for _ in 0..800 {
@@ -332,7 +332,7 @@ test "with a cast, it gives and replays just the expansions that the rules allow
   for _ in 0..3 { compare_every_way(sketch_with_cast(edit rng), edit rng) }
 }
 
-test "so it does for a fixed sample of casts" {
+test "with a cast, it gives and replays just the allowed expansions, in a fixed sample" {
   set_time_limit(180s)
   var rng = random.new(8)
   for _ in 0..1500 { compare_every_way(sketch_with_cast(edit rng), edit rng) }
@@ -347,7 +347,7 @@ test "with unique lists, it gives and replays just the expansions that the rules
   }
 }
 
-test "so it does for a fixed sample of unique lists" {
+test "with unique lists, it gives and replays just the allowed expansions, in a fixed sample" {
   set_time_limit(180s)
   var rng = random.new(10)
   for _ in 0..1500 {

@@ -34,7 +34,7 @@ test "when no name has a form, it backs up to another template" {
   expect texts(written, seeds: 100).all(text => text == "Nobody came.")
 }
 
-test "with no other template, it names the slot" {
+test "when no name has a form and there's no other template, it names the slot" {
   grammar = phrases.parse(plain_names(100) + section("rule start", [took_a_hat]))
   var rng = random.new(each(0..100))
   expect grammar.expand("start", edit rng) fails ExpandError.nothing_fits(DeadEnd {
@@ -168,7 +168,7 @@ test "earlier slots leave the words of a unique list that later ones need" {
   expect_feminine_last(gendered_names("unique words", count) + start, either, feminine)
 }
 
-test "so do earlier characters" {
+test "earlier characters leave the words that later ones need" {
   written = gendered_names("words", 10)
     + row("character c#: name\n", 0, 12)
     + section("rule start", [`{c0} {c1} ` + row(`{c# feminine} `, 2, 12)])

@@ -77,7 +77,7 @@ test "lines that differ only in their spacing are one line to a listed member" {
   expect expand(grammar, "start", cast).text == "The old witch came."
 }
 
-test "any other edit to a word spoils what used it" {
+test "an edit to a word, other than lining it up, spoils what used it" {
   edited =
     tale([each(witch.replace("old witch ", "old  witch "), witch.replace("witches", "hags"))])
   refusal = CastError { character: "hero", reason: :no_line }
@@ -85,7 +85,7 @@ test "any other edit to a word spoils what used it" {
   expect edited.replay(saved_choices()) fails ReplayError { at: 1, reason: :unknown_line }
 }
 
-test "so does any other edit to a template" {
+test "an edit to a template, other than lining it up, spoils what used it" {
   edited = tale(template: each(came.replace("The ", "The  "), came.replace(" ~", "  ~")))
   expect edited.replay(saved_choices()) fails ReplayError { at: 0, reason: :unknown_line }
 }

@@ -39,9 +39,9 @@ const nights: List<Text> = [
   "Grim and dark",
 ]
 
-test "two slots never get the same word" { expect texts(moor, "night") == nights }
+test "two slots never get the same word of a unique list" { expect texts(moor, "night") == nights }
 
-test "it counts across templates" {
+test "a unique list counts its words across templates" {
   expect texts(moor, "scene") == [
     "Cold and dark, so grim",
     "Cold and grim, so dark",
@@ -52,7 +52,7 @@ test "it counts across templates" {
   ]
 }
 
-test "each call starts afresh" {
+test "each call starts with all of a unique list's words" {
   grammar = phrases.parse(moor)
   var rng = random.new(1), cast = Cast()
   for _ in 0..100 {
@@ -81,7 +81,7 @@ test "two words with different first forms may be printed alike" {
   expect texts(village, "crowd") == ["people and people"]
 }
 
-test "each list counts by itself" {
+test "each unique list counts by itself" {
   plain = texts(moor, "weather")
   expect plain.size == 12 and plain.has("dark dark dark")
   both = texts(moor.replace("words sky", "unique words sky"), "weather")
@@ -97,7 +97,7 @@ test "a repeated line is likelier, and still one word" {
   expect 1650 <= drawn.count(text => text.starts_with("Grim")) <= 1950
 }
 
-test "another heading that's unique is refused at its line" {
+test "a feature or a rule that's marked unique is refused at its line" {
   (heading, line) = each(("feature number", 1), ("rule night", 12))
   expect phrases.parse(moor.replace(heading, "unique {heading}")) fails phrases.GrammarError {
     line,
@@ -193,7 +193,7 @@ fn one_beast(slot: Str, line: Str) -> Choice {
   }
 }
 
-test "so it does from another line with that first form, whoever has either" {
+test "a replay refuses a repeated first form, whichever lines and characters have it" {
   wolf = "wolf [singular] | wolves [plural]"
   kin = "wolf [singular] | wolfkin [plural]"
   (first, second) = (each("beast", "hero"), each("beast", "foe"))
