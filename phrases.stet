@@ -4,19 +4,21 @@ pub module
 
 import random { Rng }
 import ./src/casting
+import ./src/limits
 import ./src/model { Model, Slot, Tags }
 import ./src/promises
 import ./src/reader
 import ./src/replay
+import ./src/results
 import ./src/search
 import ./src/syntax
 
 // Says which line of a grammar is wrong, and why.
 pub type GrammarError = reader.GrammarError
 
-pub type Expansion = replay.Expansion
-pub type Choice = replay.Choice
-pub type Character = replay.Character
+pub type Expansion = results.Expansion
+pub type Choice = results.Choice
+pub type Character = results.Character
 pub type Cast = casting.Cast
 pub type Member = casting.Member
 pub type Status = casting.Status
@@ -24,11 +26,11 @@ pub type Word = casting.Word
 pub type OwnForm = casting.OwnForm
 pub type CastError = casting.CastError
 pub type Flaw = casting.Flaw
-pub type Limits = search.Limits
-pub type ExpandError = search.ExpandError
-pub type DeadEnd = search.DeadEnd
-pub type ReplayError = replay.ReplayError
-pub type Reason = replay.Reason
+pub type Limits = limits.Limits
+pub type ExpandError = results.ExpandError
+pub type DeadEnd = results.DeadEnd
+pub type ReplayError = results.ReplayError
+pub type Reason = results.Reason
 
 // A grammar that has been read and checked. Expanding it never changes it.
 pub type Grammar { model: Model }

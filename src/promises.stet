@@ -2,7 +2,8 @@
 import unicode
 import ./casting { Actor, Actors, Cast, Member, OwnForm, Word }
 import ./model { Entry, Form, Link, Model, Slot, Tags }
-import ./replay { Character, Choice, Fill }
+import ./replay { Fill }
+import ./results { Character, Choice }
 import ./syntax { is_same_line, without_padding }
 
 // The fills are the choices, in order. Each has a form of the entry that it names, and each but

@@ -1,3 +1,4 @@
+import ./casting { CastError }
 import ./reader
 
 const shop = `

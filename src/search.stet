@@ -7,49 +7,15 @@
 import bitset { BitSet }
 import random { Rng }
 import ./blame { Blame, Cause, Failure, Obstacle }
-import ./casting { Actor, Actors, CastError }
+import ./casting { Actor, Actors }
 import ./cells { Cells, Culprit, Mark }
 import ./lessons { Lessons, Likeness, demand_of }
+import ./limits { Limits }
 import ./model { Entry, Form, Link, Model, Slot, Source, Timing }
-import ./replay { Choice }
+import ./results { Choice, DeadEnd, ExpandError }
 import ./shuffle { Shuffle }
 import ./stock { Holder, Shortage, Stock, Word }
 import ./wishes { Snag, Wishes }
-
-// A rule may use itself, so without these an expansion might never end.
-pub data Limits {
-  // How many templates a slot may be inside. A slot that's any deeper doesn't fit.
-  max_depth: Size = 32,
-  // How many forms and templates may be tried, including those that don't fit.
-  max_steps: Size = 1_000_000,
-}
-
-// A slot that nothing could fill, and the template that it's in.
-pub data DeadEnd { source: Text, template: Text? }
-
-pub type ExpandError =
-  | unknown_name(Text)
-  | unknown_tag(Text)
-  | bad_cast(CastError)
-  | nothing_fits(DeadEnd)
-  | too_deep
-  | too_many_steps
-
-pub ExpandError is Shown {
-  fn text(self) -> Text {
-    match self {
-      :unknown_name(name) => "there's no rule or word list named '{name}'"
-      :unknown_tag(tag) => "'{tag}' isn't a value of any feature of what was asked for"
-      :bad_cast(refusal) => "{refusal}"
-      :nothing_fits(end) => match end.template {
-        some(template) => "nothing in '{end.source}' fits its slot in: {template}"
-        none => "nothing in '{end.source}' fits"
-      }
-      :too_deep => "nothing fits within max_depth"
-      :too_many_steps => "no expansion was found within max_steps"
-    }
-  }
-}
 
 // Where a slot is. `parent` is the frame of its template, and `position` is its place there.
 // `previous` is the frame of that template's slot before it. `recursion` counts the recursive slots
