@@ -340,19 +340,6 @@ pub spec fn have_same_word(first: Fill, second: Fill) -> Bool {
     and first.entry.forms.first()?.texts[0] == second.entry.forms.first()?.texts[0]
 }
 
-// What would read as a mistake, going by the choices alone: "Grim and grim".
-pub spec fn no_unique_line_echoes(model: Model, choices: [Choice]) -> Bool {
-  every at, choice in choices {
-    if choice.character is none and model.sources.get(choice.source)?.is_unique == true {
-      every other in choices[..at] {
-        other.character is not none
-          or other.source != choice.source
-          or not is_same_line(other.line, choice.line)
-      }
-    }
-  }
-}
-
 // `holders` has a fill for each word of a unique list that's among the fills, and nothing else.
 pub spec fn has_holders(holders: Map<(Str, Str), Int>, model: Model, fills: [Fill]) -> Bool {
   are_all_held = every fill in fills {

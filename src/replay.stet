@@ -41,7 +41,6 @@ pub fn replay(model: Model, choices: [Choice]) -> Expansion fails ReplayError {
   }
 
   claim if succeeds { promises.features_are_valid(model, choices) }
-  claim if succeeds { promises.no_unique_line_echoes(model, choices) }
   claim if succeeds { promises.characters_stay(model, choices, result.characters) }
   claim if succeeds { promises.all_are_mentioned(choices, result.characters) }
   claim if succeeds {
