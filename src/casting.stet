@@ -3,6 +3,7 @@ import json { Json }
 import ./entries
 import ./model { Entry, Form, Model, Role, Source, Tags }
 import ./promises
+import ./proof/invariants
 import ./syntax
 
 // Says who some of a grammar's characters are, by their names.
@@ -123,7 +124,7 @@ pub fn is_known(actors: Actors, character: Str) -> Bool {
 
 // Returns each member's list and first form, which a character that's chosen can't have.
 pub fn taken_words(actors: Actors) -> Set<(Str, Str)> {
-  claim promises.has_members_words(result, actors)
+  claim invariants.has_members_words(result, actors)
 
   var words = Set<(Str, Str)>()
   for _, actor in actors { words.add((actor.source, actor.entry.headword())) }

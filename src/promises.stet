@@ -197,16 +197,6 @@ pub spec fn groups_agree(fills: [Fill]) -> Bool {
   }
 }
 
-// `agreed` has the fill's value for each of these links that's to a group.
-pub spec fn is_recorded(agreed: Map<(Int, Link), Text>, fill: Fill, links: [Link]) -> Bool {
-  every link in links {
-    if link.partner is :group(_) {
-      fill.choice.features.has(link.feature)
-        and agreed.get((fill.parent, link)) == fill.choice.features.get(link.feature)
-    }
-  }
-}
-
 pub spec fn starts_known(actors: Actors, name: Text) -> Bool {
   actors.get(name)?.member.status == some(:known)
 }
@@ -340,27 +330,6 @@ pub spec fn have_same_word(first: Fill, second: Fill) -> Bool {
     and first.entry.forms.first()?.texts[0] == second.entry.forms.first()?.texts[0]
 }
 
-// `holders` has a fill for each word of a unique list that's among the fills, and nothing else.
-pub spec fn has_holders(holders: Map<(Str, Str), Int>, model: Model, fills: [Fill]) -> Bool {
-  are_all_held = every fill in fills {
-    if has_unique_word(model, fill) {
-      fill.entry.forms.first() is some(first) and holders.has((fill.choice.source, first.texts[0]))
-    }
-  }
-
-  are_all_held and every word, at in holders {
-    fills.get(at) is some(fill)
-      and fill.choice.source == word.0
-      and fill.entry.forms.first()?.texts[0] == word.1
-  }
-}
-
-pub spec fn has_members_words(words: Set<(Str, Str)>, actors: Actors) -> Bool {
-  every _, actor in actors {
-    actor.entry.forms.first() is some(first) and words.has((actor.source, first.texts[0]))
-  }
-}
-
 // A `new` slot is its character's first mention, and a `known` slot is a later one. A known member
 // had its first mention before the expansion began.
 pub spec fn timings_are_met(
@@ -469,70 +438,4 @@ pub spec fn mentions_match_cast(fills: [Fill], cast: Cast) -> Bool {
         and has_values(fill.choice.features, member.values)
     }
   }
-}
-
-// The cast is made of the actors and the characters that were chosen.
-pub spec fn carries_on(
-  actors: Actors,
-  fills: [Fill],
-  characters: Map<Text, Character>,
-  cast: Cast,
-) -> Bool {
-  has_everyone = (every name, _ in actors { cast.has(name) })
-    and every name, _ in characters { cast.has(name) }
-  has_everyone and every name, member in cast {
-    is_carried_on(actors, fills, characters, name, member, characters.has(name))
-  }
-}
-
-pub spec fn is_carried_on(
-  actors: Actors,
-  fills: [Fill],
-  characters: Map<Text, Character>,
-  name: Text,
-  member: Member,
-  is_mentioned: Bool,
-) -> Bool {
-  match actors.get(name) {
-    some(actor) => identical(member.word, actor.member.word)
-      and identical(member.values, actor.member.values)
-      and if is_mentioned { member.status is :known } else { member.status == actor.member.status }
-    none => characters.get(name) is some(character)
-      and fills.get(character.introduced_at) is some(fill)
-      and is_word(member.word, fill.entry)
-      and has_values(character.features, member.values)
-      and member.status is :known
-  }
-}
-
-pub proof fn cast_matches_text(
-  model: Model,
-  actors: Actors,
-  choices: [Choice],
-  fills: [Fill],
-  characters: Map<Text, Character>,
-  cast: Cast,
-) {
-  require every _, actor in actors { is_sound(actor) }
-  require describe(fills, model, actors, choices)
-  require characters_stay(model, choices, characters), all_are_mentioned(choices, characters)
-  require characters_are_described(model, fills, characters)
-  require carries_on(actors, fills, characters, cast)
-  claim mentions_match_cast(fills, cast)
-
-  prove every fill in fills {
-    if fill.choice.character is some(name) {
-      cast.get(name) is some(member) and has_values(fill.choice.features, member.values)
-    }
-  } by {
-    if fill.choice.character is some(name) {
-      spec kept = if actors.has(name) { actors[name].features } else { characters[name].features }
-      values_carry_over(kept, fill.choice.features, cast[name].values)
-    }
-  }
-}
-
-proof fn values_carry_over(kept: Map<Text, Text>, features: Map<Text, Text>, values: [Text]) {
-  require has_values(kept, values), every feature, value in kept { features.get(feature) == value }
-  claim has_values(features, values)
 }

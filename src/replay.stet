@@ -1,9 +1,11 @@
 // Checks a list of choices against the grammar, and returns the expansion that they make.
 import ./casting { Actors, Cast, Member }
 import ./model { Entry, Form, Link, Model, Slot, Source, Tags }
-import ./order
 import ./printing
 import ./promises
+import ./proof/invariants
+import ./proof/mentions
+import ./proof/order
 import ./results { Character, Choice, Expansion, Reason, ReplayError }
 import ./syntax
 
@@ -56,7 +58,7 @@ pub fn replay(model: Model, choices: [Choice]) -> Expansion fails ReplayError {
   check_partners(actors, fills, characters)
   check_groups(fills)
   cast = next_cast(actors, fills, characters)
-  proof promises.cast_matches_text(model, actors, choices, fills, characters, cast)
+  proof mentions.cast_matches_text(model, actors, choices, fills, characters, cast)
   Expansion { text: printing.join_text(fills), choices: copy choices, characters, cast }
 }
 
@@ -156,7 +158,7 @@ fn check_unique_lists(model: Model, actors: Actors, fills: [Fill]) fails ReplayE
   // The first fill to have each word, by its list and its first form.
   var holders = Map<(Str, Str), Int>()
   for at, fill in fills {
-    invariant promises.has_holders(holders, model, fills[..at])
+    invariant invariants.has_holders(holders, model, fills[..at])
 
     if not model.sources[fill.choice.source].is_unique { continue }
     holder = holders.get_or_insert((fill.choice.source, fill.entry.headword()), at)
@@ -196,7 +198,7 @@ fn gather_characters(
     invariant promises.characters_differ(actors, choices, characters)
     invariant promises.members_are_avoided(actors, choices, characters)
     invariant promises.timings_are_met(actors, fills[..at], characters)
-    invariant promises.has_members_words(taken_words, actors)
+    invariant invariants.has_members_words(taken_words, actors)
     invariant every _, character in characters {
       taken_words.has((choices[character.introduced_at].source, character.word))
     }
@@ -245,12 +247,12 @@ fn kept_features(choice: Choice, kept: [Text]) -> Map<Text, Text> {
 // Returns the members, and then the characters that were chosen. All who were mentioned are known.
 fn next_cast(actors: Actors, fills: [Fill], characters: Map<Text, Character>) -> Cast {
   proved require every fill in fills { syntax.is_same_line(fill.entry.line, fill.choice.line) }
-  claim promises.carries_on(actors, fills, characters, result)
+  claim invariants.carries_on(actors, fills, characters, result)
 
   var cast = casting.members(actors)
   for name, character in characters {
     invariant every each, member in cast {
-      promises.is_carried_on(
+      invariants.is_carried_on(
         actors,
         fills,
         characters,
@@ -317,8 +319,8 @@ fn check_groups(fills: [Fill]) fails ReplayError {
   var agreed = Map<(Int, Link), Text>()
   for at, fill in fills {
     for position, link in fill.slot.links {
-      invariant every done in fills[..at] { promises.is_recorded(agreed, done, done.slot.links) }
-      invariant promises.is_recorded(agreed, fill, fill.slot.links[..position])
+      invariant every done in fills[..at] { invariants.is_recorded(agreed, done, done.slot.links) }
+      invariant invariants.is_recorded(agreed, fill, fill.slot.links[..position])
 
       if link.partner is not :group(_) { continue }
       value = fill.choice.features[link.feature]

@@ -1,8 +1,8 @@
 // Proves that taking slots from a stack, as `match_slots` does, fills them in reading order. None
 // of this is ever compiled.
-import ./model { Slot }
-import ./promises { after_slots, end_of, slot_count }
-import ./replay { Fill }
+import ../model { Slot }
+import ../promises { after_slots, end_of, slot_count }
+import ../replay { Fill }
 
 // A slot, by the position of its template among the fills and its own position in that template.
 pub spec data Place { parent: Int, position: Int }
