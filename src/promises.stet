@@ -1,10 +1,29 @@
-// The terms that the package's claims are written in. None of this is ever compiled.
+// The exact terms of what the package promises. None of this is ever compiled.
+//
+// The claims that use them are at the top of `Grammar.expand` in phrases.stet, `replay` and
+// `recorded_actors` in replay.stet, and `capitalize` in printing.stet. Within each subject below, a
+// promise comes before the terms that it's written in. What only serves a proof is in proof/.
+//
+// A fill is a choice, with the slot that it fills and the form that it stands for. An actor is a
+// member of the cast that has been checked against the grammar.
 import unicode
 import ./casting { Actor, Actors, Cast, Member, OwnForm, Word }
 import ./model { Entry, Form, Link, Model, Slot, Tags }
 import ./replay { Fill }
 import ./results { Character, Choice }
 import ./syntax { is_same_line, without_padding }
+
+// ---- What fills each slot ----
+
+// The first choice is from the list or rule that the caller named. If a tag is a value of some
+// feature, then that choice's value of the feature is one of the tags.
+pub spec fn is_what_was_asked(model: Model, choices: [Choice], name: Str, tags: [Str]) -> Bool {
+  choices.first() is some(first) and first.source == name and every tag in tags {
+    model.feature_of.get(tag) is some(feature)
+      and first.features.get(feature) is some(value)
+      and any allowed in tags { allowed == value }
+  }
+}
 
 // The fills are the choices, in order. Each has a form of the entry that it names, and each but
 // the first is in a slot of an earlier choice's template. Nothing asks the first for a capital.
@@ -81,6 +100,8 @@ pub spec fn slot_count(fills: [Fill], at: Int) -> Int {
   if 0 <= at < fills.size { fills[at].form.slots.size } else { 0 }
 }
 
+// ---- The text and its capitals ----
+
 // What the fill at `at` reads as: its form, with the text of each slot in that slot's place.
 pub spec fn text_of(fills: [Fill], at: Int) -> [u8] {
   as_asked(fills, at, text_up_to(fills, at, slot_count(fills, at)))
@@ -143,18 +164,7 @@ pub spec fn is_replaced(before: [u8], after: [u8], at: Int, c: Char) -> Bool {
     and after == before[..at] + utf8_of(Int(c)) + before[at + utf8_width(before[at])..]
 }
 
-pub spec fn suits(choice: Choice, tags: Tags) -> Bool {
-  every feature, allowed in tags {
-    choice.features.get(feature) is some(value) and allowed.has(value)
-  }
-}
-
-// Each choice has features that both its form's tags and its slot's tags allow.
-pub spec fn tags_are_met(fills: [Fill]) -> Bool {
-  every fill in fills {
-    suits(fill.choice, fill.form.tags) and suits(fill.choice, fill.slot.tags)
-  }
-}
+// ---- Features and links ----
 
 // Each choice has a value of each of its source's features, and no more values than that.
 pub spec fn features_are_valid(model: Model, choices: [Choice]) -> Bool {
@@ -167,19 +177,17 @@ pub spec fn features_are_valid(model: Model, choices: [Choice]) -> Bool {
   }
 }
 
-// The first choice is from the list or rule that the caller named. If a tag is a value of some
-// feature, then that choice's value of the feature is one of the tags.
-pub spec fn is_what_was_asked(model: Model, choices: [Choice], name: Str, tags: [Str]) -> Bool {
-  choices.first() is some(first) and first.source == name and every tag in tags {
-    model.feature_of.get(tag) is some(feature)
-      and first.features.get(feature) is some(value)
-      and any allowed in tags { allowed == value }
+// Each choice has features that both its form's tags and its slot's tags allow.
+pub spec fn tags_are_met(fills: [Fill]) -> Bool {
+  every fill in fills {
+    suits(fill.choice, fill.form.tags) and suits(fill.choice, fill.slot.tags)
   }
 }
 
-// Both have a value for the feature, and it's the same one.
-pub spec fn agree(first: Map<Text, Text>, second: Map<Text, Text>, feature: Text) -> Bool {
-  first.has(feature) and first.get(feature) == second.get(feature)
+pub spec fn suits(choice: Choice, tags: Tags) -> Bool {
+  every feature, allowed in tags {
+    choice.features.get(feature) is some(value) and allowed.has(value)
+  }
 }
 
 // Two slots in the same use of a template agree if they're in the same group.
@@ -195,10 +203,6 @@ pub spec fn groups_agree(fills: [Fill]) -> Bool {
       }
     }
   }
-}
-
-pub spec fn starts_known(actors: Actors, name: Text) -> Bool {
-  actors.get(name)?.member.status == some(:known)
 }
 
 // A slot agrees with the rule or the character that it's linked to, which comes before it or is a
@@ -232,6 +236,13 @@ pub spec fn partner_agrees(
     :group(_) => true
   }
 }
+
+// Both have a value for the feature, and it's the same one.
+pub spec fn agree(first: Map<Text, Text>, second: Map<Text, Text>, feature: Text) -> Bool {
+  first.has(feature) and first.get(feature) == second.get(feature)
+}
+
+// ---- Characters ----
 
 // Each mention of a character has the word that introduced it, and all the features that it keeps.
 pub spec fn characters_stay(
@@ -305,6 +316,30 @@ pub spec fn members_are_avoided(
   }
 }
 
+// A `new` slot is its character's first mention, and a `known` slot is a later one. A known member
+// had its first mention before the expansion began.
+pub spec fn timings_are_met(
+  actors: Actors,
+  fills: [Fill],
+  characters: Map<Text, Character>,
+) -> Bool {
+  every at, fill in fills {
+    if fill.choice.character is some(name) {
+      characters.get(name) is some(character) and match fill.slot.timing {
+        :whenever => true
+        :new => character.introduced_at == at and not starts_known(actors, name)
+        :known => character.introduced_at < at or starts_known(actors, name)
+      }
+    }
+  }
+}
+
+pub spec fn starts_known(actors: Actors, name: Text) -> Bool {
+  actors.get(name)?.member.status == some(:known)
+}
+
+// ---- Unique lists ----
+
 // No word of a unique list is chosen twice.
 pub spec fn unique_words_differ(model: Model, actors: Actors, fills: [Fill]) -> Bool {
   every at in 0..fills.size {
@@ -330,20 +365,67 @@ pub spec fn have_same_word(first: Fill, second: Fill) -> Bool {
     and first.entry.forms.first()?.texts[0] == second.entry.forms.first()?.texts[0]
 }
 
-// A `new` slot is its character's first mention, and a `known` slot is a later one. A known member
-// had its first mention before the expansion began.
-pub spec fn timings_are_met(
-  actors: Actors,
-  fills: [Fill],
-  characters: Map<Text, Character>,
-) -> Bool {
-  every at, fill in fills {
-    if fill.choice.character is some(name) {
-      characters.get(name) is some(character) and match fill.slot.timing {
-        :whenever => true
-        :new => character.introduced_at == at and not starts_known(actors, name)
-        :known => character.introduced_at < at or starts_known(actors, name)
+// ---- The cast that's given ----
+
+// There's an actor for each member of the cast, and for nobody else.
+pub spec fn stand_for(actors: Actors, cast: Cast) -> Bool {
+  (every name, _ in cast { actors.has(name) })
+    and every name, actor in actors { cast.get(name) is some(member) and stands_for(actor, member) }
+}
+
+// The actor has the word, the values and the status that the caller gave.
+pub spec fn stands_for(actor: Actor, member: Member) -> Bool {
+  is_kept(member, actor.member) and actor.member.status == member.status and is_sound(actor)
+}
+
+// What an actor puts in the text is what it puts in the cast.
+pub spec fn is_sound(actor: Actor) -> Bool {
+  is_word(actor.member.word, actor.entry) and has_values(actor.features, actor.member.values)
+}
+
+// Each actor belongs to its character's list, and has one of its lines unless its word is the
+// caller's own.
+pub spec fn are_of_their_lists(model: Model, actors: Actors) -> Bool {
+  every name, actor in actors { is_of_its_list(model, name, actor) }
+}
+
+pub spec fn is_of_its_list(model: Model, name: Str, actor: Actor) -> Bool {
+  model.characters.get(name)?.source == actor.source
+    and model.sources.get(actor.source) is some(list)
+    and (actor.member.word is :own(_)
+      or any entry in list.entries { identical(entry, actor.entry) })
+}
+
+// ---- The cast that comes back ----
+
+// Each member comes back with its word and values. It's known if it's among the characters, and
+// otherwise it's as it was.
+pub spec fn members_come_back(before: Cast, after: Cast, characters: Map<Text, Character>) -> Bool {
+  every name, member in before {
+    after.get(name) is some(returned)
+      and is_kept(member, returned)
+      and if characters.has(name) {
+        returned.status is :known
+      } else {
+        returned.status == member.status
       }
+  }
+}
+
+// Nobody joins the cast but the characters, who are those that the text mentions.
+pub spec fn nobody_else_joins(before: Cast, after: Cast, characters: Map<Text, Character>) -> Bool {
+  every name, _ in after { before.has(name) or characters.has(name) }
+}
+
+// Whoever is mentioned is known in the cast that comes back, and each mention has the word and the
+// values that it has there.
+pub spec fn mentions_match_cast(fills: [Fill], cast: Cast) -> Bool {
+  every fill in fills {
+    if fill.choice.character is some(name) {
+      cast.get(name) is some(member)
+        and member.status is :known
+        and is_word(member.word, fill.entry)
+        and has_values(fill.choice.features, member.values)
     }
   }
 }
@@ -377,65 +459,5 @@ pub spec fn are_printed_as_given(own_forms: [OwnForm], forms: [Form]) -> Bool {
 pub spec fn has_values(features: Map<Text, Text>, values: [Text]) -> Bool {
   every value in values {
     any _, own in features { own == value }
-  }
-}
-
-// The actor has the word, the values and the status that the caller gave.
-pub spec fn stands_for(actor: Actor, member: Member) -> Bool {
-  is_kept(member, actor.member) and actor.member.status == member.status and is_sound(actor)
-}
-
-// What an actor puts in the text is what it puts in the cast.
-pub spec fn is_sound(actor: Actor) -> Bool {
-  is_word(actor.member.word, actor.entry) and has_values(actor.features, actor.member.values)
-}
-
-pub spec fn stand_for(actors: Actors, cast: Cast) -> Bool {
-  (every name, _ in cast { actors.has(name) })
-    and every name, actor in actors { cast.get(name) is some(member) and stands_for(actor, member) }
-}
-
-// An actor belongs to its character's list, and has one of its lines unless its word is the
-// caller's own.
-pub spec fn is_of_its_list(model: Model, name: Str, actor: Actor) -> Bool {
-  model.characters.get(name)?.source == actor.source
-    and model.sources.get(actor.source) is some(list)
-    and (actor.member.word is :own(_)
-      or any entry in list.entries { identical(entry, actor.entry) })
-}
-
-pub spec fn are_of_their_lists(model: Model, actors: Actors) -> Bool {
-  every name, actor in actors { is_of_its_list(model, name, actor) }
-}
-
-// Each member comes back with its word and values. It's known if it's among the characters, and
-// otherwise it's as it was.
-pub spec fn members_come_back(before: Cast, after: Cast, characters: Map<Text, Character>) -> Bool {
-  every name, member in before {
-    after.get(name) is some(returned)
-      and is_kept(member, returned)
-      and if characters.has(name) {
-        returned.status is :known
-      } else {
-        returned.status == member.status
-      }
-  }
-}
-
-// Nobody joins the cast but the characters, who are those that the text mentions.
-pub spec fn nobody_else_joins(before: Cast, after: Cast, characters: Map<Text, Character>) -> Bool {
-  every name, _ in after { before.has(name) or characters.has(name) }
-}
-
-// Whoever is mentioned is known in the cast that comes back, and each mention has the word and the
-// values that it has there.
-pub spec fn mentions_match_cast(fills: [Fill], cast: Cast) -> Bool {
-  every fill in fills {
-    if fill.choice.character is some(name) {
-      cast.get(name) is some(member)
-        and member.status is :known
-        and is_word(member.word, fill.entry)
-        and has_values(fill.choice.features, member.values)
-    }
   }
 }
