@@ -39,7 +39,8 @@ pub fn parse(text: Str) -> Grammar fails GrammarError {
   Grammar { model: reader.read_grammar(text) }
 }
 
-// Writes any text, such as a player's name, so that a grammar reads it as it is.
+// Writes any text so that a grammar reads it as it is, in a word or a template. For text that's
+// only known at the time of a call, such as a player's name, use a cast instead.
 pub fn escape(text: Str) -> Text { syntax.escape(text) }
 
 // Expands the rule or word list with this name. `tags` asks for features, as in `["plural"]`.
@@ -72,7 +73,7 @@ pub fn Grammar.expand(
   }
 
   actors = casting.check(@model, cast) catch e { fail :bad_cast(e) }
-  var choices = search.find_choices(@model, actors, @first_slot(name, tags), limits, edit rng)
+  var choices = search.find_choices(@model, actors, @requested_slot(name, tags), limits, edit rng)
   choices[0].cast = if actors.is_empty() { none } else { casting.members(actors) }
 
   // A replay doesn't know what was asked for, so it can't check this.
@@ -82,7 +83,7 @@ pub fn Grammar.expand(
   @replay(choices) catch e { panic("the search broke a rule of the grammar: {e}") }
 }
 
-fn Grammar.first_slot(self, name: Str, values: [Str]) -> Slot fails ExpandError {
+fn Grammar.requested_slot(self, name: Str, values: [Str]) -> Slot fails ExpandError {
   source = @model.sources.get(name) else fail :unknown_name(name)
   var tags = Tags()
   for value in values {

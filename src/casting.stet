@@ -1,7 +1,7 @@
 // Checks a caller's cast against a grammar, and works out what its members leave unsaid.
 import json { Json }
 import ./entries
-import ./model { Entry, Form, Model, Role, Source, Tags }
+import ./model { Entry, Form, Model, Role, Source, Tags, WordKey }
 import ./promises
 import ./proof/invariants
 import ./syntax
@@ -122,11 +122,11 @@ pub fn is_known(actors: Actors, character: Str) -> Bool {
   actors.get(character) is some(actor) and actor.member.status is :known
 }
 
-// Returns each member's list and first form, which a character that's chosen can't have.
-pub fn taken_words(actors: Actors) -> Set<(Str, Str)> {
+// Returns the members' words, which a character that's chosen can't have.
+pub fn taken_words(actors: Actors) -> Set<WordKey> {
   claim invariants.has_members_words(result, actors)
 
-  var words = Set<(Str, Str)>()
+  var words = Set<WordKey>()
   for _, actor in actors { words.add((actor.source, actor.entry.headword())) }
   words
 }
@@ -220,8 +220,9 @@ fn implied_values(model: Model, role: Role, entry: Entry, given: Map<Text, Text>
   var implied = List<Text>()
   for feature in role.kept {
     if given.has(feature) { continue }
-    possible =
-      model.features[feature].filter(value => { forms.any(form => allows(form, feature, value)) })
+    possible = model.features[feature].filter(value => {
+      forms.any(form => suits_value(form, feature, value))
+    })
 
     [only] = possible else fail :unsettled(feature)
     implied.push(only)
@@ -232,9 +233,9 @@ fn implied_values(model: Model, role: Role, entry: Entry, given: Map<Text, Text>
 
 // Returns whether a form allows these values, whatever it asks of other features.
 fn may_suit(form: Form, given: Map<Text, Text>) -> Bool {
-  given.all((feature, value) => allows(form, feature, value))
+  given.all((feature, value) => suits_value(form, feature, value))
 }
 
-fn allows(form: Form, feature: Str, value: Str) -> Bool {
+fn suits_value(form: Form, feature: Str, value: Str) -> Bool {
   (form.tags.get(feature) else return true).has(value)
 }

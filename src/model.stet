@@ -43,6 +43,9 @@ pub data Entry { line: Text, forms: List<Form> }
 // The text of a word's first form, which stands for the word.
 pub fn Entry.headword(self) -> Str { @forms[0].texts[0] }
 
+// A list's name and a first form. The rules against repeating a word tell words apart by this.
+pub type WordKey = (Str, Str)
+
 // A form's slots go between its texts. A word's forms have no slots.
 pub data Form { tags: Tags, texts: List<Text>, slots: List<Slot> = [] }
   where texts.size == slots.size + 1

@@ -1,6 +1,6 @@
 // Checks a list of choices against the grammar, and returns the expansion that they make.
 import ./casting { Actors, Cast, Member }
-import ./model { Entry, Form, Link, Model, Slot, Source, Tags }
+import ./model { Entry, Form, Link, Model, Slot, Source, Tags, WordKey }
 import ./printing
 import ./promises
 import ./proof/invariants
@@ -20,7 +20,7 @@ pub data Fill {
 }
 
 // The first choice fills this slot, which takes any source.
-const first_slot = Slot { source: "" }
+const root_slot = Slot { source: "" }
 const no_parent = -1
 
 pub fn replay(model: Model, choices: [Choice]) -> Expansion fails ReplayError {
@@ -81,7 +81,7 @@ pub fn match_slots(model: Model, actors: Actors, choices: [Choice]) -> List<Fill
   claim if succeeds { promises.features_are_valid(model, choices) }
 
   // The slots that are still empty, each with its parent. The last is the next in reading order.
-  var empty_slots: List<(read Slot, Int)> = [(first_slot, no_parent)]
+  var empty_slots: List<(read Slot, Int)> = [(root_slot, no_parent)]
   var fills = List<Fill>()
   for at, choice in choices {
     invariant promises.describe(fills, model, actors, choices[..at])
@@ -105,7 +105,7 @@ pub fn match_slots(model: Model, actors: Actors, choices: [Choice]) -> List<Fill
 
     if at > 0 and choice.cast is not none { fail ReplayError { at, reason: :misplaced_cast } }
     (entry, form) = look_up(model, actors, choice) catch reason { fail ReplayError { at, reason } }
-    if not allows(slot.tags, choice.features) { fail ReplayError { at, reason: :against_tags } }
+    if not meets_tags(choice, slot.tags) { fail ReplayError { at, reason: :against_tags } }
 
     fills.push(Fill { choice, slot, entry, form, parent })
     for inner in reverse form.slots { empty_slots.push((inner, at)) }
@@ -124,7 +124,7 @@ fn look_up(model: Model, actors: Actors, choice: Choice) -> (read Entry, read Fo
   if not has_valid_features(model, source, choice) { fail :bad_features }
 
   // If several forms suit, they've been checked to have the same text.
-  (entry, entry.forms.first_where(form => allows(form.tags, choice.features)) else fail :no_form)
+  (entry, entry.forms.first_where(form => meets_tags(choice, form.tags)) else fail :no_form)
 }
 
 fn find_entry(source: Source, actors: Actors, choice: Choice) -> read Entry fails Reason {
@@ -147,16 +147,16 @@ fn has_valid_features(model: Model, source: Source, choice: Choice) -> Bool {
   })
 }
 
-fn allows(tags: Tags, features: Map<Text, Text>) -> Bool {
-  tags.all((feature, allowed) => features.get(feature) is some(value) and allowed.has(value))
+fn meets_tags(choice: Choice, tags: Tags) -> Bool {
+  tags.all((feature, allowed) => choice.features.get(feature) is some(value) and allowed.has(value))
 }
 
 // Checks that no word of a unique list is chosen twice.
 fn check_unique_lists(model: Model, actors: Actors, fills: [Fill]) fails ReplayError {
   claim succeeds == promises.unique_words_differ(model, actors, fills)
 
-  // The first fill to have each word, by its list and its first form.
-  var holders = Map<(Str, Str), Int>()
+  // The first fill to have each word.
+  var holders = Map<WordKey, Int>()
   for at, fill in fills {
     invariant invariants.has_holders(holders, model, fills[..at])
 

@@ -11,10 +11,10 @@ import ./casting { Actor, Actors }
 import ./cells { Cells, Culprit, Mark }
 import ./lessons { Lessons, Likeness, demand_of }
 import ./limits { Limits }
-import ./model { Entry, Form, Link, Model, Slot, Source, Timing }
+import ./model { Entry, Form, Link, Model, Slot, Source, Timing, WordKey }
 import ./results { Choice, DeadEnd, ExpandError }
 import ./shuffle { Shuffle }
-import ./stock { Holder, Shortage, Stock, Word }
+import ./stock { Holder, Shortage, Stock }
 import ./wishes { Snag, Wishes }
 
 // Where a slot is. `parent` is the frame of its template, and `position` is its place there.
@@ -66,8 +66,8 @@ type Frame {
 type Search {
   model: read Model,
   actors: read Actors,
-  // Each member's list and first form.
-  taken_words: read Set<(Str, Str)>,
+  // The members' words.
+  taken_words: read Set<WordKey>,
   start: read Slot,
   limits: Limits,
   // A place with any more recursion doesn't fit. If that leaves nothing, the search raises it.
@@ -243,7 +243,7 @@ fn Frame.current_entry(self) -> read Entry { entry_of(@source, @actor, @entry) }
 
 fn Frame.line(self) -> Str { @current_entry().line }
 
-fn Frame.word(self) -> Word { (@place.slot.source, @current_entry().headword()) }
+fn Frame.word(self) -> WordKey { (@place.slot.source, @current_entry().headword()) }
 
 // Returns whether this frame keeps its word from others: from every slot if its list is unique, and
 // otherwise from the characters that are chosen later.
@@ -519,7 +519,7 @@ fn Search.takes_members_word(self, frame: Frame) -> Bool {
 
 // Returns an earlier frame that has taken a word, if this one can't share it. Members of the cast
 // may share a word.
-fn Search.rival_of(self, frame: Frame, word: Word) -> Holder? {
+fn Search.rival_of(self, frame: Frame, word: WordKey) -> Holder? {
   if not frame.takes_word() { return none }
   holder = try @stock.holder(word)
   if frame.actor is not none and holder.is_member { none } else { holder }

@@ -1,16 +1,17 @@
 // Tracks which words have been taken while the search goes on, and counts those that run short.
 import bitset { BitSet }
-
-// A list's name and a first form.
-pub type Word = (Str, Str)
+import ./model { WordKey }
 
 // The frame that took a word.
 pub data Holder { at: Int, is_member: Bool }
 
+// A copy of a WordKey, since one that a frame lends would keep that frame from changing.
+type OwnedKey = (Text, Text)
+
 pub type Stock {
-  holders: Map<(Text, Text), Holder> = Map(),
+  holders: Map<OwnedKey, Holder> = Map(),
   // A word gets a number when it's first fought over, so sets of them stay small in a long list.
-  numbers: Map<(Text, Text), Size> = Map(),
+  numbers: Map<OwnedKey, Size> = Map(),
   numbers_by_list: Map<Text, BitSet> = Map(),
   // The numbers of those that are held, apart from those that members of the cast hold.
   chosen: BitSet = BitSet.new(),
@@ -18,22 +19,22 @@ pub type Stock {
 
 pub fn Stock.new() -> Stock { Stock {} }
 
-pub fn Stock.holder(self, word: Word) -> Holder? { @holders.get(word) }
+pub fn Stock.holder(self, word: WordKey) -> Holder? { @holders.get(word) }
 
 // Gives a word to a frame, unless an earlier one has it.
-pub fn Stock.hold(edit self, word: Word, holder: Holder) {
+pub fn Stock.hold(edit self, word: WordKey, holder: Holder) {
   first = @holders.get_or_insert((word.0, word.1), holder)
   if not first.is_member and @numbers.get(word) is some(number) { @chosen.add(number) }
 }
 
-pub fn Stock.release(edit self, word: Word, at: Int) {
+pub fn Stock.release(edit self, word: WordKey, at: Int) {
   if @holders.get(word)?.at != at { return }
   _ = @holders.swap_remove(word)
   if @numbers.get(word) is some(number) { @chosen.remove(number) }
 }
 
 // Returns a word's number, and gives it one if it has none.
-pub fn Stock.number(edit self, word: Word) -> Size {
+pub fn Stock.number(edit self, word: WordKey) -> Size {
   next = @numbers.size
   number = @numbers.get_or_insert((word.0, word.1), next)
   @numbers_by_list.get_or_insert(word.0, BitSet.new()).add(number)
@@ -41,7 +42,7 @@ pub fn Stock.number(edit self, word: Word) -> Size {
   number
 }
 
-pub fn Stock.is_among(self, word: Word, words: BitSet) -> Bool {
+pub fn Stock.is_among(self, word: WordKey, words: BitSet) -> Bool {
   @numbers.get(word) is some(number) and words.has(number)
 }
 

@@ -1,5 +1,5 @@
-const grim: Word = ("mood", "grim")
-const cold: Word = ("mood", "cold")
+const grim: WordKey = ("mood", "grim")
+const cold: WordKey = ("mood", "cold")
 
 test "a shortage counts the words that are chosen, whenever they got their numbers" {
   var stock = Stock.new()

@@ -1,7 +1,7 @@
 // What's true part of the way to a result. These only serve the proofs, and promise a caller
 // nothing. None of this is ever compiled.
 import ../casting { Actors, Cast, Member }
-import ../model { Link, Model }
+import ../model { Link, Model, WordKey }
 import ../printing { Unfinished }
 import ../promises {
   after_slots, has_unique_word, has_values, is_word, slot_count, text_of, text_up_to,
@@ -43,7 +43,7 @@ pub spec fn is_recorded(agreed: Map<(Int, Link), Text>, fill: Fill, links: [Link
 }
 
 // `holders` has a fill for each word of a unique list that's among the fills, and nothing else.
-pub spec fn has_holders(holders: Map<(Str, Str), Int>, model: Model, fills: [Fill]) -> Bool {
+pub spec fn has_holders(holders: Map<WordKey, Int>, model: Model, fills: [Fill]) -> Bool {
   are_all_held = every fill in fills {
     if has_unique_word(model, fill) {
       fill.entry.forms.first() is some(first) and holders.has((fill.choice.source, first.texts[0]))
@@ -57,7 +57,7 @@ pub spec fn has_holders(holders: Map<(Str, Str), Int>, model: Model, fills: [Fil
   }
 }
 
-pub spec fn has_members_words(words: Set<(Str, Str)>, actors: Actors) -> Bool {
+pub spec fn has_members_words(words: Set<WordKey>, actors: Actors) -> Bool {
   every _, actor in actors {
     actor.entry.forms.first() is some(first) and words.has((actor.source, first.texts[0]))
   }
