@@ -5,7 +5,7 @@ pub module
 import random { Rng }
 import ./src/casting
 import ./src/limits
-import ./src/model { Model, Slot, Tags }
+import ./src/model { Model, Slot }
 import ./src/promises
 import ./src/reader
 import ./src/replay
@@ -85,13 +85,7 @@ pub fn Grammar.expand(
 
 fn Grammar.requested_slot(self, name: Str, values: [Str]) -> Slot fails ExpandError {
   source = @model.sources.get(name) else fail :unknown_name(name)
-  var tags = Tags()
-  for value in values {
-    feature = @model.feature_of.get(value) else fail :unknown_tag(value)
-    if not source.features.has(feature) { fail :unknown_tag(value) }
-    tags.get_or_insert(feature, []).push(value)
-  }
-
+  tags = @model.tags_for(source, values) catch bad { fail :unknown_tag(bad.value) }
   Slot { source: name, tags }
 }
 

@@ -1,7 +1,7 @@
 // Checks a caller's cast against a grammar, and works out what its members leave unsaid.
 import json { Json }
 import ./entries
-import ./model { Entry, Form, Model, Role, Source, Tags, WordKey }
+import ./model { Entry, Form, Model, Role, Source, WordKey }
 import ./promises
 import ./proof/invariants
 import ./syntax
@@ -192,23 +192,13 @@ fn own_entry(model: Model, list: Source, own_forms: [OwnForm]) -> Entry fails Fl
   first = own_forms.first() else fail :no_forms
   var forms = List<Form>()
   for own in own_forms {
-    form = Form { tags: own_tags(model, list, own.tags), texts: [own.text] }
+    tags = model.tags_for(list, own.tags) catch bad { fail :unknown_tag(bad.value) }
+    form = Form { tags, texts: [own.text] }
     if entries.look_alike(forms, form) is some(other) { fail :forms_alike(other, own.text) }
     forms.push(form)
   }
 
   Entry { line: first.text, forms }
-}
-
-fn own_tags(model: Model, list: Source, values: [Text]) -> Tags fails Flaw {
-  var tags = Tags()
-  for value in values {
-    feature = model.feature_of.get(value) else fail :unknown_tag(value)
-    if not list.features.has(feature) { fail :unknown_tag(value) }
-    tags.get_or_insert(feature, []).push(value)
-  }
-
-  tags
 }
 
 // Returns the only value that a word allows of each kept feature that wasn't given.

@@ -183,19 +183,12 @@ fn read_link(
   features.map(feature => Link { feature, partner })
 }
 
-// Groups the values that are written for a source by their features.
 fn read_tags(model: Model, source: Str, values: [Str]) -> Tags {
-  var tags = Tags()
-  for value in values {
-    feature = model.feature_of.get(value) else fail mistake("no feature has the value '{value}'")
-    if not model.sources[source].features.has(feature) {
-      fail mistake("'{value}' is a value of '{feature}', which '{source}' doesn't have")
-    }
-
-    tags.get_or_insert(feature, []).push(value)
+  if values.is_empty() { return Tags() }  // Most have none, and needn't look up their source.
+  model.tags_for(model.sources[source], values) catch bad {
+    feature = bad.feature else fail mistake("no feature has the value '{bad.value}'")
+    fail mistake("'{bad.value}' is a value of '{feature}', which '{source}' doesn't have")
   }
-
-  tags
 }
 
 // Returns the tags that allow just what both allow, or none if that's nothing.

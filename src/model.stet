@@ -14,6 +14,22 @@ pub data Model {
   characters: Map<Text, Role> = Map(),
 }
 
+// A value that a list or a rule can't be tagged with. `feature` is the one that it's a value of, if
+// there is one.
+pub data BadTag { value: Text, feature: Text? }
+
+// Groups values by their features, which all have to be among a source's.
+pub fn Model.tags_for(self, source: Source, values: [Str]) -> Tags fails BadTag {
+  var tags = Tags()
+  for value in values {
+    feature = @feature_of.get(value) else fail BadTag { value, feature: none }
+    if not source.features.has(feature) { fail BadTag { value, feature } }
+    tags.get_or_insert(feature, []).push(value)
+  }
+
+  tags
+}
+
 // A character's declaration: the word list that it comes from, and the features that it keeps.
 pub data Role { source: Text, kept: List<Text> }
 
