@@ -6,29 +6,18 @@
 // the search jumps to the latest choice among them ("conflict-directed backjumping").
 import bitset { BitSet }
 import random { Rng }
-import ./blame { Blame, Cause, Failure, Obstacle }
-import ./casting { Actor, Actors }
-import ./cells { Cells, Culprit, Mark }
-import ./lessons { Lessons, Likeness, demand_of }
+import ./casting { Actors }
 import ./limits { Limits }
-import ./model { Entry, Form, Link, Model, Slot, Source, Timing, WordKey }
+import ./model { Form, Link, Model, Slot, Timing, WordKey }
 import ./results { Choice, DeadEnd, ExpandError }
-import ./shuffle { Shuffle }
-import ./stock { Holder, Shortage, Stock }
-import ./wishes { Snag, Wishes }
-
-// Where a slot is. `parent` is the frame of its template, and `position` is its place there.
-// `previous` is the frame of that template's slot before it. `recursion` counts the recursive slots
-// on the way down to it, including itself. It's guided if it's inside a rule that wishes are for.
-data Place {
-  slot: read Slot,
-  parent: Int? = none,
-  previous: Int? = none,
-  position: Int = 0,
-  depth: Int = 0,
-  recursion: Int = 0,
-  is_guided: Bool = false,
-}
+import ./search/blame { Blame, Cause, Failure, Obstacle }
+import ./search/cells { Cells, Culprit }
+import ./search/frame { Frame, Place, entry_of }
+import ./search/lessons { Likeness, demand_of }
+import ./search/progress { Progress }
+import ./search/shuffle { Shuffle }
+import ./search/stock { Holder, Shortage, Stock }
+import ./search/wishes { Snag, Wishes }
 
 // A failure that's remembered for as long as the frames up to `anchor` stay as they were after
 // `step` steps.
@@ -37,31 +26,6 @@ data Setback { failure: Frozen<Failure>, anchor: Int, step: Int }
 // Words that a character can't have. If the template that introduced it may have had a part in
 // that, it only goes for the same `slot`.
 data Miscasting { words: Likeness, slot: Culprit?, setback: Setback }
-
-// A slot that has been reached, with what's in it and what's left to try.
-type Frame {
-  place: Place,
-  source: read Source,
-  // The slot has a cell for each of the source's features, starting with this one.
-  first_cell: Int,
-  // The cells as they were before the slot was reached, and before it was filled.
-  before_slot: Mark,
-  before_choice: Mark,
-  // If the slot mentions a character again, this is the frame that introduced it.
-  first_mention: Int?,
-  // The member of the cast that the slot mentions, if it does. Its word is the only one to try.
-  actor: read Actor?,
-  untried_entries: Shuffle = Shuffle.new(0),
-  untried_forms: Shuffle = Shuffle.new(0),
-  entry: Int = 0,
-  // This is none until a form has fitted.
-  form: read Form? = none,
-  filled_at_step: Int = 0,
-  // The cells that were too narrow for a form.
-  tight_cells: List<Int> = [],
-  // Most frames never meet a failure, so they're spared the room for these.
-  lessons: Box<Lessons>? = none,
-}
 
 type Search {
   model: read Model,
@@ -90,33 +54,6 @@ type Search {
   snag: Snag? = none,
   // Only the guided search has these.
   wishes: Wishes? = none,
-}
-
-// What tells a search that's lost in recursion from one that's writing a long text. An outer frame
-// is one whose place has no recursion.
-data Progress { outer_frames: Int = 0, most_outer_frames: Int = 0, recursive_slots_met: Int = 0 }
-
-fn Progress.enter(edit self, place: Place) {
-  if place.slot.is_recursive { @recursive_slots_met += 1 }
-  if place.recursion == 0 { @outer_frames += 1 }
-  @most_outer_frames = max(@most_outer_frames, @outer_frames)
-}
-
-fn Progress.abandon(edit self, place: Place) {
-  if place.recursion == 0 { @outer_frames -= 1 }
-}
-
-// A text that grows at least this fast is coming along well, and keeps all the steps for itself.
-const max_steps_per_outer_frame = 100
-
-// Returns whether the text has hardly grown, in the steps since `before`.
-fn Progress.is_stalled(self, before: Progress, steps: Int) -> Bool {
-  steps > (@most_outer_frames - before.most_outer_frames) * max_steps_per_outer_frame
-}
-
-// Returns whether recursion has held the search up, in those steps.
-fn Progress.is_held_up(self, before: Progress, steps: Int) -> Bool {
-  @recursive_slots_met > before.recursive_slots_met and @is_stalled(before, steps)
 }
 
 // The shallow search tries this for one turn, for the sake of variety. If that isn't enough time,
@@ -220,63 +157,6 @@ fn Search.start_again(edit self, min_recursion: Int) {
   }
 
   @enter(Place { slot: @start })
-}
-
-// The frame whose choice put this slot here, with its tags and links. The first slot answers for
-// itself.
-fn Place.author(self) -> Int { @parent else 0 }
-
-// Blames this slot, and nothing else in its template.
-fn Place.culprit(self) -> Culprit {
-  Culprit { choice: @author(), part: @parent.map(_ => @position) }
-}
-
-fn Frame.cell(self, feature: Str) -> Int {
-  @first_cell + (@source.features.find(feature) else panic("the reader checks each feature"))
-}
-
-fn entry_of(source: Source, actor: read Actor?, position: Int) -> read Entry {
-  if actor is some(member) { member.entry } else { source.entries[position] }
-}
-
-fn Frame.current_entry(self) -> read Entry { entry_of(@source, @actor, @entry) }
-
-fn Frame.line(self) -> Str { @current_entry().line }
-
-fn Frame.word(self) -> WordKey { (@place.slot.source, @current_entry().headword()) }
-
-// Returns whether this frame keeps its word from others: from every slot if its list is unique, and
-// otherwise from the characters that are chosen later.
-fn Frame.takes_word(self) -> Bool {
-  @first_mention is none
-    and (@source.is_unique or (@place.slot.character is not none and @actor is none))
-}
-
-// Returns the earlier frame that chose this one's word, if one did.
-fn Frame.word_chosen_by(self) -> Int? {
-  if @actor is none { @first_mention } else { none }
-}
-
-// Returns the character that this frame is the first to mention.
-fn Frame.introduces(self) -> Str? {
-  if @first_mention is none { try @place.slot.character } else { none }
-}
-
-// Returns whether a form would lead to the same failure as one that this frame has tried.
-fn Frame.has_ruled_out(self, entry: Entry, form: Form, stock: Stock) -> Bool {
-  @lessons is some(lessons) and lessons.rule_out(@place.slot.source, entry, form, stock)
-}
-
-// Returns its lessons, to be added to.
-fn Frame.learned(edit self) -> edit Lessons {
-  if @lessons is none { @lessons = Box.of(Lessons {}) }
-  edit lessons = @lessons else panic("it was just given some")
-  lessons.value
-}
-
-fn Frame.open_entry(edit self, entry: Int) {
-  @entry = entry
-  @untried_forms = Shuffle.new(@source.entries[entry].forms.size)
 }
 
 // Adds a frame for a slot. If the slot's own demands can't be met, the frame has nothing to try.
@@ -525,19 +405,6 @@ fn Search.rival_of(self, frame: Frame, word: WordKey) -> Holder? {
   if frame.actor is not none and holder.is_member { none } else { holder }
 }
 
-// Picks an entry first and then one of its forms, so a word with many forms is no likelier.
-fn Frame.next_form(edit self, edit rng: Rng) -> read Form? {
-  source = @source
-  actor = @actor
-  loop {
-    if @untried_forms.deal(edit rng) is some(at) {
-      return entry_of(source, actor, @entry).forms[at]
-    }
-
-    @open_entry(try @untried_entries.deal(edit rng))
-  }
-}
-
 // Abandons the last frame, which has nothing left to try, and those before it as far as the latest
 // one that had a part in its failure.
 fn Search.back_up(edit self, steps: Int) {
@@ -690,10 +557,6 @@ fn Search.take_blame(edit self, failure: Failure, step: Int) -> Bool {
   true
 }
 
-fn Frame.adds_to(self, shortage: Shortage, stock: Stock) -> Bool {
-  @takes_word() and @actor is none and stock.is_among(@word(), shortage.words)
-}
-
 // Rules out the forms that are like a frame's in the ways that were at fault: `own`, and any
 // shortage that it adds to. It leaves `rest` true of the time before the frame was filled.
 fn Search.rule_out_words(
@@ -740,17 +603,6 @@ fn Search.rule_out_words(
   }
 
   @frames[at].learned().failed_words.push(words)
-}
-
-// Just one slot of this frame's template was at fault, so no other with such a slot need be tried.
-fn Frame.rule_out_slot(edit self, model: Model, position: Int, is_dead_end: Bool) {
-  slot = (@form else panic("a frame that's at fault has been filled")).slots[position]
-
-  // A slot for a word is quick to try again, and may get further, as a dead end to report. But one
-  // that used up a word would have all that follows it searched again.
-  source = model.sources[slot.source]
-  used_up_word = source.is_unique and slot.character is none and not is_dead_end
-  if used_up_word or not source.is_word_list { @learned().failed_demands.add(demand_of(slot)) }
 }
 
 // Forgets all that came of the last frame.

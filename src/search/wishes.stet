@@ -2,7 +2,7 @@
 //
 // Backing up can't do this by itself. An early scene that's wasted on someone who has appeared only
 // shows to be at fault once every choice of the scenes after it has been tried.
-import ./model { Form, Model }
+import ../model { Form, Model }
 
 // A slot that failed for want of some characters, and hasn't been filled since. Earlier slots of
 // its template may introduce them. `parent` is that template's frame, and `rule` is its rule's

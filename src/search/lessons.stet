@@ -1,7 +1,7 @@
 // What one slot has learned from the forms that it has tried.
 import bitset { BitSet }
+import ../model { Entry, Form, Link, Slot }
 import ./blame { Blame, Failure, Obstacle }
-import ./model { Entry, Form, Link, Slot }
 import ./stock { Stock }
 
 pub data Lessons {

@@ -1,6 +1,6 @@
 // Tracks which words have been taken while the search goes on, and counts those that run short.
 import bitset { BitSet }
-import ./model { WordKey }
+import ../model { WordKey }
 
 // The frame that took a word.
 pub data Holder { at: Int, is_member: Bool }
