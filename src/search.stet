@@ -12,6 +12,7 @@ import ./model { Form, Link, Model, Slot, Timing, WordKey }
 import ./results { Choice, DeadEnd, ExpandError }
 import ./search/blame { Blame, Cause, Failure, Obstacle }
 import ./search/cells { Cells, Culprit }
+import ./search/deck { Deck }
 import ./search/frame { Frame, Place, entry_of }
 import ./search/lessons { Likeness, demand_of }
 import ./search/progress { Progress }
@@ -140,7 +141,7 @@ fn Search.follow_wishes(edit self, edit steps: Int, edit rng: Rng) {
     }))
   }
 
-  @frames[last].untried_entries = Shuffle.by_score(scores, edit rng)
+  @frames[last].untried_entries = Deck.by_score(scores, edit rng)
 }
 
 // Forgets everything but its wishes, and looks for an expansion with no more recursion than this.
@@ -188,7 +189,7 @@ fn Search.enter(edit self, take place: Place) {
     } else if frame.first_mention is some(first) {
       frame.open_entry(@frames[first].entry)
     } else {
-      frame.untried_entries = Shuffle.new(source.entries.size)
+      frame.untried_entries = Deck.random(source.entries.size)
     }
   }
 
@@ -599,7 +600,7 @@ fn Search.rule_out_words(
   if own.is_empty()
       and words.among is some(among)
       and @stock.count_from(frame.place.slot.source, among) == source.entries.size {
-    @frames[at].untried_entries = Shuffle.new(0)
+    @frames[at].untried_entries = Deck.empty()
   }
 
   @frames[at].learned().failed_words.push(words)

@@ -3,6 +3,7 @@ import random { Rng }
 import ../casting { Actor }
 import ../model { Entry, Form, Model, Slot, Source, WordKey }
 import ./cells { Culprit, Mark }
+import ./deck { Deck }
 import ./lessons { Lessons, demand_of }
 import ./shuffle { Shuffle }
 import ./stock { Shortage, Stock }
@@ -42,7 +43,7 @@ pub data Frame {
   first_mention: Int?,
   // The member of the cast that the slot mentions, if it does. Its word is the only one to try.
   actor: read Actor?,
-  untried_entries: Shuffle = Shuffle.new(0),
+  untried_entries: Deck = Deck.empty(),
   untried_forms: Shuffle = Shuffle.new(0),
   entry: Int = 0,
   // This is none until a form has fitted.

@@ -15,14 +15,3 @@ test "each order is about as likely as any other" {
   for seed in 0..6000 { counts.increment(deal_all(3, seed)) }
   expect counts.size == 6 and counts.all((_, count) => 900 < count < 1100)
 }
-
-test "a shuffle by scores deals each position once, the highest first" (
-  scores: List<Int>,
-  seed: Int,
-) {
-  var rng = random.new(seed), dealt = List<Int>()
-  var shuffle = Shuffle.by_score(scores, edit rng)
-  while shuffle.deal(edit rng) is some(at) { dealt.push(at) }
-  expect dealt.sorted() == List.filled_by(scores.size, at => at)
-  expect dealt.map(at => scores[at]).reversed().is_sorted()
-}
