@@ -10,7 +10,7 @@ import ./stock { Shortage, Stock }
 
 // Where a slot is. `parent` is the frame of its template, and `position` is its place there.
 // `previous` is the frame of that template's slot before it. `recursion` counts the recursive slots
-// on the way down to it, including itself. It's guided if it's inside a rule that wishes are for.
+// on the way down to it, including itself.
 pub data Place {
   slot: read Slot,
   parent: Int? = none,
@@ -18,7 +18,6 @@ pub data Place {
   position: Int = 0,
   depth: Int = 0,
   recursion: Int = 0,
-  is_guided: Bool = false,
 }
 
 // The frame whose choice put this slot here, with its tags and links. The first slot answers for
