@@ -1,9 +1,26 @@
-// Finds choices that the grammar allows. It fills the slots in reading order, tries each slot's
-// entries in a random order, and backs up when a slot has none that fits.
+// Finds choices that the grammar allows. This file takes turns between three searches, and the rest
+// is in search/. None of it is proved, since replay.stet checks whatever it finds.
 //
-// Backing up one slot at a time would try every combination of the innocent slots that lie between
-// a bad choice and the slot that it spoils. So each slot collects the causes of its failures, and
-// the search jumps to the latest choice among them ("conflict-directed backjumping").
+// A `Search` (filling.stet) fills the slots in reading order, with a `Frame` for each. It tries a
+// slot's entries in a random order. `Cells` has the feature values that are still possible, and
+// `Stock` has the words that are taken.
+//
+// When nothing fits a slot, it backs up (backing_up.stet). To go back one slot at a time would try
+// every combination of the innocent slots that lie between a bad choice and the slot that it
+// spoils. So it jumps to the latest choice that's at fault ("conflict-directed backjumping"):
+// - A `Failure` has a `Blame`, which names the choices at fault and the characters who are missing.
+// - A `Shortage` is the part of a blame that counts the words that ran out, whoever took them.
+// - `Lessons` are what a frame learns from the failures that it's blamed for, so that it can skip
+//   entries that would fail the same way. They go when the frame is abandoned.
+// - A `Setback` outlasts the frame. It says that a slot fails for want of characters or words,
+//   whatever fills it, for as long as its blame is true.
+// - A `Miscasting` outlasts the frame too. It says which words a character can't have.
+// All of these only skip what can't work, so they lose no text and favor none.
+//
+// The other two searches do favor some texts, so they only begin once the full one is stuck:
+// - `Shallow` limits recursion, for when the full search's `Progress` shows that it's lost in that.
+// - `Guided` is for a `Snag`, which is a slot that keeps failing for want of characters. It turns
+//   its own snags into `Wishes`, which rank the templates that could introduce them.
 import random { Rng }
 import ./casting { Actors }
 import ./limits { Limits }

@@ -93,7 +93,11 @@ fn Search.leave_words_for_repeats(self, place: Place, edit blame: Blame) {
 
   if repeats == 0 { return }
   var shortage = blame.shortages.remove(0)
-  shortage.count -= repeats * (shortage.words.count() - shortage.count + 1)
+
+  // The slot failed with this many of the words left, so each like it takes at least one more than
+  // that. The template fails as soon as there are too few for the repeats to have theirs as well.
+  too_few = shortage.words.count() - shortage.count
+  shortage.count -= repeats * (too_few + 1)
   blame.add_shortage(shortage)
   blame.causes.add(:choice(Culprit { choice: place.author() }))
 }

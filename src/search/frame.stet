@@ -116,7 +116,12 @@ pub fn Frame.learned(edit self) -> edit Lessons {
 
 // Returns whether a form would lead to the same failure as one that this frame has tried.
 pub fn Frame.has_ruled_out(self, entry: Entry, form: Form, stock: Stock) -> Bool {
-  @lessons is some(lessons) and lessons.rule_out(@place.slot.source, entry, form, stock)
+  lessons = @lessons else return false
+  if @source.is_word_list {
+    lessons.rule_out_word(@place.slot.source, entry, form, stock)
+  } else {
+    lessons.rule_out_template(form)
+  }
 }
 
 // Just one slot of this frame's template was at fault, so no other with such a slot need be tried.

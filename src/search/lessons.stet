@@ -12,10 +12,10 @@ pub data Lessons {
   known_failure: Frozen<Failure>? = none,
   // The forms that only failed because a rival had their word, each with its entry's position.
   contested: List<(Int, read Form)> = [],
-  // The forms that would lead to a failure that's already been met.
+  // For a word list: the forms that would lead to a failure that's already been met.
   failed_words: List<Likeness> = [],
-  // The slots that led to a failure which any template with such a slot would lead to. Without
-  // this, a rule that uses itself in two templates would double the work at each level.
+  // For a rule: the slots that led to a failure which any template with such a slot would lead to.
+  // Without this, a rule that uses itself in two templates would double the work at each level.
   failed_demands: Set<Demand> = Set(),
 }
 
@@ -24,12 +24,14 @@ pub fn Lessons.collect(edit self, blame: Blame, furthest: Frozen<Obstacle>) {
   if @furthest is not some(known) or furthest.at > known.at { @furthest = furthest }
 }
 
-pub fn Lessons.rule_out(self, source: Str, entry: Entry, form: Form, stock: Stock) -> Bool {
-  if @failed_demands.is_empty() {
-    return @failed_words.any(failed => failed.has(source, entry, form, stock))
-  }
+pub fn Lessons.rule_out_word(self, list: Str, entry: Entry, form: Form, stock: Stock) -> Bool {
+  @failed_words.any(failed => failed.has(list, entry, form, stock))
+}
 
-  form.slots.any(slot => @failed_demands.has(demand_of(slot)))
+pub fn Lessons.rule_out_template(self, template: Form) -> Bool {
+  // A demand takes time to make, and usually there's none to compare it with.
+  not @failed_demands.is_empty()
+    and template.slots.any(slot => @failed_demands.has(demand_of(slot)))
 }
 
 // What a slot asks of a rule or a list, whichever template it's in.
