@@ -18,7 +18,8 @@
 ## Other rules
 - A list, rule or character can't be named `new`, `known` or `self`, or start with a capital. No name can contain a space or any of `\ { } [ ] | ~ . : ,`.
 - A link that shares no feature with anything is refused when the grammar is read, since it's probably a misspelling.
-- A group is refused if it leaves out what it seems to be named after: `~Self`, `~Hero` for the character `hero`, or `~noun` in a template that has a `{noun}`. The last two are accepted if a slot of that name has the link too. A group that's one slip from two characters, as `~hero` is from `hero1` and `hero2`, is refused unless both have the link.
+- A group is refused if it leaves out what it seems to be named after: `~Self`, `~Hero` for the character `hero`, or `~noun` in a template that has a `{noun}`. The last two are accepted if a slot of that name has the link too.
+- A slip in a group's name is one letter added, dropped or changed, or two neighbors swapped. Digits and other signs count as letters, and a first capital is ignored. A group that's one slip off is accepted if a slot of that character has the link too, as in `{hero ~heor} {pronoun ~heor}`, or a slot with the group's own name does, as in `{elf ~elf} {pronoun ~elf}`. One that's a slip from two characters, as `~hero` is from `hero1` and `hero2`, is refused unless both have the link.
 - Two values of one feature mean either in a slot and in the `tags` passed to `expand`, as they do on a word.
 - A feature that no form settles, such as the number of "sheep", is recorded with a random value from those still possible. A cast keeps that value, so "A sheep came." may be followed by "They left."
 - A member comes back with the values that I gave, and then those that I left out. A value or a tag that I give twice counts once.

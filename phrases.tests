@@ -1,5 +1,5 @@
 // The package's calls on small grammars: agreement, limits, characters, capitals and escaping.
-// Other subjects have their own files in tests/, which README.md lists.
+// Other subjects have their own files in tests/, which AGENTS.md lists.
 import json
 import random
 import ./tests/expanding { outcomes, texts, texts_of }
